@@ -1,10 +1,14 @@
 """The Python side of python.stet."""
 import ast
+import builtins
 import importlib.util
 import re
+import symtable
+import sys
 import warnings
+from dataclasses import dataclass, field, replace
 
-from stet import Kind, Source, Span, Statement, Unparsable
+from stet import Import, Kind, Origin, Reference, Source, Span, Statement, Unparsable
 
 # The parser warns of things like odd escapes, which aren't a tour's business.
 warnings.simplefilter("ignore")
@@ -13,6 +17,8 @@ FUNCTIONS = (ast.FunctionDef, ast.AsyncFunctionDef)
 SCOPES = (*FUNCTIONS, ast.ClassDef)
 LOOPS = (ast.For, ast.AsyncFor, ast.While)
 IMPORTS = (ast.Import, ast.ImportFrom)
+COMPREHENSIONS = (ast.ListComp, ast.SetComp, ast.DictComp, ast.GeneratorExp)
+BUILTINS = {*dir(builtins), "exit", "quit", "help", "__file__", "__path__", "__builtins__", "__class__", "WindowsError"}
 
 # A comment explains something if it begins with a word. Banners, reminders and orders to tools don't.
 PROSE = re.compile(r"#+[:\s]*[\"'`(]?\w")
@@ -24,6 +30,7 @@ def parse(contents):
     try:
         text = importlib.util.decode_source(contents)
         tree = ast.parse(text)
+        tables = tables_by_place(symtable.symtable(text, "<source>", "exec"))
     except SyntaxError as error:
         raise Unparsable(f"line {error.lineno}: {error.msg}" if error.lineno else error.msg)
     except (ValueError, LookupError):
@@ -33,18 +40,19 @@ def parse(contents):
 
     # splitlines() would also split at a form feed, which the parser doesn't count as a line's end.
     lines = text.split("\n")
-    return Source(lines, list(statements_of(tree, lines)))
+    statements = list(statements_of(tree, lines, tables))
+    return Source(lines, statements, imports_in(tree.body), exports_of(tree, statements))
 
 
-def statements_of(tree, lines):
+def statements_of(tree, lines, tables):
     previous_end = 0
     for node, following in zip(tree.body, [*tree.body[1:], None]):
         if not all(is_filler(leaf) for leaf in leaves(node)):
-            yield describe(node, following, lines, previous_end)
+            yield describe(node, following, lines, previous_end, tables)
         previous_end = node.end_lineno
 
 
-def describe(node, following, lines, previous_end):
+def describe(node, following, lines, previous_end, tables):
     kind, names = definition_in(node)
     start = first_code_line(node, lines)
     first, last = start, node.end_lineno
@@ -59,7 +67,8 @@ def describe(node, following, lines, previous_end):
     if kind == Kind.variable and is_string(following) and following.lineno == last + 1:
         is_documented, last = True, following.end_lineno
 
-    return Statement(kind, Span(first, last), names, changed_name(node), is_documented)
+    sets, references = uses_in(node, tables)
+    return Statement(kind, Span(first, last), names, changed_name(node), sets, references, is_documented)
 
 
 # What a statement defines
@@ -81,8 +90,12 @@ def blocks_of(node):
     return [child for child in ast.iter_child_nodes(node) if isinstance(child, (ast.stmt, ast.ExceptHandler, ast.match_case))]
 
 
+def is_text(node):
+    return isinstance(node, ast.Constant) and isinstance(node.value, str)
+
+
 def is_string(node):
-    return isinstance(node, ast.Expr) and isinstance(node.value, ast.Constant) and isinstance(node.value.value, str)
+    return isinstance(node, ast.Expr) and is_text(node.value)
 
 
 def is_filler(node):
@@ -152,6 +165,194 @@ def owner_changed_by(leaf):
     while isinstance(owner, (ast.Attribute, ast.Subscript)):
         owner = owner.value
     return owner.id if isinstance(owner, ast.Name) else None
+
+
+# Imports
+
+
+def imports_in(block):
+    """Returns the (name, Import) pairs that a block binds, apart from those in its functions and classes."""
+    return [
+        import_of(leaf, alias)
+        for statement in block
+        for leaf in leaves(statement)
+        if isinstance(leaf, IMPORTS)
+        for alias in leaf.names
+    ]
+
+
+def import_of(node, alias):
+    if isinstance(node, ast.Import):
+        level, module, member = 0, alias.name.split("."), None
+        if not alias.asname:
+            del module[1:]  # `import a.b` binds only a.
+    else:
+        level, module = node.level, node.module.split(".") if node.module else []
+        member = None if alias.name == "*" else alias.name
+
+    is_standard = level == 0 and module[0] in sys.stdlib_module_names
+    return alias.asname or alias.name.split(".")[0], Import(level, module, member, is_standard)
+
+
+def exports_of(tree, statements):
+    if sum("__all__" in (*statement.defines, statement.changes) for statement in statements) != 1:
+        return None
+    for node in tree.body:
+        if isinstance(node, (ast.Assign, ast.AnnAssign)) and names_bound_by(node) == ["__all__"]:
+            items = getattr(node.value, "elts", None)
+            if items is not None and all(is_text(item) and item.value.isidentifier() for item in items):
+                return [item.value for item in items]
+    return None
+
+
+# What a statement refers to
+
+
+def tables_by_place(top):
+    """Returns the symbol table of each function and class, by its name and line."""
+    tables, pending = {}, top.get_children()
+    while pending:
+        table = pending.pop()
+        pending.extend(table.get_children())
+        if table.get_type() in ("function", "class"):
+            tables.setdefault((table.get_name(), table.get_lineno()), table)
+    return tables
+
+
+@dataclass
+class Scope:
+    """A function, a class, a lambda or a comprehension. The module's own scope is None."""
+
+    parent: "Scope | None"
+    local_names: set
+    global_names: set = field(default_factory=set)
+    imports: list = field(default_factory=list)
+    is_class: bool = False
+    not_yet_bound: set = field(default_factory=set)
+
+
+def scope_of(node, parent, tables):
+    symbols = tables[node.name, node.lineno].get_symbols()
+    is_class = isinstance(node, ast.ClassDef)
+    local_names = {symbol.get_name() for symbol in symbols if symbol.is_local()}
+    global_names = {symbol.get_name() for symbol in symbols if symbol.is_declared_global()}
+    return Scope(parent, local_names, global_names, imports_in(node.body), is_class)
+
+
+def origins_of(name, innermost):
+    """Returns where the name's value may come from, which is nowhere for a local variable."""
+    scope = innermost
+    while scope:
+        # A class's names can't be seen from its methods.
+        if scope is innermost or not scope.is_class:
+            imported = [Origin.imported(source) for bound, source in scope.imports if bound == name]
+            if name in scope.global_names and not imported:
+                break
+            if imported or (name in scope.local_names and name not in scope.not_yet_bound):
+                return imported
+        scope = scope.parent
+    return [Origin.global_or_builtin if name in BUILTINS else Origin.global_]
+
+
+def uses_in(statement, tables):
+    """Returns the globals that a statement assigns, and its references.
+
+    It keeps its own stack, since a long chain of `elif` or `+` is deeper than Python's.
+    """
+    sets, references, pending = {}, {}, [(statement, None)]
+    while pending:
+        node, scope = pending.pop()
+        attributes = []
+        while isinstance(node, ast.Attribute):
+            attributes.insert(0, node.attr)
+            node = node.value
+
+        if not isinstance(node, ast.Name):
+            if scope is None and isinstance(node, SCOPES):
+                sets[node.name] = True
+            pending.extend(reversed(list(parts_of(node, scope, tables))))
+            continue
+
+        is_store = isinstance(node.ctx, ast.Store)
+        if is_store and (scope is None or node.id in scope.global_names):
+            sets[node.id] = True
+
+        # A function that assigns a global relies on it. A top-level assignment just defines it.
+        if not is_store or (scope and node.id in scope.global_names):
+            key = (node.id, *attributes)
+            for origin in origins_of(node.id, scope):
+                reference = Reference(node.id, attributes, origin)
+                if reference not in references.setdefault(key, []):
+                    references[key].append(reference)
+
+    return list(sets), [reference for same_name in references.values() for reference in same_name]
+
+
+def parts_of(node, scope, tables):
+    """Yields each of the node's children, with the scope in which Python evaluates it."""
+    if getattr(node, "type_params", None):  # Python 3.12 added `def f[T]`.
+        scope = Scope(scope, {parameter.name for parameter in node.type_params})
+
+    if isinstance(node, COMPREHENSIONS):
+        yield from comprehension_parts(node, scope)
+        return
+
+    body = node.body if isinstance(node, SCOPES) else [node.body] if isinstance(node, ast.Lambda) else []
+    in_body = set(body)
+    yield from ((child, scope) for child in ast.iter_child_nodes(node) if child not in in_body)
+    for annotation in (getattr(node, "annotation", None), getattr(node, "returns", None)):
+        yield from ((quoted, scope) for quoted in quoted_types(annotation))
+
+    if isinstance(node, ast.Lambda):
+        # symtable can't tell two lambdas or comprehensions on one line apart, so their names come from the tree.
+        parameters = {child.arg for child in ast.iter_child_nodes(node.args) if isinstance(child, ast.arg)}
+        assigned = {child.target.id for child in ast.walk(node.body) if isinstance(child, ast.NamedExpr)}
+        yield node.body, Scope(scope, parameters | assigned)
+    elif isinstance(node, ast.ClassDef):
+        yield from class_parts(node, scope_of(node, scope, tables))
+    elif isinstance(node, FUNCTIONS):
+        inner = scope_of(node, scope, tables)
+        yield from ((child, inner) for child in body)
+
+
+def comprehension_parts(node, scope):
+    targets = [part for clause in node.generators for part in ast.walk(clause.target)]
+    inner = Scope(scope, {part.id for part in targets if isinstance(part, ast.Name)})
+    first, *rest = node.generators
+    yield first.iter, scope
+    results = [child for child in ast.iter_child_nodes(node) if not isinstance(child, ast.comprehension)]
+    yield from ((child, inner) for child in (*first.ifs, *rest, *results))
+
+
+def class_parts(node, scope):
+    """Until a class has bound a name it reads the global one, as in `fee = fee` or `date: date`."""
+    unbound = {name for child in node.body for name in names_bound_by(child)}
+    for child in node.body:
+        # Looking only at the names in use keeps a class of many thousand constants quick.
+        used = {part.id for part in ast.walk(child) if isinstance(part, ast.Name)}
+        yield child, replace(scope, not_yet_bound=used & unbound)
+        if not isinstance(child, ast.AnnAssign) or child.value:
+            unbound.difference_update(names_bound_by(child))
+
+
+def quoted_types(annotation):
+    """Yields the expressions that an annotation has in quotes, as in `list["Member"]`."""
+    pending = [annotation] if annotation else []
+    while pending:
+        node = pending.pop()
+        if is_text(node):
+            try:
+                yield ast.parse(node.value, mode="eval").body
+            except (SyntaxError, ValueError, RecursionError, MemoryError):
+                pass  # An annotation may be any text, and this one names no type.
+        elif isinstance(node, ast.Subscript):
+            generic = getattr(node.value, "id", None) or getattr(node.value, "attr", None)
+            if generic == "Annotated" and isinstance(node.slice, ast.Tuple):
+                pending.extend(node.slice.elts[:1])
+            elif generic != "Literal":
+                pending.append(node.slice)
+        elif isinstance(node, (ast.Tuple, ast.List, ast.BinOp)):
+            pending.extend(ast.iter_child_nodes(node))
 
 
 # Lines and comments

@@ -7,17 +7,35 @@ pub type Kind = function | class | variable | script
 // Lines are counted from 1, and both ends are included.
 pub data Span { first: Size, last: Size } where 1 <= first <= last
 
+// `from ..club.dues import owed` has level 2, the module club.dues and the member owed.
+pub data Import { level: Size, module: List<Text>, member: Text?, is_standard_library: Bool }
+
+// Where a name that isn't a local variable gets its value.
+pub type Origin =
+  | global
+  | global_or_builtin  // Python has this name too, so the file needn't define it
+  | imported(Import)   // by an import inside the function or class
+
+// `dues.owed.cache` has the name dues, and two attributes.
+pub data Reference { name: Text, attributes: List<Text>, origin: Origin }
+
 // One top-level statement, with any comment that's directly above it.
 pub data Statement {
   kind: Kind,
   span: Span,
   defines: List<Text>,
-  changes: Text?,  // the name, if all that it does is fill one in, as `PRICES["tea"] = 2` does
+  changes: Text?,    // the name, if all that it does is fill one in, as `PRICES["tea"] = 2` does
+  sets: List<Text>,  // the globals that it assigns, even in a loop or by `global x`
+  references: List<Reference>,
   is_documented: Bool,
 }
 
-pub data Source { lines: List<Text>, statements: List<Statement> }
-  where statements.all(statement => statement.span.last <= lines.size)
+pub data Source {
+  lines: List<Text>,
+  statements: List<Statement>,
+  imports: List<(Text, Import)>,  // the global that each binds, which is * for a star import
+  exports: List<Text>?,           // `__all__`, if it's one plain list
+} where statements.all(statement => statement.span.last <= lines.size)
 
 pub data Unparsable { reason: Text }
 

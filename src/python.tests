@@ -89,3 +89,77 @@ test "a file that Python refuses gives a reason" {
   expect Python.parse("# coding: hex\nA = 1") fails Unparsable { .. }
   expect Python.parse("A = " + "-".repeat(100_000) + "1") fails Unparsable { .. }
 }
+
+fn Import.spelled(self) -> Text {
+  member = if @member is some(name) { ":{name}" } else { "" }
+  ".".repeat(@level) + @module.join(".") + member
+}
+
+// The first statement's references, apart from those to builtins.
+fn references(text: Str) -> Text {
+  statements(text)[0].references
+    .filter_map(reference => {
+      attributes = reference.attributes.map(name => ".{name}").join("")
+      match reference.origin {
+        :global => some(reference.name + attributes)
+        :global_or_builtin => none
+        :imported(source) => some("({source.spelled()}){attributes}")
+      }
+    })
+    .sorted()
+    .join(" ")
+}
+
+test references {
+  "def f(a): b = a; return len(c.d.e(b).g)"          => "c.d.e"
+  "@d\ndef f(a: T = a) -> R: return a"               => "R T a d"
+  "def f(a):\n  def g(): return a + b"               => "b"
+  "def f(a):\n  def g():\n    global a\n    a = 1"   => "a"
+  "def top():\n  a = 1\n  return a + b"              => "b"
+  "def f():\n  try: pass\n  except E as e: return e" => "E"
+  "def f(v):\n  match v:\n    case P(x=a): return a" => "P"
+  "def f(): return f'\{a.b}'"                        => "a.b"
+  "X = [a for a in a if b]"                          => "a b"
+  "X = [c for a in b for c in a]"                    => "b"
+  "X = (lambda a: a + b), (lambda b, *c: b + c + d)" => "b d"
+  "class A(B):\n  a = 1\n  b = a"                    => "B"
+  "class A:\n  a = 1\n  def f(self): return a"       => "a"
+  "class A:\n  fee = fee\n  date: date\n  end: date" => "date fee"
+  "def f(a: 'list[A]', b: list['B'], c: Literal['C'], d: 'no type'): pass" => "A B Literal"
+  "def f():\n  from ..a import b as c\n  return c.d" => "(..a:b).d"
+  "def f():\n  import a.b\n  return lambda: a.b.c"   => "(a).b.c"
+}
+
+test "a chain that's deeper than Python's stack is followed" {
+  expect references("X = a" + " + b".repeat(1500)) == "a b"
+}
+
+test "a statement says which globals it sets" {
+  expect statements("def f():\n  global a\n  a = b = 1")[0].sets == ["f", "a"]
+  expect statements("for a in [b for b in c]: d = a")[0].sets == ["a", "d"]
+}
+
+test "top-level imports are listed by the name that they bind" {
+  text = """
+    import os.path, club.dues as dues
+    try:
+        from . import a as b
+    except ImportError:
+        from .c.d import *
+    def f():
+        import hidden
+    """
+  imports = Python.parse(text).imports
+  expect imports.map(((name, source)) => "{name}={source.spelled()}")
+    == ["os=os", "dues=club.dues", "b=.:a", "*=.c.d"]
+  expect imports.map(((_, source)) => source.is_standard_library) == [true, false, false, false]
+}
+
+fn exports(text: Str) -> Text { Python.parse(text).exports?.join(" ") else "unknown" }
+
+test exports {
+  "__all__ = ['a', '_b']"                => "a _b"
+  "__all__ = ['a']\n__all__.append('b')" => "unknown"
+  "__all__ = a.__all__"                  => "unknown"
+  "a = 1"                                => "unknown"
+}
