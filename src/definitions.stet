@@ -1,0 +1,100 @@
+// Gathers a file's statements into definitions, which are what a tour stops at.
+import graph
+import ./python { Kind, Reference, Source, Statement }
+
+// The name of the definition that holds a file's top-level code.
+const script_name = "__main__"
+
+// A run of lines from a file.
+pub data Excerpt { first_line: Size, lines: List<Text> }
+
+pub fn Excerpt.last_line(self) -> Int { @first_line + @lines.size - 1 }
+
+pub data Definition {
+  file: Text,
+  name: Text,
+  other_names: List<Text>,  // such as HIGH, after `LOW, HIGH = 1, 9`
+  kind: Kind,
+  excerpts: List<Excerpt>,
+  is_documented: Bool,
+  sets: List<Text>,
+  references: List<Reference>,
+}
+
+// No two definitions in a project have the same address.
+pub fn Definition.address(self) -> Text { "{@file}:{@name}" }
+
+pub fn Definition.names(self) -> List<Text> { [@name] + @other_names }
+
+pub fn Definition.line_count(self) -> Size { @excerpts.sum(excerpt => excerpt.lines.size) }
+
+// Each statement goes into one definition, along with all the others that share a name with it.
+pub fn definitions_in(file: Str, source: Source) -> List<Definition> {
+  defined = Set.of(source.statements.flat_map(statement => statement.defines))
+  var sets = graph.UnionFind.new(), first_with_name = Map<Text, Size>()
+  for at, statement in source.statements {
+    for name in owners_of(statement, defined) {
+      _ = sets.union(at, first_with_name.get_or_insert(name, at))
+    }
+  }
+
+  var gathered = Map<Size, List<Statement>>()
+  for at, statement in source.statements {
+    gathered.get_or_insert(sets.find(at), []).push(statement)
+  }
+
+  gathered.map((_, statements) => definition_of(file, source.lines, statements, defined))
+}
+
+// The names whose definition this statement is part of.
+fn owners_of(statement: Statement, defined: Set<Text>) -> List<Text> {
+  if not statement.defines.is_empty() { return statement.defines }
+  if statement.changes is some(name) and defined.has(name) { [name] } else { [script_name] }
+}
+
+// Which kind names a definition that has several, as after `load = None` and then `def load()`.
+table precedence(kind: Kind) -> Int {
+  :class or :function => 0
+  :variable           => 1
+  :script             => 2
+}
+
+fn definition_of(
+  file: Str,
+  lines: [Text],
+  statements: [Statement],
+  defined: Set<Text>,
+) -> Definition {
+  by_precedence = statements.sorted_by(statement => precedence(statement.kind))
+  kind = by_precedence[0].kind
+  names = Set.of(by_precedence.flat_map(statement => owners_of(statement, defined))).keys()
+  Definition {
+    file,
+    name: names[0],
+    other_names: names[1..],
+    kind,
+    excerpts: excerpts_of(lines, statements),
+    is_documented: statements.any(statement => statement.kind == kind and statement.is_documented),
+    sets: statements.flat_map(statement => statement.sets),
+    references: statements.flat_map(statement => statement.references),
+  }
+}
+
+// Statements share an excerpt if they share a line, or have only blank lines between them.
+fn excerpts_of(lines: [Text], statements: [Statement]) -> List<Excerpt> {
+  var excerpts = List<Excerpt>()
+  for statement in statements {
+    span = statement.span
+    if edit excerpts.last() is some(previous) {
+      end = previous.last_line()
+      if span.first <= end or lines[end..span.first - 1].all(line => line.is_blank()) {
+        previous.lines.extend(lines[end..span.last])
+        continue
+      }
+    }
+
+    excerpts.push(Excerpt { first_line: span.first, lines: lines[span.first - 1..span.last] })
+  }
+
+  excerpts
+}

@@ -1,0 +1,43 @@
+import ./python { Python }
+
+fn definitions(text: Str) -> List<Definition> { definitions_in("a.py", Python.parse(text)) }
+
+// Describes each definition as in "function f 1-2,5-6".
+fn outline(text: Str) -> List<Text> {
+  definitions(text).map(definition => {
+    spans = definition.excerpts.map(excerpt => "{excerpt.first_line}-{excerpt.last_line()}")
+    "{definition.kind.name} {definition.names().join(",")} {spans.join(",")}"
+  })
+}
+
+test "statements that define or fill in one name make one definition" {
+  text = """
+    FEES = dict()
+
+    FEES['tea'] = 2
+    load = None
+    def load(): pass
+    FEES.update(cake=3)
+    """
+  expect outline(text) == ["variable FEES 1-3,6-6", "function load 4-5"]
+  expect definitions(text).map(definition => definition.line_count()) == [4, 2]
+}
+
+test "names that are defined together stay together" {
+  expect outline("A = 1\nB = 2\nC = 3\nA, C = C, A") == ["variable A,C 1-1,3-4", "variable B 2-2"]
+}
+
+test "the rest of a file's top-level code is one definition" {
+  text = "import sys\nsys.path.append('..')\ndef main(): pass\nmain()"
+  expect outline(text) == ["script __main__ 2-2,4-4", "function main 3-3"]
+}
+
+test "a line that two of its statements share is shown once" {
+  expect outline("A = 1; A = (\n  2); A += 1") == ["variable A 1-2"]
+}
+
+test "a comment on a later change doesn't document the definition" {
+  expect not definitions("FEES = dict()\n# Tea went up.\nFEES['tea'] = 2")[0].is_documented
+}
+
+test "an empty file has no definitions" { expect outline("").is_empty() }
