@@ -23,7 +23,7 @@ pub fn Layout.new(top_name: Str, file_names: [Text]) -> Layout {
 
 fn is_package_file(file: Str) -> Bool { file == "__init__.py" or file.ends_with("/__init__.py") }
 
-pub fn module_of(file: Str) -> Str {
+fn module_of(file: Str) -> Str {
   if is_package_file(file) { parent(file) } else { file.trim_suffix(".py") }
 }
 

@@ -1,0 +1,71 @@
+import ./samples { project_of }
+
+// All that `f` in main.py relies on. What's outside begins with +, and what's untraced with ?.
+fn relied_on(main: Str, others: [(Str, Str)] = []) -> List<Text> {
+  project = project_of([("main.py", main)] + others)
+  at = project.definitions.find_where(definition => definition.address() == "main.py:f")
+  links = project.links[at else panic("the sample has no f")]
+  links.needs.map(need => project.definitions[need].address())
+    + links.outside.map(name => "+{name}")
+    + links.untraced.map(name => "?{name}")
+}
+
+test "a definition relies on its file's globals, but not on itself or on builtins" {
+  expect relied_on("A, B = 1, 2\ndef max(): pass\ndef f(): return f(len(B), A, max(), gone)")
+    == ["main.py:A", "main.py:max", "?gone"]
+}
+
+test "every way to import a definition leads to it" {
+  main = each(
+    "from club.dues import owed\ndef f(): owed()",
+    "from club.dues import owed as debt\ndef f(): debt.cache.clear()",
+    "from club import dues\ndef f(): dues.owed()",
+    "import club.dues\ndef f(): club.dues.owed()",
+    "import club.dues as d\ndef f(): d.owed()",
+    "from club import owed\ndef f(): owed()",
+    "from club.dues import *\ndef f(): owed()",
+    "from club import *\ndef f(): owed()",
+    "def f():\n  from club.dues import owed\n  owed()",
+  )
+  package = each(
+    "from .dues import owed",
+    "from .dues import *",
+    "from . import dues\nfrom club.dues import *",
+  )
+  expect relied_on(main, [("club/__init__.py", package), ("club/dues.py", "def owed(): pass")])
+    == ["club/dues.py:owed"]
+}
+
+test "a star import gives only exported names, and the last one wins" {
+  others = [("a.py", "X = 1\nY = 1\n_Z = 1"), ("b.py", "__all__ = ['X']\nX = 2\nY = 2")]
+  expect relied_on("from a import *\nfrom b import *\ndef f(): X, Y, _Z", others)
+    == ["b.py:X", "a.py:Y", "?_Z"]
+}
+
+test "a name with a fallback relies on both" {
+  main = "try:\n  from a import X\nexcept ImportError:\n  X = None\ndef f(): X"
+  expect relied_on(main, [("a.py", "X = 1")]) == ["main.py:X", "a.py:X"]
+}
+
+test "a global that nothing defines leads to whatever sets it" {
+  setter = "def connect():\n  global db\n  db = 1\n"
+  expect relied_on(setter + "def f(): db") == ["main.py:connect"]
+  expect relied_on(setter + "db = None\ndef f(): db") == ["main.py:db"]
+}
+
+test "what comes from other packages is named" {
+  main = "import os.path\nfrom a import Flask\ndef f(): Flask(os.path.join())"
+  expect relied_on(main, [("a.py", "from flask import Flask")]) == ["+flask.Flask", "+os.path.join"]
+}
+
+test "what can't be traced is named" {
+  main = "import a, broken\nfrom tkinter import *\ndef f(): a.gone, broken.g, vars(a), Tk"
+  expect relied_on(main, [("a.py", ""), ("broken.py", "print 'hello'")])
+    == ["?Tk", "?a.py", "?a.py:gone", "?broken.py:g"]
+}
+
+test "imports that go in circles end" {
+  expect relied_on("from a import X\ndef f(): X", [("a.py", "from main import X")])
+    == ["?main.py:X"]
+  expect relied_on("from a import *\ndef f(): X", [("a.py", "from main import *")]) == ["?X"]
+}
