@@ -1,0 +1,59 @@
+// Finds the definitions that the features on the command line start from.
+import ./definitions { Definition }
+
+pub data Feature { label: Text, starts: List<Int> }
+
+pub type FeatureError = unknown(Text) | ambiguous(Text, List<Text>) | method(Text, Text)
+
+pub fn FeatureError.message(self) -> Text {
+  match self {
+    :unknown(start) => "no definition or file is named {start}. `handover starts` lists some"
+    :ambiguous(start, addresses) => "{start} could be any of {addresses.join(", ")}"
+    :method(start, class) => "{start} is part of a class, which is read whole. Choose {class}"
+  }
+}
+
+// Each argument is START or LABEL=START, and those with the same label make one feature.
+pub fn choose(definitions: [Definition], arguments: [Text]) -> List<Feature> {
+  var starts_by_label = Map<Text, Set<Int>>()
+  for argument in arguments {
+    (label, rest) = argument.cut('=')
+    start = rest else argument
+    starts_by_label.get_or_insert(if label.is_empty() { start } else { label }, Set())
+      .extend(find_starts(definitions, start))
+  }
+
+  starts_by_label.map((label, starts) => Feature { label, starts: starts.keys() })
+}
+
+fn find_starts(definitions: [Definition], start: Str) -> List<Int> {
+  in_file = indexes_where(definitions, definition => definition.file == start)
+  if not in_file.is_empty() { return in_file }
+
+  named = indexes_where(definitions, definition => is_named(definition, start))
+  if named.size == 1 { return named }
+  if named.size > 1 {
+    fail FeatureError.ambiguous(start, named.map(index => definitions[index].address()))
+  }
+
+  (owner, _) = start.cut_last('.')
+  if definitions.any(definition => definition.kind is :class and is_named(definition, owner)) {
+    fail FeatureError.method(start, owner)
+  }
+
+  fail FeatureError.unknown(start)
+}
+
+// The start is NAME or FILE:NAME.
+fn is_named(definition: Definition, start: Str) -> Bool {
+  definition.names().any(name => start == name or start == "{definition.file}:{name}")
+}
+
+fn indexes_where(definitions: [Definition], is_wanted: fn(Definition) -> Bool) -> List<Int> {
+  var indexes = List<Int>()
+  for index, definition in definitions {
+    if is_wanted(definition) { indexes.push(index) }
+  }
+
+  indexes
+}
