@@ -1,0 +1,183 @@
+// Puts groups of definitions in reading order. The graph library proposes one, and a proved check
+// decides whether it keeps the rules.
+//
+// `needs[user]` lists the definitions that `user` refers to.
+import graph { Graph }
+
+// Nothing in the set refers to anything outside it.
+spec fn is_closed(needs: [List<Int>], set: Set<Int>) -> Bool {
+  every user in 0..needs.size {
+    every need in needs[user] {
+      if set.has(user) { set.has(need) }
+    }
+  }
+}
+
+// Following references from `user` leads to `target`.
+spec fn relies_on(needs: [List<Int>], user: Int, target: Int) -> Bool {
+  every set: Set<Int> {
+    if set.has(user) and is_closed(needs, set) { set.has(target) }
+  }
+}
+
+spec fn refers_to(needs: [List<Int>], user: Int, need: Int) -> Bool {
+  0 <= user < needs.size and needs[user].has(need)
+}
+
+spec fn has_no_repeats(groups: [List<Int>]) -> Bool {
+  every g in 0..groups.size {
+    every h in 0..groups.size {
+      every i in 0..groups[g].size {
+        every j in 0..groups[h].size {
+          if groups[g][i] == groups[h][j] { g == h and i == j }
+        }
+      }
+    }
+  }
+}
+
+spec fn never_looks_ahead(needs: [List<Int>], groups: [List<Int>]) -> Bool {
+  every later in 0..groups.size {
+    every earlier in 0..later {
+      every user in groups[earlier] {
+        every need in groups[later] { not refers_to(needs, user, need) }
+      }
+    }
+  }
+}
+
+// It's one definition, or several that all rely on each other.
+spec fn is_indivisible(needs: [List<Int>], group: [Int]) -> Bool {
+  every user in group {
+    every target in group { relies_on(needs, user, target) }
+  }
+}
+
+pub spec fn is_reading_order(needs: [List<Int>], groups: [List<Int>]) -> Bool {
+  has_no_repeats(groups)
+    and never_looks_ahead(needs, groups)
+    and every group in groups { is_indivisible(needs, group) }
+}
+
+// `ranked` holds whole strongly connected components, with the most important first. The order is
+// depth first from each in turn, so that a helper comes shortly before the code that uses it.
+pub fn arrange(needs: [List<Int>], ranked: [List<Int>]) -> List<List<Int>> {
+  claim is_reading_order(needs, result)
+
+  var finished_at = List.filled(needs.size, 0)
+
+  // allow(slow-guard): it looks at each start once
+  for at, definition in Graph.of_lists(needs).postorder(ranked.flat_map(group => group)) {
+    finished_at[definition] = at
+  }
+
+  // The search finishes a group's last member after everything that the group relies on.
+  groups = ranked
+    .map(group => group.sorted_by(member => finished_at[member]))
+    .sorted_by(group => finished_at[group[group.size - 1]])
+  if not is_in_order(needs, groups) or not groups.all(group => is_one_cycle(needs, group)) {
+    panic("the reading order breaks its rules")
+  }
+
+  groups
+}
+
+fn is_in_order(needs: [List<Int>], groups: [List<Int>]) -> Bool {
+  claim if result { has_no_repeats(groups) and never_looks_ahead(needs, groups) }
+
+  places = places_in(groups)
+  for g, group in groups {
+    invariant every h in 0..g { is_placed(needs, groups[h], h, places) }
+
+    if not check_places(needs, group, g, places) { return false }
+  }
+
+  true
+}
+
+// `places` agrees that this is group `g`, and has nothing that it needs in a later one.
+spec fn is_placed(needs: [List<Int>], group: [Int], g: Int, places: Map<Int, (Int, Int)>) -> Bool {
+  (every i in 0..group.size {
+    places.get(group[i]) is some(place) and place.0 == g and place.1 == i
+  })
+    and every user in group {
+      0 <= user < needs.size
+        and every need in needs[user] { not places.has(need) or places[need].0 <= g }
+    }
+}
+
+fn check_places(needs: [List<Int>], group: [Int], g: Int, places: Map<Int, (Int, Int)>) -> Bool {
+  claim if result { is_placed(needs, group, g, places) }
+
+  for i, user in group {
+    if places.get(user) != (g, i) { return false }
+    if needs[user].any(need => places.has(need) and places[need].0 > g) { return false }
+  }
+
+  true
+}
+
+// Each definition's group, and its position there.
+fn places_in(groups: [List<Int>]) -> Map<Int, (Int, Int)> {
+  var places = Map<Int, (Int, Int)>()
+  for g, group in groups {
+    for i, member in group { places[member] = (g, i) }
+  }
+
+  places
+}
+
+type Direction = to_needs | to_users
+
+spec fn leads(needs: [List<Int>], direction: Direction, from: Int, to: Int) -> Bool {
+  if direction is :to_needs { relies_on(needs, from, to) } else { relies_on(needs, to, from) }
+}
+
+fn is_one_cycle(needs: [List<Int>], group: [Int]) -> Bool {
+  claim if result { is_indivisible(needs, group) }
+
+  group.size <= 1
+    or (first_leads_to_all(needs, group, :to_needs) and first_leads_to_all(needs, group, :to_users))
+}
+
+fn first_leads_to_all(needs: [List<Int>], group: [Int], direction: Direction) -> Bool {
+  require not group.is_empty()
+  claim if result {
+    every member in group { leads(needs, direction, group[0], member) }
+  }
+
+  neighbors = neighbors_of(needs, group, direction)
+  var found = Set.of([group[0]]), pending: List<Int> = [group[0]]
+  while pending.pop() is some(from) {
+    invariant every member in found { leads(needs, direction, group[0], member) }
+    invariant every member in pending { leads(needs, direction, group[0], member) }
+
+    for to in neighbors.get(from) else continue {
+      invariant every member in found { leads(needs, direction, group[0], member) }
+      invariant every member in pending { leads(needs, direction, group[0], member) }
+
+      if not found.has(to) {
+        found.add(to)
+        pending.push(to)
+      }
+    }
+  }
+
+  group.all(member => found.has(member))
+}
+
+fn neighbors_of(needs: [List<Int>], group: [Int], direction: Direction) -> Map<Int, List<Int>> {
+  claim every from, targets in result {
+    every to in targets { leads(needs, direction, from, to) }
+  }
+
+  var neighbors = Map<Int, List<Int>>()
+  for user in group {
+    for need in needs[user] {
+      (from, to) = if direction is :to_needs { (user, need) } else { (need, user) }
+      neighbors.get_or_insert(from, []).push(to)
+    }
+  }
+
+  neighbors
+}
