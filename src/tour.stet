@@ -1,0 +1,55 @@
+// Plans a tour from the map of references alone. Definitions are just indexes here.
+import graph { Graph }
+import ./features { Feature }
+import ./order { arrange, is_reading_order }
+import ./ranking { Selection, needed_groups, select }
+import ./sessions { Session, keeps_budget, pack }
+
+pub data Limits { stops: Size, session_lines: Size }
+
+pub type Tour {
+  pub readonly sessions: List<Session>,
+  pub readonly selection: Selection,
+  numbers: Map<Int, Size>,
+}
+  claim every definition, number in @numbers { stops_in(@sessions).get(number - 1) == definition }
+
+spec fn groups_in(sessions: [Session]) -> [List<Int>] {
+  sessions.flat_map(session => session.groups)
+}
+
+spec fn stops_in(sessions: [Session]) -> [Int] { groups_in(sessions).flat_map(group => group) }
+
+// `needs` and `line_counts` have an item for each definition.
+pub fn plan(needs: [List<Int>], line_counts: [Size], features: [Feature], limits: Limits) -> Tour {
+  claim is_reading_order(needs, groups_in(result.sessions))
+  claim every session in result.sessions {
+    keeps_budget(line_counts, limits.session_lines, session)
+  }
+
+  selection = select(needed_groups(Graph.of_lists(needs), features), limits.stops)
+  groups = arrange(needs, selection.chosen.map(group => group.members))
+  sessions = pack(groups, line_counts, limits.session_lines)
+  Tour { sessions, selection, numbers: numbered(groups.flat_map(group => group)) }
+}
+
+fn numbered(stops: [Int]) -> Map<Int, Size> {
+  claim every definition, number in result { stops.get(number - 1) == definition }
+
+  var numbers = Map<Int, Size>()
+  for at, definition in stops { numbers[definition] = at + 1 }
+  numbers
+}
+
+// The definitions in reading order.
+pub fn Tour.stops(self) -> List<Int> { @numbers.keys() }
+
+// Stops are numbered from 1, across all the sessions.
+pub fn Tour.number_of(self, definition: Int) -> Size? { @numbers.get(definition) }
+
+// Returns those of a stop's needs that the tour leaves out.
+pub fn Tour.omitted(self, needs: [Int]) -> List<Int> {
+  claim every need in needs { stops_in(@sessions).has(need) or result.has(need) }
+
+  needs.filter(need => not @numbers.has(need))
+}
