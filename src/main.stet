@@ -1,12 +1,16 @@
 // handover starts PROJECT
+// handover tour PROJECT FEATURE... [--stops N] [--lines N]
 //
 // Exits with 0 if all went well, 1 if the output lacks files that couldn't be read, and 2 if
 // there's no usable output.
 import cli
 import io
 import system
+import ./document
+import ./features { FeatureError }
 import ./folder { Loaded }
 import ./starts
+import ./tour
 
 // Arranges a Python project's most important definitions into short reading sessions.
 data Options {
@@ -16,7 +20,18 @@ data Options {
 
 type Command =
   | starts(project: cli.File)  // list the places where features may start
+  // print a tour of features, each NAME, FILE:NAME or FILE, after an optional LABEL=
+  | tour(project: cli.File, features: FeatureArguments, Sizes)
 
+type FeatureArguments = List<Text> where it.size > 0
+type Count = Int where 1 <= it
+
+data Sizes {
+  stops: Count = 30,   // how many definitions to include
+  lines: Count = 120,  // the line budget of a session
+}
+
+Sizes is cli.Cli { stops as "-s --stops N", lines as "-l --lines N" }
 Options is cli.Cli { exclude as "-x --exclude PATTERN", command as "COMMAND" }
 
 type Problem { message: Text }
@@ -33,10 +48,25 @@ fn load(project: cli.File, exclusions: [Text]) -> Loaded {
   loaded
 }
 
+fn tour_of(loaded: Loaded, arguments: [Text], sizes: Sizes) -> Text {
+  project = loaded.project
+  chosen = features.choose(project.definitions, arguments)
+  limits = tour.Limits { stops: sizes.stops, session_lines: sizes.lines }
+  line_counts = project.definitions.map(definition => definition.line_count())
+  document.write(loaded, chosen, limits, tour.plan(project.needs(), line_counts, chosen, limits))
+}
+
 fn run(options: Options) -> u8 {
-  :starts(project) = options.command
-  loaded = load(project, options.exclude)
-  io.write_stdout(starts.report(loaded.project))
+  loaded = match options.command {
+    :starts(project) | :tour(project, _, _) => load(project, options.exclude)
+  }
+
+  output = match options.command {
+    :starts(_) => starts.report(loaded.project)
+    :tour(_, arguments, sizes) => tour_of(loaded, arguments, sizes)
+  }
+
+  io.write_stdout(output)
   if loaded.skipped.is_empty() { 0 } else { 1 }
 }
 
@@ -45,6 +75,7 @@ fn main() -> u8 {
   run(options) catch e {
     match e {
       Problem(problem) => warn(problem.message)
+      FeatureError(error) => warn(error.message())
       io.Error(error) => warn(error.unquoted())
     }
 

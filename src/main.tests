@@ -81,3 +81,109 @@ test "a folder that's missing or has no Python is refused" with scenarios {
     expect run_command("starts empty") == refusal("found no Python definitions in empty")
   })
 }
+
+test "a tour has sessions, excerpts and what it left out" with scenarios {
+  expected = """
+    # A reading tour of `club`
+
+    This tour has 3 stops in 2 sessions, with a budget of 4 lines for each session. Read it in order: a stop comes after the stops that it relies on, unless they form a cycle.
+
+    ## Features
+
+    - `show` needs 3 definitions, and the tour has 3. Starts at: `main` (stop 3).
+    - `remind` needs 3 definitions, and the tour has 2. Starts outside the tour at: `dues.py:remind` (line 7).
+
+    ## Contents
+
+    - Session 1 (4 lines): `FEE`, `owed`
+    - Session 2 (2 lines): `main`
+
+    ## Session 1 (4 lines)
+
+    ### 1. `FEE`
+
+    Variable in `dues.py`, line 1.
+
+    - Needed by: `show`, `remind`
+    - Used by: `owed` (stop 2)
+
+    ```python
+    FEE = 20
+    ```
+
+    ### 2. `owed`
+
+    Function in `dues.py`, lines 3-5.
+
+    - Needed by: `show`, `remind`
+    - Builds on: `FEE` (stop 1)
+    - Used by: `main` (stop 3)
+
+    ```python
+    def owed(member):
+        '''What a member has left to pay.'''
+        return FEE - member.paid
+    ```
+
+    ## Session 2 (2 lines)
+
+    ### 3. `main`
+
+    Function in `app.py`, lines 4-5.
+
+    - Needed by: `show`
+    - Builds on: `owed` (stop 2)
+
+    ```python
+    def main():
+        print(owed(None))
+    ```
+
+    ## Left out
+
+    The features need these too. The most important come first.
+
+    - `dues.py:remind` (line 7), needed by 1 feature
+    """
+  with_club(() => {
+    expect run_command("tour club show=main remind --stops 3 --lines 4")
+      == CommandResult { stdout: expected + "\n" }
+  })
+}
+
+test "a stop names each kind of dependency that the tour doesn't show" with scenarios {
+  with_club(() => {
+    write_file("club/old.py", "def f(:")
+    write_file("club/b.py", "import dues, json, old\ndef save(): json.dump(dues.FEE, old.f)")
+    result = run_command("tour club save --stops 1")
+    expect result.exit_code == 1
+    expect result.stdout.contains("- Relies on, but left out: `dues.py:FEE` (line 1)\n")
+    expect result.stdout.contains("- From other packages: `json.dump`\n")
+    expect result.stdout.contains("- Couldn't be traced: `old.py:f`\n")
+    expect result.stdout.ends_with("- `old.py`: `line 1: invalid syntax`\n")
+  })
+}
+
+test "a cycle is pointed out, and so is a session that it takes over the budget" with scenarios {
+  with_club(() => {
+    write_file("club/menu.py", "def up(): down()\ndef down(): up()")
+    text = run_command("tour club up --lines 1").stdout
+    expect text.contains("(2 lines)\n\n> This session is over the budget, because it's one cycle")
+    expect text.contains("> Stops 1 to 2 form a cycle")
+      and text.contains("Looks ahead to: `up` (stop 2)")
+    expect not run_command("tour club up --lines 2").stdout.contains("over the budget")
+  })
+}
+
+test "a wrong feature or size is refused" with scenarios {
+  with_club(() => {
+    expect run_command("tour club pay")
+      == refusal("no definition or file is named pay. `handover starts` lists some")
+    for arguments in ["", "main --lines 0", "main --stops 0", "main --stops many"] {
+      expect run_command("tour club {arguments}") is CommandResult { exit_code: 2, stdout: "", .. }
+    }
+
+    most = Int.max_value()
+    expect run_command("tour club main --lines {most} --stops {most}").exit_code == 0
+  })
+}

@@ -31,6 +31,7 @@ pub fn needed_groups(needs: Graph, features: [Feature]) -> List<Group> {
   }
 
   for index, feature in features {
+    // allow(slow-guard): it looks at each start once
     is_needed = needs.reached(feature.starts)
     for _, edit group in groups {
       if is_needed[group.members[0]] { group.features.push(index) }
@@ -44,6 +45,8 @@ pub fn needed_groups(needs: Graph, features: [Feature]) -> List<Group> {
 fn distances_from(needs: Graph, starts: [Int]) -> Map<Int, Size> {
   var distances = Map<Int, Size>()
   for start in starts { distances[start] = 0 }
+
+  // allow(slow-guard): it looks at each start once
   for user in needs.reachable(starts) {  // This is in breadth-first order.
     next = distances[user] + 1
     for need in needs.successors(user) { _ = distances.get_or_insert(need, next) }
@@ -58,7 +61,7 @@ pub data Selection { chosen: List<Group>, left_out: List<Group> }
 spec fn member_count(groups: [Group]) -> Int { groups.sum(group => group.members.size) }
 
 // Takes the most important groups until they hold `wanted` definitions.
-pub fn select(groups: [Group], wanted: Size) -> Selection {
+pub fn select(groups: [Group], wanted: Int) -> Selection {
   claim is_permutation(result.chosen + result.left_out, groups)
 
   // Nothing is left out in favor of something that fewer features need.

@@ -17,7 +17,7 @@ pub spec fn keeps_budget(line_counts: [Size], budget: Int, session: Session) -> 
     or (session.groups.size > 1 and session_length(line_counts, session.groups) <= budget)
 }
 
-pub fn pack(groups: [List<Int>], line_counts: [Size], budget: Size) -> List<Session> {
+pub fn pack(groups: [List<Int>], line_counts: [Size], budget: Int) -> List<Session> {
   // No group is lost, repeated, moved or split.
   claim result.flat_map(session => session.groups) == groups
   claim every session in result { keeps_budget(line_counts, budget, session) }
@@ -44,7 +44,7 @@ pub fn pack(groups: [List<Int>], line_counts: [Size], budget: Size) -> List<Sess
 }
 
 // The first group is always taken, however long it is.
-fn count_that_fit(groups: [List<Int>], line_counts: [Size], budget: Size) -> Size {
+fn count_that_fit(groups: [List<Int>], line_counts: [Size], budget: Int) -> Size {
   require not groups.is_empty()
   claim 1 <= result <= groups.size
   claim result == 1 or session_length(line_counts, groups[..result]) <= budget

@@ -5,7 +5,7 @@ import ./order { arrange, is_reading_order }
 import ./ranking { Selection, needed_groups, select }
 import ./sessions { Session, keeps_budget, pack }
 
-pub data Limits { stops: Size, session_lines: Size }
+pub data Limits { stops: Int, session_lines: Int }
 
 pub type Tour {
   pub readonly sessions: List<Session>,
