@@ -4,6 +4,7 @@ import ./features { Feature }
 import ./folder { Loaded }
 import ./markdown { code, python_block }
 import ./python { Kind }
+import ./questions { question_about }
 import ./ranking { Group }
 import ./sessions { Session }
 import ./tour { Limits, Tour }
@@ -21,6 +22,7 @@ pub fn write(loaded: Loaded, features: [Feature], limits: Limits, tour: Tour) ->
   document = Document { loaded, features, budget: limits.session_lines, tour, features_of, users }
   var blocks = document.introduction()
   for at, session in tour.sessions { blocks.append(document.session(at + 1, session)) }
+  blocks.append(document.questions())
   blocks.append(document.left_out())
   blocks.append(document.skipped())
   blocks.join("\n\n") + "\n"
@@ -159,6 +161,29 @@ fn Document.stop(self, stop: Int) -> List<Text> {
     bullets(facts),
   ]
   heading + definition.excerpts.map(excerpt => python_block(excerpt.lines))
+}
+
+fn Document.questions(self) -> List<Text> {
+  var items = List<Text>()
+  for group in @tour.sessions.flat_map(session => session.groups) {
+    for stop in group {
+      definition = @definition(stop)
+      users = (@users.get(stop) else []).map(user => code(@definition(user).name))
+      question = question_about(definition, users, group.size > 1) else continue
+      items.push("**Stop {@number(stop)}** ({place(definition)}): {question}")
+    }
+  }
+
+  heading = "## Questions for the authors"
+  if items.is_empty() {
+    return [heading, "There are none, since every stop is documented."]
+  }
+
+  [
+    heading,
+    "These stops have no docstring or comment. Ask before the authors leave.",
+    bullets(items),
+  ]
 }
 
 fn Document.left_out(self) -> List<Text> {

@@ -82,7 +82,7 @@ test "a folder that's missing or has no Python is refused" with scenarios {
   })
 }
 
-test "a tour has sessions, excerpts and what it left out" with scenarios {
+test "a tour has sessions, excerpts, questions and what it left out" with scenarios {
   expected = """
     # A reading tour of `club`
 
@@ -139,6 +139,13 @@ test "a tour has sessions, excerpts and what it left out" with scenarios {
         print(owed(None))
     ```
 
+    ## Questions for the authors
+
+    These stops have no docstring or comment. Ask before the authors leave.
+
+    - **Stop 1** (`dues.py`, line 1): Where does the value of `FEE` come from, and when should it change? What could go wrong in `owed` if it changed?
+    - **Stop 3** (`app.py`, lines 4-5): What is `main` for, and what does it take for granted when it's called?
+
     ## Left out
 
     The features need these too. The most important come first.
@@ -172,6 +179,18 @@ test "a cycle is pointed out, and so is a session that it takes over the budget"
     expect text.contains("> Stops 1 to 2 form a cycle")
       and text.contains("Looks ahead to: `up` (stop 2)")
     expect not run_command("tour club up --lines 2").stdout.contains("over the budget")
+  })
+}
+
+test "the questions suit each stop, and a documented tour has none" with scenarios {
+  with_club(() => {
+    write_file("club/b.py", "class Menu: items = Item\nclass Item: menu = Menu\nprint(Menu)")
+    text = run_command("tour club b.py").stdout
+    expect text.contains("What does `Menu` stand for") and text.contains("Who runs this file")
+    expect text.count("Why is it part of a cycle?") == 2
+
+    write_file("club/c.py", "RATE = 2  # in percent")
+    expect run_command("tour club RATE").stdout.ends_with("since every stop is documented.\n")
   })
 }
 
