@@ -49,7 +49,9 @@ pub fn Layout.file_of(self, module: Str) -> Text? { @files.get(module) }
 
 fn Layout.has(self, module: Str) -> Bool { @files.has(module) or @folders.has(module) }
 
-fn Layout.is_package(self, folder: Str) -> Bool { @files.has(folder) and @folders.has(folder) }
+fn Layout.is_package(self, folder: Str) -> Bool {
+  @files.get(folder) is some(file) and is_package_file(file)
+}
 
 pub fn Layout.submodule(self, module: Str, name: Str) -> Text? {
   path = below(module, name)
@@ -80,6 +82,7 @@ fn Layout.candidates(self, importer: Str, source: Import) -> List<Text> {
   above = folders_above(importer)
   roots = above.filter(folder => not @is_package(folder))
   var modules = roots.map(root => below(root, name))
+  if name == @top_name and @is_package("") { modules.push("") }
 
   // These guesses are weaker, so they never hide the standard library.
   if not source.is_standard_library {

@@ -47,6 +47,12 @@ test "the project's own folder may be the package" {
   expect located(["a.py", "b.py"], "a.py", "from project.b import c") == "b"
 }
 
+test "a project that's a package keeps its name, even if the standard library has it too" {
+  (_, source) = Python.parse("from calendar.events import add").imports[0]
+  expect Layout("calendar", ["__init__.py", "events.py"]).locate("__init__.py", source) == "events"
+  expect Layout("calendar", ["app.py", "events.py"]).locate("app.py", source) is none
+}
+
 test "a package is preferred to a file of the same name" (is_reversed: Bool) {
   layout = Layout("project", if is_reversed { club.reversed() } else { club })
   expect layout.file_of("club") == "club/__init__.py"
