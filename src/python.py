@@ -228,15 +228,22 @@ class Scope:
     global_names: set = field(default_factory=set)
     imports: list = field(default_factory=list)
     is_class: bool = False
+    private_prefix: str = ""  # Inside `class A`, the symbol table spells __x as _A__x.
     not_yet_bound: set = field(default_factory=set)
 
 
 def scope_of(node, parent, tables):
     symbols = tables[node.name, node.lineno].get_symbols()
     is_class = isinstance(node, ast.ClassDef)
-    local_names = {symbol.get_name() for symbol in symbols if symbol.is_local()}
-    global_names = {symbol.get_name() for symbol in symbols if symbol.is_declared_global()}
-    return Scope(parent, local_names, global_names, imports_in(node.body), is_class)
+    prefix = "_" + node.name.lstrip("_") if is_class else parent.private_prefix if parent else ""
+    local_names = {as_written(symbol, prefix) for symbol in symbols if symbol.is_local()}
+    global_names = {as_written(symbol, prefix) for symbol in symbols if symbol.is_declared_global()}
+    return Scope(parent, local_names, global_names, imports_in(node.body), is_class, prefix)
+
+
+def as_written(symbol, private_prefix):
+    name = symbol.get_name()
+    return name.removeprefix(private_prefix) if name.startswith(private_prefix + "__") else name
 
 
 def origins_of(name, innermost):
@@ -268,8 +275,10 @@ def uses_in(statement, tables):
             node = node.value
 
         if not isinstance(node, ast.Name):
-            if scope is None and isinstance(node, SCOPES):
+            if isinstance(node, SCOPES) and (scope is None or node.name in scope.global_names):
                 sets[node.name] = True
+            if isinstance(node, IMPORTS) and scope:
+                sets.update((name, True) for name, _ in imports_in([node]) if name in scope.global_names)
             pending.extend(reversed(list(parts_of(node, scope, tables))))
             continue
 
