@@ -1,0 +1,88 @@
+#!/usr/bin/env python3
+"""Writes a project whose references are known, and checks the rules on the Markdown of its tours."""
+import os
+import random
+import re
+import subprocess
+from pathlib import Path
+
+COUNT, PER_FILE, BUDGET = 10_000, 50, 40
+rng = random.Random(1)
+
+# Most references go a little way back. A few go forward, which makes cycles.
+needs = [
+    {n for n in [d - rng.randint(1, 300) for _ in range(rng.randint(0, 3))] if n >= 0}
+    for d in range(COUNT)
+]
+for user in rng.sample(range(COUNT), 500):
+    for need in sorted(needs[user])[-1:]:
+        needs[need].add(user)
+documented = {d for d in range(COUNT) if rng.random() < 0.5}
+
+
+def source_of(d):
+    lines = [f"def f{d}():"] + ['    """Does its part."""'] * (d in documented)
+    for need in sorted(needs[d]):
+        module = f"m{need // PER_FILE}"
+        if need // PER_FILE == d // PER_FILE:
+            lines.append(f"    f{need}()")
+        elif need % 2:
+            lines.append(f"    club.{module}.f{need}()")
+        else:
+            lines += [f"    from .{module} import f{need} as g{need}", f"    g{need}()"]
+    return lines + ["    pass"] * (50 if d % 97 == 0 else 1)
+
+
+def reached_from(start):
+    found, pending = {start}, [start]
+    while pending:
+        new = needs[pending.pop()] - found
+        found |= new
+        pending += new
+    return found
+
+
+def numbers(pattern, text):
+    return [int(number) for number in re.findall(pattern, text, re.M)]
+
+
+def check(starts, wanted):
+    options = ["--stops", str(wanted), "--lines", str(BUDGET)]
+    command = [os.environ["PROGRAM"], "tour", "project", *(f"f{d}" for d in starts), *options]
+    text = subprocess.run(command, check=True, stdout=subprocess.PIPE, text=True).stdout
+    sections = text.split("\n## ")
+
+    stops = numbers(r"^### \d+\. `f(\d+)`", text)
+    position = {stop: at for at, stop in enumerate(stops)}
+    assert len(position) == len(stops), "a definition appears twice"
+
+    reaches = [reached_from(start) for start in starts]
+    scores = {d: sum(d in reach for reach in reaches) for d in set().union(*reaches)}
+    left_out = scores.keys() - position.keys()
+    assert len(stops) >= min(wanted, len(scores))
+    assert min(scores[d] for d in stops) >= max((scores[d] for d in left_out), default=0)
+    assert set(numbers(r"^- `\S+:f(\d+)` \(line", text)) == left_out
+    assert [stops[n - 1] for n in numbers(r"^- \*\*Stop (\d+)", text)] == [d for d in stops if d not in documented]
+
+    for session in (section for section in sections if section.startswith("Session")):
+        members = numbers(r"^### \d+\. `f(\d+)`", session)
+        if sum(len(source_of(d)) for d in members) > BUDGET:
+            assert all(set(members) <= reached_from(d) for d in members), "a long session could be divided"
+        for stop, entry in zip(members, session.split("\n### ")[1:], strict=True):
+            assert "```python\n" + "\n".join(source_of(stop)) + "\n```" in entry
+            assert set(numbers(r":f(\d+)` \(line", entry)) == needs[stop] - position.keys()
+            for need in needs[stop]:
+                if position.get(need, -1) > position[stop]:
+                    assert need in members and stop in reached_from(need), "a stop precedes what it needs"
+
+
+Path("project/club").mkdir(parents=True)
+Path("project/club/__init__.py").touch()
+for first in range(0, COUNT, PER_FILE):
+    lines = [line for d in range(first, first + PER_FILE) for line in source_of(d)]
+    Path(f"project/club/m{first // PER_FILE}.py").write_text("\n".join(["import club", *lines]))
+
+features = rng.sample(range(COUNT), 40)
+check(features, wanted=200)
+check(features, wanted=COUNT)
+check(features[:2], wanted=30)
