@@ -7,7 +7,7 @@ pub type FeatureError = unknown(Text) | ambiguous(Text, List<Text>) | method(Tex
 
 pub fn FeatureError.message(self) -> Text {
   match self {
-    :unknown(start) => "no definition or file is named {start}. `handover starts` lists some"
+    :unknown(start) => "found no definitions for {start}. `handover starts` lists some"
     :ambiguous(start, addresses) => "{start} could be any of {addresses.join(", ")}"
     :method(start, class) => "{start} is part of a class, which is read whole. Choose {class}"
   }

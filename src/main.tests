@@ -197,7 +197,7 @@ test "the questions suit each stop, and a documented tour has none" with scenari
 test "a wrong feature or size is refused" with scenarios {
   with_club(() => {
     expect run_command("tour club pay")
-      == refusal("no definition or file is named pay. `handover starts` lists some")
+      == refusal("found no definitions for pay. `handover starts` lists some")
     for arguments in ["", "main --lines 0", "main --stops 0", "main --stops many"] {
       expect run_command("tour club {arguments}") is CommandResult { exit_code: 2, stdout: "", .. }
     }
