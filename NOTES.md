@@ -14,3 +14,19 @@
 5. If a stop relies on something that the tour leaves out, the stop names it.
 6. Nothing is left out in favor of a definition that fewer of my features need.
 7. Making a tour never runs or changes my project.
+
+## Other rules
+- Top-level statements that define the same name are one definition. So is a whole `if`, `try` or `with` block that defines names.
+- A statement that only fills in a name of its own file, such as `FEES[3] = 25` or `app.register(views)`, is part of that name's definition.
+- The rest of a file's top-level code, including its loops and its `if __name__ == "__main__"` block, is the definition `__main__`. Imports aren't definitions.
+- Decorators, base classes, defaults and annotations, even quoted ones, count as references. So does assigning a global.
+- A global that no statement defines leads to the functions or top-level code that assign it.
+- A stop also names what it uses from other packages, and what couldn't be traced: an unknown name, a name in a skipped file, or a whole module used as a value.
+- Among definitions that equally many features need, the one nearer a feature's start ranks higher, then the one with more users, then the earlier by file and line.
+- A definition that no chosen feature needs is never a stop.
+- A definition is documented if it has a docstring or a comment directly above it. For a variable, a comment after it or a string below it also counts. Banners, TODOs and comments for tools don't.
+- An absolute import is looked for in the folders above the importing file that aren't packages, nearest first. Unless it's a name of the standard library's, it's then looked for in their src/ folders and in the packages above the file. The project's folder can be imported by its own name.
+- Only `.py` files are read. Hidden files and folders, virtual environments, `__pycache__`, `node_modules` and `site-packages` are passed over, and the project's .gitignore isn't read.
+- Links aren't followed. A `.py` file that's a link, or that the bundled Python can't parse, is reported and skipped.
+- `starts` leaves out variables that neither use nor are used by any definition.
+- In excerpts and names, control characters are shown as U+FFFD, apart from an excerpt's tabs.
