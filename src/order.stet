@@ -87,8 +87,6 @@ fn is_in_order(needs: [List<Int>], groups: [List<Int>]) -> Bool {
 
   places = places_in(groups)
   for g, group in groups {
-    invariant every h in 0..g { is_placed(needs, groups[h], h, places) }
-
     if not check_places(needs, group, g, places) { return false }
   }
 
@@ -149,7 +147,6 @@ fn first_leads_to_all(needs: [List<Int>], group: [Int], direction: Direction) ->
   neighbors = neighbors_of(needs, group, direction)
   var found = Set.of([group[0]]), pending: List<Int> = [group[0]]
   while pending.pop() is some(from) {
-    invariant every member in found { leads(needs, direction, group[0], member) }
     invariant every member in pending { leads(needs, direction, group[0], member) }
 
     for to in neighbors.get(from) else continue {

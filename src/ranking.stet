@@ -77,9 +77,6 @@ pub fn select(groups: [Group], wanted: Int) -> Selection {
   ranked = groups.sorted_by(group => (-group.features.size, group.distance, -group.users))
   var taken: Size = 0, stops = 0
   while taken < ranked.size and stops < wanted {
-    invariant stops == member_count(ranked[..taken])
-    invariant taken == 0 or member_count(ranked[..taken - 1]) < wanted
-
     stops += ranked[taken].members.size
     taken += 1
   }

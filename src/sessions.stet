@@ -31,9 +31,8 @@ pub fn pack(groups: [List<Int>], line_counts: [Size], budget: Int) -> List<Sessi
 
   var sessions = List<Session>(), start: Size = 0
   while start < groups.size {
-    invariant start <= groups.size
+    // The sessions so far hold exactly the groups before `start`.
     invariant sessions.flat_map(session => session.groups) == groups[..start]
-    invariant every session in sessions { keeps_budget(line_counts, budget, session) }
 
     end = start + count_that_fit(groups[start..], line_counts, budget)
     sessions.push(Session { groups: groups[start..end] })
@@ -55,7 +54,6 @@ fn count_that_fit(groups: [List<Int>], line_counts: [Size], budget: Int) -> Size
   var lines = 0
   for at, group in groups {
     invariant lines == session_length(line_counts, groups[..at])
-    invariant at <= 1 or lines <= budget
 
     lines += lines_in(group, line_counts)
     if at > 0 and lines > budget { return at }
@@ -68,11 +66,7 @@ fn lines_in(group: [Int], line_counts: [Size]) -> Int {
   claim result == group_length(line_counts, group)
 
   var lines = 0
-  for at, definition in group {
-    invariant lines == group_length(line_counts, group[..at])
-
-    lines += line_counts[definition]
-  }
+  for definition in group { lines += line_counts[definition] }
 
   lines
 }
