@@ -93,7 +93,7 @@ fn Document.feature_summary(self, index: Int, feature: Feature) -> Text {
   starts = labeled("Starts at", @mentions(feature.starts.filter(start => not omitted.has(start))))
     + labeled("Starts outside the tour at", @mentions(omitted))
   "{code(feature.label)} needs {needed.with_noun("definition", "definitions")}, "
-    + "and the tour has {included}. {starts.join(". ")}."
+    + "and the tour has {included.with_commas()}. {starts.join(". ")}."
 }
 
 fn members_needed(groups: [Group], feature: Int) -> Int {
