@@ -13,6 +13,7 @@ pub type Tour {
   numbers: Map<Int, Size>,
 }
   claim every definition, number in @numbers { stops_in(@sessions).get(number - 1) == definition }
+  claim every stop in stops_in(@sessions) { @numbers.has(stop) }
 
 spec fn groups_in(sessions: [Session]) -> [List<Int>] {
   sessions.flat_map(session => session.groups)
@@ -35,6 +36,7 @@ pub fn plan(needs: [List<Int>], line_counts: [Size], features: [Feature], limits
 
 fn numbered(stops: [Int]) -> Map<Int, Size> {
   claim every definition, number in result { stops.get(number - 1) == definition }
+  claim every stop in stops { result.has(stop) }
 
   var numbers = Map<Int, Size>()
   for at, definition in stops { numbers[definition] = at + 1 }
@@ -42,14 +44,24 @@ fn numbered(stops: [Int]) -> Map<Int, Size> {
 }
 
 // The definitions in reading order.
-pub fn Tour.stops(self) -> List<Int> { @numbers.keys() }
+pub fn Tour.stops(self) -> List<Int> {
+  claim result == stops_in(@sessions)
+
+  @sessions.flat_map(session => session.groups).flat_map(group => group)
+}
 
 // Stops are numbered from 1, across all the sessions.
-pub fn Tour.number_of(self, definition: Int) -> Size? { @numbers.get(definition) }
+pub fn Tour.number_of(self, definition: Int) -> Size? {
+  claim (result is not none) == stops_in(@sessions).has(definition)
+  claim if result is some(number) { stops_in(@sessions).get(number - 1) == definition }
+
+  @numbers.get(definition)
+}
 
 // Returns those of a stop's needs that the tour leaves out.
 pub fn Tour.omitted(self, needs: [Int]) -> List<Int> {
   claim every need in needs { stops_in(@sessions).has(need) or result.has(need) }
+  claim result == needs.filter(need => not stops_in(@sessions).has(need))
 
   needs.filter(need => not @numbers.has(need))
 }
