@@ -64,6 +64,16 @@ pub spec fn is_reading_order(needs: [List<Int>], groups: [List<Int>]) -> Bool {
 pub fn arrange(needs: [List<Int>], ranked: [List<Int>]) -> List<List<Int>> {
   claim is_reading_order(needs, result)
 
+  // No definition is lost or added, and no group is split or joined to another.
+  claim result.size == ranked.size
+  claim every group in ranked {
+    any arranged in result { is_permutation(arranged, group) }
+  }
+
+  claim every arranged in result {
+    any group in ranked { is_permutation(arranged, group) }
+  }
+
   var finished_at = List.filled(needs.size, 0)
 
   // allow(slow-guard): it looks at each start once

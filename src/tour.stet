@@ -15,6 +15,14 @@ pub type Tour {
   claim every definition, number in @numbers { stops_in(@sessions).get(number - 1) == definition }
   claim every stop in stops_in(@sessions) { @numbers.has(stop) }
 
+  // The stops are exactly the members of the chosen groups.
+  claim every stop in stops_in(@sessions) {
+    any group in @selection.chosen { group.members.has(stop) }
+  }
+  claim every group in @selection.chosen {
+    every member in group.members { stops_in(@sessions).has(member) }
+  }
+
 spec fn groups_in(sessions: [Session]) -> [List<Int>] {
   sessions.flat_map(session => session.groups)
 }
