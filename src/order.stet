@@ -3,26 +3,7 @@
 //
 // `needs[user]` lists the definitions that `user` refers to.
 import graph { Graph }
-
-// Nothing in the set refers to anything outside it.
-spec fn is_closed(needs: [List<Int>], set: Set<Int>) -> Bool {
-  every user in 0..needs.size {
-    every need in needs[user] {
-      if set.has(user) { set.has(need) }
-    }
-  }
-}
-
-// Following references from `user` leads to `target`.
-spec fn relies_on(needs: [List<Int>], user: Int, target: Int) -> Bool {
-  every set: Set<Int> {
-    if set.has(user) and is_closed(needs, set) { set.has(target) }
-  }
-}
-
-spec fn refers_to(needs: [List<Int>], user: Int, need: Int) -> Bool {
-  0 <= user < needs.size and needs[user].has(need)
-}
+import ./reliance { is_fully_marked, mark_reached, relies_on }
 
 spec fn has_no_repeats(groups: [List<Int>]) -> Bool {
   every g in 0..groups.size {
@@ -36,11 +17,12 @@ spec fn has_no_repeats(groups: [List<Int>]) -> Bool {
   }
 }
 
+// Nothing relies on a later group, even through definitions that are in no group.
 spec fn never_looks_ahead(needs: [List<Int>], groups: [List<Int>]) -> Bool {
   every later in 0..groups.size {
     every earlier in 0..later {
       every user in groups[earlier] {
-        every need in groups[later] { not refers_to(needs, user, need) }
+        every need in groups[later] { not relies_on(needs, user, need) }
       }
     }
   }
@@ -95,44 +77,30 @@ pub fn arrange(needs: [List<Int>], ranked: [List<Int>]) -> List<List<Int>> {
 fn is_in_order(needs: [List<Int>], groups: [List<Int>]) -> Bool {
   claim if result { has_no_repeats(groups) and never_looks_ahead(needs, groups) }
 
-  places = places_in(groups)
+  // Each group has to be new to all the groups before it.
+  var is_marked = List.filled(needs.size, false)
   for g, group in groups {
-    if not check_places(needs, group, g, places) { return false }
-  }
-
-  true
-}
-
-// `places` agrees that this is group `g`, and has nothing that it needs in a later one.
-spec fn is_placed(needs: [List<Int>], group: [Int], g: Int, places: Map<Int, (Int, Int)>) -> Bool {
-  (every i in 0..group.size {
-    places.get(group[i]) is some(place) and place.0 == g and place.1 == i
-  })
-    and every user in group {
-      0 <= user < needs.size
-        and every need in needs[user] { not places.has(need) or places[need].0 <= g }
+    invariant is_fully_marked(needs, is_marked)
+    invariant every earlier in 0..g {
+      every user in groups[earlier] { 0 <= user < needs.size and is_marked[user] }
     }
-}
 
-fn check_places(needs: [List<Int>], group: [Int], g: Int, places: Map<Int, (Int, Int)>) -> Bool {
-  claim if result { is_placed(needs, group, g, places) }
+    invariant every earlier in 0..g {
+      every user in groups[earlier] {
+        every target in 0..needs.size {
+          if relies_on(needs, user, target) { is_marked[target] }
+        }
+      }
+    }
 
-  for i, user in group {
-    if places.get(user) != (g, i) { return false }
-    if needs[user].any(need => places.has(need) and places[need].0 > g) { return false }
+    invariant has_no_repeats(groups[..g])
+    invariant never_looks_ahead(needs, groups[..g])
+
+    if group.any(member => is_marked[member]) or Set.of(group).size != group.size { return false }
+    mark_reached(needs, edit is_marked, group)
   }
 
   true
-}
-
-// Each definition's group, and its position there.
-fn places_in(groups: [List<Int>]) -> Map<Int, (Int, Int)> {
-  var places = Map<Int, (Int, Int)>()
-  for g, group in groups {
-    for i, member in group { places[member] = (g, i) }
-  }
-
-  places
 }
 
 type Direction = to_needs | to_users

@@ -20,6 +20,10 @@ test "the checks reject a repeat, a look ahead and a group that could be divided
   expect not is_one_cycle(needs, [2, 3])
 }
 
+test "the check rejects a look ahead through a definition that's left out" {
+  expect is_in_order([[1], [2], []], [[2], [0]]) and not is_in_order([[1], [2], []], [[0], [2]])
+}
+
 test "a long chain and a long cycle are arranged" {
   size = 20_000
   chain =
