@@ -5,7 +5,7 @@
 import graph { Graph }
 import ./reliance { is_fully_marked, mark_reached, relies_on }
 
-spec fn has_no_repeats(groups: [List<Int>]) -> Bool {
+pub spec fn has_no_repeats(groups: [List<Int>]) -> Bool {
   every g in 0..groups.size {
     every h in 0..groups.size {
       every i in 0..groups[g].size {
@@ -41,6 +41,39 @@ pub spec fn is_reading_order(needs: [List<Int>], groups: [List<Int>]) -> Bool {
     and every group in groups { is_indivisible(needs, group) }
 }
 
+// It has a definition, all that form a cycle with that one, and nothing else.
+pub spec fn is_whole_cycle(needs: [List<Int>], group: [Int]) -> Bool {
+  group.size > 0 and every member in group {
+    0 <= member < needs.size and every other in 0..needs.size {
+      group.has(other) == (relies_on(needs, member, other) and relies_on(needs, other, member))
+    }
+  }
+}
+
+// Each definition is in one group, by itself or with its cycle.
+spec fn are_all_cycles(needs: [List<Int>], groups: [List<Int>]) -> Bool {
+  has_no_repeats(groups)
+    and (every group in groups { is_whole_cycle(needs, group) })
+    and every definition in 0..needs.size {
+      any group in groups { group.has(definition) }
+    }
+}
+
+// Each group is in ascending order, and so are their first members.
+pub fn whole_cycles(needs: [List<Int>]) -> List<List<Int>> {
+  claim are_all_cycles(needs, result)
+
+  // In a reading order of everything, no cycle can be split: its first part would look ahead.
+  groups =
+    Graph.of_lists(needs).strongly_connected_components().to_lists().map(group => group.sorted())
+  if not keeps_rules(needs, groups) or not has_all(groups, needs.size) {
+    panic("the cycles are wrong")
+  }
+
+  prove are_all_cycles(needs, groups)
+  groups.sorted_by(group => group[0])
+}
+
 // `ranked` holds whole strongly connected components, with the most important first. The order is
 // depth first from each in turn, so that a helper comes shortly before the code that uses it.
 pub fn arrange(needs: [List<Int>], ranked: [List<Int>]) -> List<List<Int>> {
@@ -67,15 +100,59 @@ pub fn arrange(needs: [List<Int>], ranked: [List<Int>]) -> List<List<Int>> {
   groups = ranked
     .map(group => group.sorted_by(member => finished_at[member]))
     .sorted_by(group => finished_at[group[group.size - 1]])
-  if not is_in_order(needs, groups) or not groups.all(group => is_one_cycle(needs, group)) {
-    panic("the reading order breaks its rules")
-  }
+  if not keeps_rules(needs, groups) { panic("the reading order breaks its rules") }
 
   groups
 }
 
+fn keeps_rules(needs: [List<Int>], groups: [List<Int>]) -> Bool {
+  claim if result { is_reading_order(needs, groups) }
+  claim if result {
+    every group in groups {
+      group.size > 0 and every member in group { 0 <= member < needs.size }
+    }
+  }
+
+  is_in_order(needs, groups)
+    and groups.all(group => not group.is_empty() and is_one_cycle(needs, group))
+}
+
+fn has_all(groups: [List<Int>], count: Size) -> Bool {
+  claim if result {
+    every definition in 0..count {
+      any group in groups { group.has(definition) }
+    }
+  }
+
+  var is_found = List.filled(count, false)
+  for group in groups {
+    invariant every d in 0..count {
+      if is_found[d] {
+        any other in groups { other.has(d) }
+      }
+    }
+
+    for member in group {
+      invariant every d in 0..count {
+        if is_found[d] {
+          any other in groups { other.has(d) }
+        }
+      }
+
+      is_found[member] = true
+    }
+  }
+
+  is_found.all(found => found)
+}
+
 fn is_in_order(needs: [List<Int>], groups: [List<Int>]) -> Bool {
   claim if result { has_no_repeats(groups) and never_looks_ahead(needs, groups) }
+  claim if result {
+    every group in groups {
+      every member in group { 0 <= member < needs.size }
+    }
+  }
 
   // Each group has to be new to all the groups before it.
   var is_marked = List.filled(needs.size, false)

@@ -24,6 +24,16 @@ test "the check rejects a look ahead through a definition that's left out" {
   expect is_in_order([[1], [2], []], [[2], [0]]) and not is_in_order([[1], [2], []], [[0], [2]])
 }
 
+test "every definition is in one whole cycle" {
+  expect whole_cycles([[3], [], [0, 1], [2], [4]]) == [[0, 2, 3], [1], [4]]
+  expect whole_cycles([]).is_empty()
+}
+
+test "the checks reject an empty group, and a definition that's in no group" {
+  expect keeps_rules([[]], [[0]]) and not keeps_rules([[]], [[0], []])
+  expect has_all([[2], [0, 1]], 3) and not has_all([[2], [0]], 3)
+}
+
 test "a long chain and a long cycle are arranged" {
   size = 20_000
   chain =

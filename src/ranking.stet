@@ -1,6 +1,8 @@
 // Decides which definitions matter most. They're ranked in groups, so that a cycle is never cut.
 import graph { Graph }
 import ./features { Feature }
+import ./order { has_no_repeats, is_whole_cycle, whole_cycles }
+import ./reliance { is_reached, mark_reached, relies_on }
 
 // One definition, or all that form a cycle together. A feature that needs one needs them all.
 pub data Group {
@@ -10,35 +12,147 @@ pub data Group {
   users: Size,          // the references to it from needed definitions in other groups
 }
 
+// How many features need the definition.
+pub spec fn feature_count(needs: [List<Int>], features: [Feature], definition: Int) -> Int {
+  features.count(feature => is_reached(needs, feature.starts, definition))
+}
+
+// The indexes of those features.
+pub spec fn features_needing(needs: [List<Int>], features: [Feature], definition: Int) -> [Int] {
+  claim result.size == feature_count(needs, features, definition)
+  claim every index, feature in features {
+    result.has(index) == is_reached(needs, feature.starts, definition)
+  }
+
+  claim every index in result { 0 <= index < features.size }
+
+  last = features.last() else return []
+  earlier = features_needing(needs, features[..features.size - 1], definition)
+  if is_reached(needs, last.starts, definition) { earlier + [features.size - 1] } else { earlier }
+}
+
+// It's a whole cycle that some feature needs, and it lists just the features that do.
+pub spec fn is_needed_group(needs: [List<Int>], features: [Feature], group: Group) -> Bool {
+  is_whole_cycle(needs, group.members)
+    and group.features.size > 0
+    and every member in group.members {
+      group.features == features_needing(needs, features, member)
+    }
+}
+
 // Returns the groups that any feature needs, in the order of their first members.
-pub fn needed_groups(needs: Graph, features: [Feature]) -> List<Group> {
-  components = needs.strongly_connected_components()
-  distances = distances_from(needs, features.flat_map(feature => feature.starts))
-  var groups = Map<u32, Group>()
-  for definition in distances.keys().sorted() {
-    distance = distances[definition]
-    empty = Group { members: [], features: [], distance, users: 0 }
-    edit group = groups.get_or_insert(components.labels[definition], empty)
-    group.members.push(definition)
-    group.distance = min(group.distance, distance)
-  }
-
-  for user, _ in distances {
-    for need in needs.successors(user) {
-      label = components.labels[need]
-      if label != components.labels[user] { groups[label].users += 1 }
+pub fn needed_groups(needs: [List<Int>], features: [Feature]) -> List<Group> {
+  claim every group in result { is_needed_group(needs, features, group) }
+  claim every definition in 0..needs.size {
+    if feature_count(needs, features, definition) > 0 {
+      any group in result { group.members.has(definition) }
     }
   }
 
+  claim has_no_repeats(result.map(group => group.members))
+
+  cycles = whole_cycles(needs)
+  needed_by = features_by_cycle(needs, features, cycles)
+  distances = distances_from(Graph.of_lists(needs), features.flat_map(feature => feature.starts))
+  users = users_by_cycle(needs, cycles, distances)
+  var groups = List<Group>()
+  for at, members in cycles {
+    invariant every group in groups { is_needed_group(needs, features, group) }
+    invariant every c in 0..at {
+      if needed_by[c].size > 0 {
+        any group in groups { group.members == cycles[c] }
+      }
+    }
+
+    invariant every group in groups {
+      any c in 0..at { group.members == cycles[c] }
+    }
+
+    invariant has_no_repeats(groups.map(group => group.members))
+
+    if needed_by[at].is_empty() { continue }
+    distance = members.map(member => distances[member]).min() else panic("no cycle is empty")
+    groups.push(Group { members, features: needed_by[at], distance, users: users[at] })
+  }
+
+  groups
+}
+
+fn features_by_cycle(
+  needs: [List<Int>],
+  features: [Feature],
+  cycles: [List<Int>],
+) -> List<List<Int>> {
+  proved require every members in cycles { is_whole_cycle(needs, members) }
+  claim result.size == cycles.size
+  claim every at, members in cycles {
+    every member in members { result[at] == features_needing(needs, features, member) }
+  }
+
+  var needed_by = List.filled(cycles.size, List<Int>())
   for index, feature in features {
-    // allow(slow-guard): it looks at each start once
-    is_needed = needs.reached(feature.starts)
-    for _, edit group in groups {
-      if is_needed[group.members[0]] { group.features.push(index) }
+    invariant needed_by.size == cycles.size
+    invariant every c in 0..cycles.size {
+      needed_by[c] == features_needing(needs, features[..index], cycles[c][0])
+    }
+
+    var is_needed = List.filled(needs.size, false)
+    mark_reached(needs, edit is_needed, feature.starts)
+    for at, members in cycles {
+      invariant needed_by.size == cycles.size
+      invariant every c in 0..at {
+        needed_by[c] == features_needing(needs, features[..index + 1], cycles[c][0])
+      }
+
+      invariant every c in at..cycles.size {
+        needed_by[c] == features_needing(needs, features[..index], cycles[c][0])
+      }
+
+      if is_needed[members[0]] { needed_by[at].push(index) }
     }
   }
 
-  groups.values()
+  prove every at, members in cycles {
+    every member in members { needed_by[at] == features_needing(needs, features, member) }
+  } by {
+    cycle_is_needed_whole(needs, features, members[0], member)
+  }
+
+  needed_by
+}
+
+proof fn cycle_is_needed_whole(needs: [List<Int>], features: [Feature], a: Int, b: Int) {
+  require relies_on(needs, a, b), relies_on(needs, b, a)
+  claim features_needing(needs, features, a) == features_needing(needs, features, b)
+
+  prove every f in features {
+    is_reached(needs, f.starts, a) == is_reached(needs, f.starts, b)
+  }
+
+  if features.size > 0 {
+    cycle_is_needed_whole(needs, features[..features.size - 1], a, b)
+  }
+}
+
+// For each cycle, the references to it from the needed definitions outside it.
+fn users_by_cycle(
+  needs: [List<Int>],
+  cycles: [List<Int>],
+  distances: Map<Int, Size>,
+) -> List<Size> {
+  var cycle_of = List.filled(needs.size, 0)
+  for at, members in cycles {
+    for member in members { cycle_of[member] = at }
+  }
+
+  var counts = List.filled(cycles.size, Size(0))
+  for user, _ in distances {
+    for need in needs[user] {
+      if cycle_of[need] != cycle_of[user] { counts[cycle_of[need]] += 1 }
+    }
+  }
+
+  counts
 }
 
 // It has only the definitions that the starts lead to.

@@ -1,7 +1,7 @@
 // Each feature has one start. Returns the members of the chosen groups.
 fn chosen(needs: [List<Int>], starts: [Int], wanted: Size) -> List<List<Int>> {
   features = starts.map(start => Feature { label: "", starts: [start] })
-  select(needed_groups(Graph.of_lists(needs), features), wanted).chosen.map(group => group.members)
+  select(needed_groups(needs, features), wanted).chosen.map(group => group.members)
 }
 
 test "what more features need comes first, and what none needs is never chosen" {
@@ -16,7 +16,7 @@ test "a tie goes to the nearest, and then to the most used" {
 
 test "a feature counts once, however many ways it needs something" {
   features = [Feature { label: "", starts: [0, 1] }, Feature { label: "", starts: [1] }]
-  groups = needed_groups(Graph.of_lists([[2], [2], []]), features)
+  groups = needed_groups([[2], [2], []], features)
   expect groups.map(group => group.features) == [[0], [0, 1], [0, 1]]
 }
 

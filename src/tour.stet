@@ -1,5 +1,4 @@
 // Plans a tour from the map of references alone. Definitions are just indexes here.
-import graph { Graph }
 import ./features { Feature }
 import ./order { arrange, is_reading_order }
 import ./ranking { Selection, needed_groups, select }
@@ -36,7 +35,7 @@ pub fn plan(needs: [List<Int>], line_counts: [Size], features: [Feature], limits
     keeps_budget(line_counts, limits.session_lines, session)
   }
 
-  selection = select(needed_groups(Graph.of_lists(needs), features), limits.stops)
+  selection = select(needed_groups(needs, features), limits.stops)
   groups = arrange(needs, selection.chosen.map(group => group.members))
   sessions = pack(groups, line_counts, limits.session_lines)
   Tour { sessions, selection, numbers: numbered(groups.flat_map(group => group)) }
