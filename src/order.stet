@@ -29,7 +29,7 @@ spec fn never_looks_ahead(needs: [List<Int>], groups: [List<Int>]) -> Bool {
 }
 
 // It's one definition, or several that all rely on each other.
-spec fn is_indivisible(needs: [List<Int>], group: [Int]) -> Bool {
+pub spec fn is_indivisible(needs: [List<Int>], group: [Int]) -> Bool {
   every user in group {
     every target in group { relies_on(needs, user, target) }
   }
@@ -74,20 +74,23 @@ pub fn whole_cycles(needs: [List<Int>]) -> List<List<Int>> {
   groups.sorted_by(group => group[0])
 }
 
+// No definition is lost or added, and no group is split or joined to another.
+pub spec fn has_same_groups(these: [List<Int>], those: [List<Int>]) -> Bool {
+  these.size == those.size
+    and these.sum(group => group.size) == those.sum(group => group.size)
+    and (every this in these {
+      any that in those { is_permutation(this, that) }
+    })
+    and every that in those {
+      any this in these { is_permutation(this, that) }
+    }
+}
+
 // `ranked` holds whole strongly connected components, with the most important first. The order is
 // depth first from each in turn, so that a helper comes shortly before the code that uses it.
 pub fn arrange(needs: [List<Int>], ranked: [List<Int>]) -> List<List<Int>> {
   claim is_reading_order(needs, result)
-
-  // No definition is lost or added, and no group is split or joined to another.
-  claim result.size == ranked.size
-  claim every group in ranked {
-    any arranged in result { is_permutation(arranged, group) }
-  }
-
-  claim every arranged in result {
-    any group in ranked { is_permutation(arranged, group) }
-  }
+  claim has_same_groups(result, ranked)
 
   var finished_at = List.filled(needs.size, 0)
 

@@ -1,4 +1,6 @@
 // Decides which definitions matter most. They're ranked in groups, so that a cycle is never cut.
+part proofs/ranking
+
 import graph { Graph }
 import ./features { Feature }
 import ./order { has_no_repeats, is_whole_cycle, whole_cycles }
@@ -121,19 +123,6 @@ fn features_by_cycle(
   needed_by
 }
 
-proof fn cycle_is_needed_whole(needs: [List<Int>], features: [Feature], a: Int, b: Int) {
-  require relies_on(needs, a, b), relies_on(needs, b, a)
-  claim features_needing(needs, features, a) == features_needing(needs, features, b)
-
-  prove every f in features {
-    is_reached(needs, f.starts, a) == is_reached(needs, f.starts, b)
-  }
-
-  if features.size > 0 {
-    cycle_is_needed_whole(needs, features[..features.size - 1], a, b)
-  }
-}
-
 // For each cycle, the references to it from the needed definitions outside it.
 fn users_by_cycle(
   needs: [List<Int>],
@@ -172,7 +161,44 @@ fn distances_from(needs: Graph, starts: [Int]) -> Map<Int, Size> {
 // Both lists begin with their most important group.
 pub data Selection { chosen: List<Group>, left_out: List<Group> }
 
-spec fn member_count(groups: [Group]) -> Int { groups.sum(group => group.members.size) }
+pub spec fn member_count(groups: [Group]) -> Int { groups.sum(group => group.members.size) }
+
+pub spec fn has_member(groups: [Group], definition: Int) -> Bool {
+  any group in groups { group.members.has(definition) }
+}
+
+// Each definition that a feature needs is either chosen or left out, and no other is either.
+pub spec fn divides_needed(needs: [List<Int>], features: [Feature], selection: Selection) -> Bool {
+  (every group in selection.chosen { is_needed_group(needs, features, group) })
+    and (every group in selection.left_out { is_needed_group(needs, features, group) })
+    and every definition in 0..needs.size {
+      has_member(selection.left_out, definition)
+        == (feature_count(needs, features, definition) > 0
+          and not has_member(selection.chosen, definition))
+    }
+}
+
+// Chooses `wanted` definitions, or a few more so as not to cut a cycle.
+pub fn most_needed(needs: [List<Int>], features: [Feature], wanted: Int) -> Selection {
+  claim divides_needed(needs, features, result)
+  claim every kept in 0..needs.size {
+    every other in 0..needs.size {
+      if has_member(result.chosen, kept) and not has_member(result.chosen, other) {
+        feature_count(needs, features, other) <= feature_count(needs, features, kept)
+      }
+    }
+  }
+
+  claim result.left_out.is_empty() or member_count(result.chosen) >= wanted
+  claim result.chosen.is_empty()
+    or member_count(result.chosen) - result.chosen[result.chosen.size - 1].members.size < wanted
+
+  groups = needed_groups(needs, features)
+  selection = select(groups, wanted)
+  proof counts_are_true(needs, features, groups)
+  proof splitting_keeps_members(groups, selection.chosen, selection.left_out)
+  selection
+}
 
 // Takes the most important groups until they hold `wanted` definitions.
 pub fn select(groups: [Group], wanted: Int) -> Selection {

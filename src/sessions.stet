@@ -17,17 +17,20 @@ pub spec fn keeps_budget(line_counts: [Size], budget: Int, session: Session) -> 
     or (session.groups.size > 1 and session_length(line_counts, session.groups) <= budget)
 }
 
+// A session ends only when the next group wouldn't fit.
+pub spec fn are_full(line_counts: [Size], budget: Int, sessions: [Session]) -> Bool {
+  every at in 1..sessions.size {
+    sessions[at].groups.first() is some(next)
+      and session_length(line_counts, sessions[at - 1].groups) + group_length(line_counts, next)
+        > budget
+  }
+}
+
 pub fn pack(groups: [List<Int>], line_counts: [Size], budget: Int) -> List<Session> {
   // No group is lost, repeated, moved or split.
   claim result.flat_map(session => session.groups) == groups
   claim every session in result { keeps_budget(line_counts, budget, session) }
-
-  // A session ends only when the next group wouldn't fit.
-  claim every at in 1..result.size {
-    session_length(line_counts, result[at - 1].groups)
-        + group_length(line_counts, result[at].groups[0])
-      > budget
-  }
+  claim are_full(line_counts, budget, result)
 
   var sessions = List<Session>(), start: Size = 0
   while start < groups.size {

@@ -1,8 +1,13 @@
 // Plans a tour from the map of references alone. Definitions are just indexes here.
+part proofs/tour
+
 import ./features { Feature }
-import ./order { arrange, is_reading_order }
-import ./ranking { Selection, needed_groups, select }
-import ./sessions { Session, keeps_budget, pack }
+import ./order { arrange, has_same_groups, is_indivisible, is_reading_order, is_whole_cycle }
+import ./ranking {
+  Group, Selection, divides_needed, feature_count, has_member, member_count, most_needed,
+}
+import ./reliance { relies_on }
+import ./sessions { Session, are_full, keeps_budget, pack }
 
 pub data Limits { stops: Int, session_lines: Int }
 
@@ -28,15 +33,64 @@ spec fn groups_in(sessions: [Session]) -> [List<Int>] {
 
 spec fn stops_in(sessions: [Session]) -> [Int] { groups_in(sessions).flat_map(group => group) }
 
-// `needs` and `line_counts` have an item for each definition.
+// `needs` and `line_counts` have an item for each definition. The rules are those in NOTES.md.
 pub fn plan(needs: [List<Int>], line_counts: [Size], features: [Feature], limits: Limits) -> Tour {
   claim is_reading_order(needs, groups_in(result.sessions))
+
+  spec stops = stops_in(result.sessions)
+
+  // Rule 1: no definition appears twice.
+  claim stops.all_distinct(stop => stop)
+
+  // Rule 2: a stop relies on a later one only if they form a cycle.
+  claim every later in 0..stops.size {
+    every earlier in 0..later {
+      if relies_on(needs, stops[earlier], stops[later]) {
+        relies_on(needs, stops[later], stops[earlier])
+      }
+    }
+  }
+
+  // Rule 3: each group is a whole cycle, so a session has all of one or none of it.
+  claim every session in result.sessions {
+    every group in session.groups { is_whole_cycle(needs, group) }
+  }
+
+  // Rule 4: only a session of one group is over the budget. None ends while it has room for more.
   claim every session in result.sessions {
     keeps_budget(line_counts, limits.session_lines, session)
   }
 
-  selection = select(needed_groups(needs, features), limits.stops)
+  claim are_full(line_counts, limits.session_lines, result.sessions)
+
+  // Rule 6: nothing is left out in favor of a definition that fewer features need.
+  claim every stop in stops {
+    every other in 0..needs.size {
+      stops.has(other)
+        or feature_count(needs, features, other) <= feature_count(needs, features, stop)
+    }
+  }
+
+  // Every stop is needed, and there are as many as were asked for, if the features need that many.
+  claim every stop in stops {
+    0 <= stop < needs.size and feature_count(needs, features, stop) > 0
+  }
+
+  claim stops.size >= limits.stops or every other in 0..needs.size {
+    stops.has(other) or feature_count(needs, features, other) == 0
+  }
+
+  // Only a cycle takes it past that number.
+  claim stops.size == 0
+    or any group in groups_in(result.sessions) { stops.size - group.size < limits.stops }
+
+  // The selection says truly which features need each stop, and what else they need.
+  claim divides_needed(needs, features, result.selection)
+
+  selection = most_needed(needs, features, limits.stops)
   groups = arrange(needs, selection.chosen.map(group => group.members))
+  proof stops_are_the_chosen(needs, selection.chosen, groups)
+  proof reads_in_order(needs, groups)
   sessions = pack(groups, line_counts, limits.session_lines)
   Tour { sessions, selection, numbers: numbered(groups.flat_map(group => group)) }
 }
@@ -65,7 +119,7 @@ pub fn Tour.number_of(self, definition: Int) -> Size? {
   @numbers.get(definition)
 }
 
-// Returns those of a stop's needs that the tour leaves out.
+// Rule 5: returns those of a stop's needs that the tour leaves out.
 pub fn Tour.omitted(self, needs: [Int]) -> List<Int> {
   claim every need in needs { stops_in(@sessions).has(need) or result.has(need) }
   claim result == needs.filter(need => not stops_in(@sessions).has(need))
