@@ -58,3 +58,58 @@ test "a plan keeps every rule" (
     }
   }
 }
+
+// The fewest references from any start to each definition, or `size` if none leads to it.
+fn distances(references: [(Index, Index)], starts: [Index]) -> List<Int> {
+  var fewest = List.filled_by(size, d => if starts.any(start => start == d) { 0 } else { size })
+  for _ in 0..size {
+    for (user, need) in references { fewest[need] = min(fewest[need], fewest[user] + 1) }
+  }
+
+  fewest
+}
+
+// The claims leave ties open, so only this test holds them to NOTES.md.
+test "groups rank by features, then nearness, then users, then position" (
+  references: List<(Index, Index)>,
+  starts: List<List<Index>>,
+  wanted: Small,
+) {
+  var needs = List.filled(size, List<Int>())
+  for (user, need) in references { needs[user].push(need) }
+  features = starts.map(each => Feature { label: "", starts: each.map(start => Int(start)) })
+  limits = Limits { stops: wanted, session_lines: 1 }
+  selection = plan(needs, List.filled(size, Size(1)), features, limits).selection
+
+  leads = closure(references)
+  fewest = distances(references, starts.flat_map(each => each))
+  needed = List.filled_by(size, d => d).filter(d => fewest[d] < size)
+  cycles = Set.of(needed.map(a => needed.filter(b => leads[a][b] and leads[b][a]))).keys()
+  ranked = cycles.sorted_by(cycle => {
+    score = starts.count(each => each.any(start => leads[start][cycle[0]]))
+    users = references.count(((user, need)) => {
+      needed.has(user) and not cycle.has(user) and cycle.has(need)
+    })
+
+    (-score, cycle.map(member => fewest[member]).sorted()[0], -users, cycle[0])
+  })
+
+  expect (selection.chosen + selection.left_out).map(group => group.members) == ranked
+}
+
+// The claims only cover the plans that pass their checks, so a check mustn't refuse a good one.
+test "every project of four definitions has a plan" {
+  features = List.filled_by(4, start => Feature { label: "", starts: [start] })
+  for bits in 0..(1 << 12) {
+    needs = List.filled_by(4, user => {
+      [1, 2, 3]
+        .filter(step => ((bits >> (user * 3 + step - 1)) & 1) == 1)
+        .map(step => (user + step) % 4)
+    })
+
+    for wanted in [2, 4] {
+      limits = Limits { stops: wanted, session_lines: 2 }
+      expect plan(needs, [1, 1, 1, 1], features, limits).stops().size >= wanted
+    }
+  }
+}

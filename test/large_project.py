@@ -46,6 +46,10 @@ def numbers(pattern, text):
     return [int(number) for number in re.findall(pattern, text, re.M)]
 
 
+def listed(label, entry):
+    return numbers(r"`f(\d+)`", "".join(re.findall(rf"^- {label}: .*", entry, re.M)))
+
+
 def check(starts, wanted):
     options = ["--stops", str(wanted), "--lines", str(BUDGET)]
     command = [os.environ["PROGRAM"], "tour", "project", *(f"f{d}" for d in starts), *options]
@@ -64,13 +68,31 @@ def check(starts, wanted):
     assert set(numbers(r"^- `\S+:f(\d+)` \(line", text)) == left_out
     assert [stops[n - 1] for n in numbers(r"^- \*\*Stop (\d+)", text)] == [d for d in stops if d not in documented]
 
+    users = {stop: [] for stop in stops}
+    for stop in stops:
+        for need in needs[stop] & position.keys():
+            users[need].append(stop)
+    assert numbers(r"^### (\d+)", text) == list(range(1, len(stops) + 1))
+    assert all(stops[int(number) - 1] == int(d) for d, number in re.findall(r"`f(\d+)` \(stop (\d+)\)", text))
+    assert re.findall(r"needs ([\d,]+) definitions?, and the tour has ([\d,]+)", text) == [
+        (f"{len(reach):,}", f"{len(reach & position.keys()):,}") for reach in reaches
+    ]
+
     for session in (section for section in sections if section.startswith("Session")):
         members = numbers(r"^### \d+\. `f(\d+)`", session)
-        if sum(len(source_of(d)) for d in members) > BUDGET:
+        length = sum(len(source_of(d)) for d in members)
+        assert f"({length:,} line" in session.split("\n")[0]
+        assert ("over the budget" in session) == (length > BUDGET)
+        if length > BUDGET:
             assert all(set(members) <= reached_from(d) for d in members), "a long session could be divided"
         for stop, entry in zip(members, session.split("\n### ")[1:], strict=True):
             assert "```python\n" + "\n".join(source_of(stop)) + "\n```" in entry
             assert set(numbers(r":f(\d+)` \(line", entry)) == needs[stop] - position.keys()
+            included = sorted(needs[stop] & position.keys(), key=position.get)
+            assert listed("Builds on", entry) == [d for d in included if position[d] < position[stop]]
+            assert listed("Looks ahead to", entry) == [d for d in included if position[d] > position[stop]]
+            assert listed("Used by", entry) == users[stop]
+            assert listed("Needed by", entry) == [start for start, reach in zip(starts, reaches) if stop in reach]
             for need in needs[stop]:
                 if position.get(need, -1) > position[stop]:
                     assert need in members and stop in reached_from(need), "a stop precedes what it needs"
