@@ -69,26 +69,40 @@ fn Namespace.is_exported(self, name: Str) -> Bool {
 
 type Linker { layout: Layout, namespaces: Map<Text, Namespace> }
 
-// What has been found for one definition so far.
+// What has been found for one reference so far.
 type Trace {
-  needs: Set<Int> = Set(),
-  outside: Set<Text> = Set(),
-  untraced: Set<Text> = Set(),
+  needs: List<Int> = [],
+  outside: List<Text> = [],
+  untraced: List<Text> = [],
+  circles: List<Text> = [],  // names whose lookups led back to them
 
   // The lookups that have begun, by file and dotted name, since imports may go in circles.
   is_finished: Map<(Text, Text), Bool> = Map(),
 }
 
+// A circle does no harm if the reference led somewhere else too.
+fn Trace.dead_ends(self) -> [Text] {
+  if @needs.is_empty() and @outside.is_empty() and @untraced.is_empty() {
+    @circles
+  } else {
+    @untraced
+  }
+}
+
 fn Linker.links_of(self, index: Int, definition: Definition) -> Links {
-  var trace = Trace {}
+  var needs = Set<Int>(), outside = Set<Text>(), untraced = Set<Text>()
   for reference in definition.references {
+    var trace = Trace {}
     @follow_reference(edit trace, definition.file, reference)
+    needs.extend(trace.needs)
+    outside.extend(trace.outside)
+    untraced.extend(trace.dead_ends())
   }
 
   Links {
-    needs: trace.needs.keys().filter(need => need != index),
-    outside: trace.outside.keys().sorted(),
-    untraced: trace.untraced.keys().sorted(),
+    needs: needs.keys().filter(need => need != index),
+    outside: outside.keys().sorted(),
+    untraced: untraced.keys().sorted(),
   }
 }
 
@@ -97,21 +111,31 @@ fn Linker.follow_reference(self, edit trace: Trace, file: Str, reference: Refere
     return @follow_import(edit trace, file, source, reference.attributes)
   }
 
-  is_found = @follow_global(edit trace, file, reference.name, reference.attributes)
-  if not is_found and reference.origin is :global { trace.untraced.add(reference.name) }
+  lookup = @follow_global(edit trace, file, reference.name, reference.attributes)
+  if lookup is :missing and reference.origin is :global { trace.untraced.push(reference.name) }
 }
 
-// Returns false if the file has no such global, or if looking it up has led back to it.
-fn Linker.follow_global(self, edit trace: Trace, file: Str, name: Str, attributes: [Text]) -> Bool {
+type Lookup = found | missing | circular
+
+fn Linker.follow_global(
+  self,
+  edit trace: Trace,
+  file: Str,
+  name: Str,
+  attributes: [Text],
+) -> Lookup {
   var searched = Set<Text>()
-  home = @file_that_binds(file, name, edit searched) else return false
+  home = @file_that_binds(file, name, edit searched) else return :missing
   key = (home, ([Text(name)] + attributes).join("."))
-  if trace.is_finished.get(key) is some(is_finished) { return is_finished }
+  if trace.is_finished.get(key) is some(is_finished) {
+    return if is_finished { :found } else { :circular }
+  }
+
   trace.is_finished[key] = false
 
   // A name may be both defined and imported, as when one is a fallback for the other.
   namespace = @namespaces[home]
-  if namespace.defined.get(name) is some(index) { trace.needs.add(index) }
+  if namespace.defined.get(name) is some(index) { trace.needs.push(index) }
   if namespace.imports.get(name) is some(sources) {
     for source in sources { @follow_import(edit trace, home, source, attributes) }
   } else if not namespace.defined.has(name) {
@@ -119,7 +143,7 @@ fn Linker.follow_global(self, edit trace: Trace, file: Str, name: Str, attribute
   }
 
   trace.is_finished[key] = true
-  true
+  :found
 }
 
 // This file, or else the one that its star imports get the name from. A later import wins.
@@ -142,7 +166,7 @@ fn Linker.follow_import(self, edit trace: Trace, file: Str, source: Import, attr
   if @layout.locate(file, source) is some(module) {
     @follow_in_module(edit trace, module, path)
   } else {
-    trace.outside.add(".".repeat(source.level) + (source.module + path).join("."))
+    trace.outside.push(".".repeat(source.level) + (source.module + path).join("."))
   }
 }
 
@@ -151,14 +175,22 @@ fn Linker.follow_in_module(self, edit trace: Trace, module: Str, path: [Text]) {
   file = @layout.file_of(module)
   place = file else if module.is_empty() { "." } else { module }
   name = path.first() else {
-    trace.untraced.add(place)
+    trace.untraced.push(place)
     return
   }
 
-  if file is some(found) and @follow_global(edit trace, found, name, path[1..]) { return }
+  lookup: Lookup = if file is some(home) {
+    @follow_global(edit trace, home, name, path[1..])
+  } else {
+    :missing
+  }
+
+  if lookup is :found { return }
   if @layout.submodule(module, name) is some(inner) {
     @follow_in_module(edit trace, inner, path[1..])
+  } else if lookup is :circular {
+    trace.circles.push("{place}:{name}")
   } else {
-    trace.untraced.add("{place}:{name}")
+    trace.untraced.push("{place}:{name}")
   }
 }

@@ -69,3 +69,8 @@ test "imports that go in circles end" {
     == ["?main.py:X"]
   expect relied_on("from a import *\ndef f(): X", [("a.py", "from main import *")]) == ["?X"]
 }
+
+test "a name that comes back by a circle of imports is still traced" {
+  expect relied_on("X = 1\nfrom a import X\ndef f(): X", [("a.py", "from main import *")])
+    == ["main.py:X"]
+}

@@ -1,0 +1,224 @@
+#!/usr/bin/env python3
+"""Generates projects, runs them, and checks that a tour has each reference that Python really followed.
+
+In a project, `made` stamps a value with the line that defines it, and `see` notes which line used it.
+No global has two meanings, so the tour must have just those references.
+"""
+import builtins
+import importlib
+import os
+import random
+import sys
+import traceback
+from pathlib import Path
+
+sys.dont_write_bytecode = True
+import tours
+
+PROJECTS = int(os.environ.get("PROJECTS", 300))
+FOLDER = Path("project").resolve()
+
+# Each is an import, and how it makes the name usable. A module is written whole, or as parent and leaf.
+IMPORTS = [
+    ("from {module} import {name}", "{name}"),
+    ("from {module} import {name} as {alias}", "{alias}"),
+    ("from {module} import *", "{name}"),
+    ("from {parent} import {leaf}", "{leaf}.{name}"),
+    ("from {parent} import {leaf} as {alias}", "{alias}.{name}"),
+    ("import {absolute}", "{absolute}.{name}"),
+    ("import {absolute} as {alias}", "{alias}.{name}"),
+]
+
+# Each defines `new`, and evaluates `use`. `root` is the first name in that.
+DEFINITIONS = [
+    "{new} = made(see({use}))",
+    "{new}: object = made([see({use}) for _ in [0]])",
+    "{new}, _{new} = made(), (lambda: see({use}))()",
+    "{new} = made([{root} for {root} in [see({use})]])",
+    "{new} = made(f'{{see({use})}}')",
+    "@made\ndef {new}():\n    see({use})",
+    "@made\ndef {new}({root}=see({use})):\n    see({root})",
+    "@made\ndef {new}() -> see({use}):\n    {root} = 0",
+    "@made\ndef {new}():\n    def inner():\n        see({use})\n    inner()",
+    "@made\ndef {new}({root}=0):\n    def inner():\n        global {root}\n        see({use})\n    inner()",
+    "@made\ndef {new}():\n    [{root} for {root} in [0]], (lambda {root}: {root})(0)\n    see({use})",
+    "@made\nclass {new}:\n    field = see({use})",
+    "@made\nclass {new}:\n    {root} = see({use}) and 0",
+    "@made\nclass {new}:\n    {root} = 0\n    def __init__(self):\n        see({use})",
+    "@made\nclass {new}:\n    {root} = 0\n    field = [see({use}) for _ in [0]]",
+    "@made\nclass {new}(see({use}) and object):\n    pass",
+    "{new} = made()\n{new}.field = see({use})",
+    "for _ in [0]:\n    see({use})",
+]
+
+# These have the import inside them.
+WITH_IMPORTS = [
+    "@made\ndef {new}():\n    {statement}\n    see({use})",
+    "@made\ndef {new}():\n    if 1 > 0:\n        {statement}\n    (lambda: see({use}))()",
+    "@made\nclass {new}:\n    {statement}\n    see({use})",
+    "@made\nclass {new}:\n    def __init__(self):\n        {statement}\n        see({use})",
+]
+
+# These only seem to use the global `root`.
+DECOYS = [
+    "@made\ndef {new}({root}=0):\n    (lambda: see({root}))()",
+    "@made\ndef {new}():\n    for {root} in [0]:\n        see({root})",
+    "@made\ndef {new}():\n    match 0:\n        case {root}:\n            see({root})",
+    "@made\nclass {new}:\n    {root} = 0\n    see({root})",
+    "{new} = made((lambda: ({root} := 0) + see({root}))())",
+]
+
+
+class Project:
+    def __init__(self, number):
+        self.rng, self.count = random.Random(number), 0
+        top = f"p{number}"
+
+        # Most imports are from a module that's earlier here. `loose` has no __init__.py.
+        self.packages = [f"{top}.sub", top]
+        self.modules = [f"{top}.a", f"{top}.sub.b", f"{top}.loose.c", *self.packages, f"{top}.d", f"{top}_app"]
+        self.statements = {module: [] for module in self.modules}
+        self.names = {module: [] for module in self.modules}
+        for module in self.modules:
+            self.add(module, f"{self.new_name(module)} = made()")
+        for module in self.modules:
+            for _ in range(6):
+                self.add_use(module)
+            self.add_exports(module)
+
+    def new_name(self, module=None):
+        self.count += 1
+        name = f"N{self.count}"
+        if module:
+            self.names[module].append(name)
+        return name
+
+    def add(self, module, statement):
+        self.statements[module].append(statement)
+
+    def spelled(self, module, importer):
+        """Returns the module's name, which is often relative."""
+        package = importer.split(".")[: None if importer in self.packages else -1]
+        parts = module.split(".")
+        shared = len(os.path.commonprefix([package, parts]))
+        if shared == 0 or self.rng.random() < 0.4:
+            return module
+        return "." * (len(package) - shared + 1) + ".".join(parts[shared:])
+
+    def add_use(self, module):
+        rng = self.rng
+        earlier = self.modules[: self.modules.index(module) + 1]
+        source = rng.choice(earlier if rng.random() < 0.9 else self.modules)
+        name = rng.choice(self.names[source])
+        parent, _, leaf = source.rpartition(".")
+        statement, use = ("", name) if source == module else rng.choice(IMPORTS if parent else IMPORTS[:3])
+        words = dict(name=name, alias=self.new_name(), absolute=source, leaf=leaf)
+        words.update(module=self.spelled(source, module), parent=self.spelled(parent, module))
+        statement, use = statement.format(**words), use.format(**words)
+
+        forms = DEFINITIONS + DECOYS
+        form = rng.choice(forms + WITH_IMPORTS * (statement != "" and "*" not in statement))
+        if statement and "{statement}" not in form:
+            self.add(module, statement)
+            self.names[module] += [use] * ("." not in use)
+        new = self.new_name(module if "{new}" in form else None)
+        self.add(module, form.format(new=new, use=use, root=use.split(".")[0], statement=statement))
+
+    def add_exports(self, module):
+        if self.rng.random() < 0.3:
+            names = [name for name in dict.fromkeys(self.names[module]) if self.rng.random() < 0.7]
+            self.statements[module].insert(0, f"__all__ = {names}")
+
+    def file_of(self, module):
+        return module.replace(".", "/") + ("/__init__.py" if module in self.packages else ".py")
+
+    def texts(self):
+        return {self.file_of(module): "".join(f"{text}\n" for text in texts) for module, texts in self.statements.items()}
+
+    def run(self):
+        """Drops the statements that fail until none does, and returns the (use, definition) places of that run."""
+        written = {}
+        while True:
+            for file, text in self.texts().items() - written.items():
+                (FOLDER / file).parent.mkdir(parents=True, exist_ok=True)
+                (FOLDER / file).write_text(text)
+                written[file] = text
+            importlib.invalidate_caches()
+            try:
+                return run_modules(self.modules)
+            except (NameError, ImportError, AttributeError, TypeError) as error:
+                frames = [frame for frame, _ in traceback.walk_tb(error.__traceback__)]
+                lines = [line for _, line in traceback.walk_tb(error.__traceback__)]
+                at = max(at for at, frame in enumerate(frames) if frame.f_globals["__name__"] in self.modules)
+                self.drop(frames[at].f_globals["__name__"], lines[at])
+
+    def drop(self, module, line):
+        for at, text in enumerate(self.statements[module]):
+            line -= text.count("\n") + 1
+            if line <= 0:
+                return self.statements[module].pop(at)
+
+
+seen, callables = set(), []
+
+
+def caller():
+    frame = sys._getframe(2)
+    return str(Path(frame.f_code.co_filename).relative_to(FOLDER)), frame.f_lineno
+
+
+class Value:
+    pass
+
+
+def made(what=None):
+    value = what if getattr(what, "__qualname__", None) and not hasattr(what, "place") else Value()
+    value.place = caller()
+    if callable(value):
+        callables.append(value)
+    return value
+
+
+def see(value):
+    if hasattr(value, "place"):
+        seen.add((caller(), value.place))
+    return value
+
+
+def run_modules(modules):
+    seen.clear()
+    callables.clear()
+    for name in [name for name in sys.modules if name.split(".")[0] in modules]:
+        del sys.modules[name]
+    for module in reversed(modules):
+        importlib.import_module(module)
+    for function in callables:
+        function()
+    return set(seen)
+
+
+builtins.made, builtins.see = made, see
+FOLDER.mkdir()
+sys.path.insert(0, str(FOLDER))
+projects = [Project(number) for number in range(PROJECTS)]
+followed = set().union(*(project.run() for project in projects))
+texts = {file: text for project in projects for file, text in project.texts().items()}
+
+stops = tours.whole_tour(FOLDER, texts)
+showing = tours.by_line(stops)
+problems, used = [], set()
+for use, definition in sorted(followed):
+    [user], [need] = showing[use], showing[definition]
+    used.add((user, need))
+    if need is not user and need not in user.needs:
+        problems.append(f"{use[0]}:{use[1]} uses {need}, but the tour has only {user.needs} and {user.untraced}")
+for stop in stops:
+    extra = [need for need in stop.needs if (stop, need) not in used] + stop.outside
+    extra += [name for name in stop.untraced if name not in ("made", "see")]
+    if extra:
+        problems.append(f"{stop} doesn't use {extra}")
+
+across = sum(use[0] != definition[0] for use, definition in followed)
+print(*problems, f"{across} references across files", sep="\n")
+assert not problems, f"{len(problems)} differences"
+assert across > 10 * PROJECTS, "it compared too little"
