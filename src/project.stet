@@ -52,7 +52,7 @@ fn Namespace.new(source: Source, definitions: [Definition], first_index: Size) -
   }
 
   var imports = Map<Text, List<Import>>(), star_imports = List<Import>()
-  for (name, from) in source.imports {
+  for (name, from) in source.imports + source.statements.flat_map(statement => statement.imports) {
     if name == "*" { star_imports.push(from) } else { imports.get_or_insert(name, []).push(from) }
   }
 
@@ -135,11 +135,14 @@ fn Linker.follow_global(
 
   // A name may be both defined and imported, as when one is a fallback for the other.
   namespace = @namespaces[home]
-  if namespace.defined.get(name) is some(index) { trace.needs.push(index) }
+  if namespace.defined.get(name) is some(index) {
+    trace.needs.push(index)
+  } else if namespace.set_by.get(name) is some(setters) {
+    trace.needs.extend(setters)
+  }
+
   if namespace.imports.get(name) is some(sources) {
     for source in sources { @follow_import(edit trace, home, source, attributes) }
-  } else if not namespace.defined.has(name) {
-    trace.needs.extend(namespace.set_by[name])
   }
 
   trace.is_finished[key] = true

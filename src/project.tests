@@ -74,3 +74,32 @@ test "a name that comes back by a circle of imports is still traced" {
   expect relied_on("X = 1\nfrom a import X\ndef f(): X", [("a.py", "from main import *")])
     == ["main.py:X"]
 }
+
+test "adding to an imported name relies on it" {
+  expect relied_on("from a import f\nf += [2]", [("a.py", "f = [1]")]) == ["a.py:f"]
+}
+
+test "a class relies on a global that it may not have hidden yet" {
+  body = each(
+    "fee += 1",
+    "if DEBUG: fee = 0\n  total = fee",
+    "for _ in (): fee = fee",
+    "fee = 0\n  del fee\n  total = fee",
+    "total = fee\n  def fee(self): pass",
+  )
+  expect relied_on("fee = 1\nclass f:\n  {body}").has("main.py:fee")
+  expect relied_on("fee = 1\ndef f(fee):\n class A:\n  {body}").has("main.py:fee")
+}
+
+test "a class's own loop variable isn't untraced" {
+  expect relied_on("class f:\n  for fee in (): print(fee)").is_empty()
+}
+
+test "a global that a function imports leads to that function, and to what it imports" {
+  main = each(
+    "def load():\n  global X\n  from a import X\ndef f(): X",
+    "def load():\n  global a\n  import a\ndef f(): a.X",
+    "from a import X\ndef load():\n  global X\n  X = 2\ndef f(): X",
+  )
+  expect relied_on(main, [("a.py", "X = 1")]) == ["main.py:load", "a.py:X"]
+}

@@ -67,8 +67,8 @@ def describe(node, following, lines, previous_end, tables):
     if kind == Kind.variable and is_string(following) and following.lineno == last + 1:
         is_documented, last = True, following.end_lineno
 
-    sets, references = uses_in(node, tables)
-    return Statement(kind, Span(first, last), names, changed_name(node), sets, references, is_documented)
+    sets, imports, references = uses_in(node, tables)
+    return Statement(kind, Span(first, last), names, changed_name(node), sets, imports, references, is_documented)
 
 
 # What a statement defines
@@ -133,6 +133,21 @@ def names_bound_by(leaf):
         for node in ast.walk(target)
         if isinstance(node, ast.Name) and isinstance(node.ctx, ast.Store)
     ]
+
+
+def always_bound_by(statement):
+    """Returns the names that have a value whenever the statement has run. A block may skip its own."""
+    if isinstance(statement, IMPORTS):
+        return [name for name, _ in imports_in([statement]) if name != "*"]
+    if isinstance(statement, ast.AnnAssign) and not statement.value:
+        return []
+    return names_bound_by(statement)
+
+
+def deleted_by(statement):
+    targets = [target for leaf in leaves(statement) if isinstance(leaf, ast.Delete) for target in leaf.targets]
+    nodes = [node for target in targets for node in ast.walk(target)]
+    return {node.id for node in nodes if isinstance(node, ast.Name) and isinstance(node.ctx, ast.Del)}
 
 
 def targets_of(leaf):
@@ -229,7 +244,10 @@ class Scope:
     imports: list = field(default_factory=list)
     is_class: bool = False
     private_prefix: str = ""  # Inside `class A`, the symbol table spells __x as _A__x.
+
+    # In a class, these are its own names that have no value yet, and those that may have none.
     not_yet_bound: set = field(default_factory=set)
+    maybe_unbound: set = field(default_factory=set)
 
 
 def scope_of(node, parent, tables):
@@ -252,21 +270,31 @@ def origins_of(name, innermost):
     while scope:
         # A class's names can't be seen from its methods.
         if scope is innermost or not scope.is_class:
-            imported = [Origin.imported(source) for bound, source in scope.imports if bound == name]
-            if name in scope.global_names and not imported:
+            if name in scope.global_names:
                 break
-            if imported or (name in scope.local_names and name not in scope.not_yet_bound):
+            imported = [Origin.imported(source) for bound, source in scope.imports if bound == name]
+
+            # A class falls back on the global, even if a function around it has that name too.
+            if name in scope.not_yet_bound:
+                return [*imported, global_origin(name)]
+            if name in scope.maybe_unbound:
+                return [*imported, Origin.global_or_own]
+            if imported or name in scope.local_names:
                 return imported
         scope = scope.parent
-    return [Origin.global_or_builtin if name in BUILTINS else Origin.global_]
+    return [global_origin(name)]
+
+
+def global_origin(name):
+    return Origin.global_or_builtin if name in BUILTINS else Origin.global_
 
 
 def uses_in(statement, tables):
-    """Returns the globals that a statement assigns, and its references.
+    """Returns the globals that a statement assigns, those that its functions import, and its references.
 
     It keeps its own stack, since a long chain of `elif` or `+` is deeper than Python's.
     """
-    sets, references, pending = {}, {}, [(statement, None)]
+    sets, imports, references, pending = {}, [], {}, [(statement, None)]
     while pending:
         node, scope = pending.pop()
         attributes = []
@@ -278,7 +306,9 @@ def uses_in(statement, tables):
             if isinstance(node, SCOPES) and (scope is None or node.name in scope.global_names):
                 sets[node.name] = True
             if isinstance(node, IMPORTS) and scope:
-                sets.update((name, True) for name, _ in imports_in([node]) if name in scope.global_names)
+                into_globals = [(name, source) for name, source in imports_in([node]) if name in scope.global_names]
+                sets.update((name, True) for name, _ in into_globals)
+                imports += into_globals
             pending.extend(reversed(list(parts_of(node, scope, tables))))
             continue
 
@@ -294,7 +324,7 @@ def uses_in(statement, tables):
                 if reference not in references.setdefault(key, []):
                     references[key].append(reference)
 
-    return list(sets), [reference for same_name in references.values() for reference in same_name]
+    return list(sets), imports, [reference for same_name in references.values() for reference in same_name]
 
 
 def parts_of(node, scope, tables):
@@ -312,7 +342,9 @@ def parts_of(node, scope, tables):
     for annotation in (getattr(node, "annotation", None), getattr(node, "returns", None)):
         yield from ((quoted, scope) for quoted in quoted_types(annotation))
 
-    if isinstance(node, ast.Lambda):
+    if isinstance(node, ast.AugAssign) and isinstance(node.target, ast.Name):
+        yield ast.Name(node.target.id, ast.Load()), scope  # `x += 1` reads x too.
+    elif isinstance(node, ast.Lambda):
         # symtable can't tell two lambdas or comprehensions on one line apart, so their names come from the tree.
         parameters = {child.arg for child in ast.iter_child_nodes(node.args) if isinstance(child, ast.arg)}
         assigned = {child.target.id for child in ast.walk(node.body) if isinstance(child, ast.NamedExpr)}
@@ -336,12 +368,16 @@ def comprehension_parts(node, scope):
 def class_parts(node, scope):
     """Until a class has bound a name it reads the global one, as in `fee = fee` or `date: date`."""
     unbound = {name for child in node.body for name in names_bound_by(child)}
+    unsure = set(scope.local_names)
     for child in node.body:
+        unsure |= deleted_by(child) & scope.local_names
+
         # Looking only at the names in use keeps a class of many thousand constants quick.
         used = {part.id for part in ast.walk(child) if isinstance(part, ast.Name)}
-        yield child, replace(scope, not_yet_bound=used & unbound)
-        if not isinstance(child, ast.AnnAssign) or child.value:
-            unbound.difference_update(names_bound_by(child))
+        yield child, replace(scope, not_yet_bound=used & unbound, maybe_unbound=used & unsure)
+        bound = always_bound_by(child)
+        unbound.difference_update(bound)
+        unsure.difference_update(bound)
 
 
 def quoted_types(annotation):

@@ -14,6 +14,7 @@ pub data Import { level: Size, module: List<Text>, member: Text?, is_standard_li
 pub type Origin =
   | global
   | global_or_builtin  // Python has this name too, so the file needn't define it
+  | global_or_own      // the class may have bound this name itself by then
   | imported(Import)   // by an import inside the function or class
 
 // `dues.owed.cache` has the name dues, and two attributes.
@@ -24,8 +25,9 @@ pub data Statement {
   kind: Kind,
   span: Span,
   defines: List<Text>,
-  changes: Text?,    // the name, if all that it does is fill one in, as `PRICES["tea"] = 2` does
+  changes: Text?,  // the name, if all that it does is fill one in, as `PRICES["tea"] = 2` does
   sets: List<Text>,  // the globals that it assigns, even in a loop or by `global x`
+  imports: List<(Text, Import)>,  // those of them that a function imports, after `global x`
   references: List<Reference>,
   is_documented: Bool,
 }

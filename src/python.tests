@@ -95,7 +95,8 @@ fn Import.spelled(self) -> Text {
   ".".repeat(@level) + @module.join(".") + member
 }
 
-// The first statement's references, apart from those to builtins.
+// The first statement's references, apart from those to builtins. A ? marks one that may be to
+// the class's own name.
 fn references(text: Str) -> Text {
   statements(text)[0].references
     .filter_map(reference => {
@@ -103,6 +104,7 @@ fn references(text: Str) -> Text {
       match reference.origin {
         :global => some(reference.name + attributes)
         :global_or_builtin => none
+        :global_or_own => some("{reference.name}{attributes}?")
         :imported(source) => some("({source.spelled()}){attributes}")
       }
     })
@@ -111,24 +113,27 @@ fn references(text: Str) -> Text {
 }
 
 test references {
-  "def f(a): b = a; return len(c.d.e(b).g)"                 => "c.d.e"
-  "@d\ndef f(a: T = a) -> R: return a"                      => "R T a d"
-  "def f(a):\n  def g(): return a + b"                      => "b"
-  "def f(a):\n  def g():\n    global a\n    a = 1"          => "a"
-  "def top():\n  a = 1\n  return a + b"                     => "b"
-  "def f():\n  try: pass\n  except E as e: return e"        => "E"
-  "def f(v):\n  match v:\n    case P(x=a): return a"        => "P"
-  "def f(): return f'\{a.b}'"                               => "a.b"
-  "X = [a for a in a if b]"                                 => "a b"
-  "X = [c for a in b for c in a]"                           => "b"
-  "X = (lambda a: a + b), (lambda b, *c: b + c + d)"        => "b d"
-  "class A(B):\n  a = 1\n  b = a"                           => "B"
-  "class A:\n  a = 1\n  def f(self): return a"              => "a"
+  "def f(a): b = a; return len(c.d.e(b).g)"        => "c.d.e"
+  "@d\ndef f(a: T = a) -> R: return a"             => "R T a d"
+  "def f(a):\n  def g(): return a + b"             => "b"
+  "def f(a):\n  def g():\n    global a\n    a = 1" => "a"
+  "def top():\n  a = 1\n  return a + b"            => "b"
+  "def f():\n  try: pass\n  except E as e: return e" => "E"
+  "def f(v):\n  match v:\n    case P(x=a): return a" => "P"
+  "def f(): return f'\{a.b}'"                      => "a.b"
+  "X = [a for a in a if b]"                        => "a b"
+  "X = [c for a in b for c in a]"                  => "b"
+  "X = (lambda a: a + b), (lambda b, *c: b + c + d)" => "b d"
+  "class A(B):\n  a = 1\n  b = a"                  => "B"
+  "class A:\n  a = 1\n  def f(self): return a"     => "a"
   "class A:\n  __a = 1\n  def f(self, __b=__a): return __b" => ""
-  "class A:\n  fee = fee\n  date: date\n  end: date"        => "date fee"
+  "class A:\n  fee = fee\n  date: date\n  end: date" => "date fee"
+  "class A:\n  if b: a = 1\n  c = a"               => "a? b"
+  "class A:\n  import a\n  b = a"                  => "(a)"
+  "X += Y"                                         => "X Y"
   "def f(a: 'list[A]', b: list['B'], c: Literal['C'], d: 'no type'): pass" => "A B Literal"
-  "def f():\n  from ..a import b as c\n  return c.d"        => "(..a:b).d"
-  "def f():\n  import a.b\n  return lambda: a.b.c"          => "(a).b.c"
+  "def f():\n  from ..a import b as c\n  return c.d" => "(..a:b).d"
+  "def f():\n  import a.b\n  return lambda: a.b.c" => "(a).b.c"
 }
 
 test "a chain that's deeper than Python's stack is followed" {
