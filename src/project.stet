@@ -1,6 +1,7 @@
 // The map of a project: its definitions, and what each relies on.
 import ./definitions { Definition, definitions_in }
 import ./layout { Layout }
+import ./namespace { Namespace }
 import ./python { Import, Reference, Source }
 
 // The source is none if the file couldn't be read.
@@ -33,38 +34,6 @@ pub fn Project.new(folder_name: Str, files: [File]) -> Project {
   var links = List<Links>()
   for index, definition in definitions { links.push(linker.links_of(index, definition)) }
   Project { definitions, links }
-}
-
-// A file's global names.
-type Namespace {
-  defined: Map<Text, Int>,
-  set_by: Map<Text, List<Int>>,  // definitions that assign it, which only count if none defines it
-  imports: Map<Text, List<Import>>,
-  star_imports: List<Import>,
-  exports: List<Text>?,
-}
-
-fn Namespace.new(source: Source, definitions: [Definition], first_index: Size) -> Namespace {
-  var defined = Map<Text, Int>(), set_by = Map<Text, List<Int>>()
-  for at, definition in definitions {
-    for name in definition.names() { defined[name] = first_index + at }
-    for name in definition.sets { set_by.get_or_insert(name, []).push(first_index + at) }
-  }
-
-  var imports = Map<Text, List<Import>>(), star_imports = List<Import>()
-  for (name, from) in source.imports + source.statements.flat_map(statement => statement.imports) {
-    if name == "*" { star_imports.push(from) } else { imports.get_or_insert(name, []).push(from) }
-  }
-
-  Namespace { defined, set_by, imports, star_imports, exports: source.exports }
-}
-
-fn Namespace.binds(self, name: Str) -> Bool {
-  @defined.has(name) or @imports.has(name) or @set_by.has(name)
-}
-
-fn Namespace.is_exported(self, name: Str) -> Bool {
-  if @exports is some(names) { names.has(name) } else { not name.starts_with("_") }
 }
 
 type Linker { layout: Layout, namespaces: Map<Text, Namespace> }
@@ -124,44 +93,49 @@ fn Linker.follow_global(
   name: Str,
   attributes: [Text],
 ) -> Lookup {
-  var searched = Set<Text>()
-  home = @file_that_binds(file, name, edit searched) else return :missing
-  key = (home, ([Text(name)] + attributes).join("."))
-  if trace.is_finished.get(key) is some(is_finished) {
-    return if is_finished { :found } else { :circular }
+  var lookup = Lookup.missing
+  for home in @homes_of(file, name) {
+    key = (home, ([Text(name)] + attributes).join("."))
+    if not trace.is_finished.has(key) {
+      trace.is_finished[key] = false
+      @follow_bindings(edit trace, home, name, attributes)
+      trace.is_finished[key] = true
+    }
+
+    if lookup is not :found {
+      lookup = if trace.is_finished[key] { :found } else { :circular }
+    }
   }
 
-  trace.is_finished[key] = false
-
-  // A name may be both defined and imported, as when one is a fallback for the other.
-  namespace = @namespaces[home]
-  if namespace.defined.get(name) is some(index) {
-    trace.needs.push(index)
-  } else if namespace.set_by.get(name) is some(setters) {
-    trace.needs.extend(setters)
-  }
-
-  if namespace.imports.get(name) is some(sources) {
-    for source in sources { @follow_import(edit trace, home, source, attributes) }
-  }
-
-  trace.is_finished[key] = true
-  :found
+  lookup
 }
 
-// This file, or else the one that its star imports get the name from. A later import wins.
-fn Linker.file_that_binds(self, file: Str, name: Str, edit searched: Set<Text>) -> Text? {
-  namespace = try @namespaces.get(file)
-  if namespace.binds(name) { return file }
-  searched.add(file)
-  for _, source in reverse namespace.star_imports {
-    module = @layout.locate(file, source) else continue
-    other = @layout.file_of(module) else continue
-    if searched.has(other) or @namespaces.get(other)?.is_exported(name) != true { continue }
-    if @file_that_binds(other, name, edit searched) is some(home) { return home }
-  }
+// A name may be both defined and imported, as when one is a fallback for the other.
+fn Linker.follow_bindings(self, edit trace: Trace, file: Str, name: Str, attributes: [Text]) {
+  namespace = @namespaces[file]
+  trace.needs.extend(namespace.definitions_of(name))
+  for source in namespace.imports_of(name) { @follow_import(edit trace, file, source, attributes) }
+}
 
-  none
+// The files whose bindings may give a global its value: its own, and those behind its star imports.
+fn Linker.homes_of(self, file: Str, name: Str) -> List<Text> {
+  var searched = Set<Text>()
+  @search_star_imports(file, name, edit searched)
+  searched.keys().filter(home => @namespaces.get(home)?.binds(name) == true)
+}
+
+fn Linker.search_star_imports(self, file: Str, name: Str, edit searched: Set<Text>) {
+  if searched.has(file) { return }
+  searched.add(file)
+  namespace = @namespaces.get(file) else return
+  for _, star in reverse namespace.star_imports {
+    if namespace.replaces(name, star) { return }
+    module = @layout.locate(file, star.source) else continue
+    other = @layout.file_of(module) else continue
+    exporter = @namespaces.get(other) else continue
+    if exporter.may_export(name) { @search_star_imports(other, name, edit searched) }
+    if exporter.always_exports(name) and namespace.hides_earlier(name, star) { return }
+  }
 }
 
 fn Linker.follow_import(self, edit trace: Trace, file: Str, source: Import, attributes: [Text]) {
@@ -188,12 +162,19 @@ fn Linker.follow_in_module(self, edit trace: Trace, module: Str, path: [Text]) {
     :missing
   }
 
-  if lookup is :found { return }
   if @layout.submodule(module, name) is some(inner) {
-    @follow_in_module(edit trace, inner, path[1..])
+    // Importing a submodule replaces any global of its name, so the path may mean either.
+    if lookup is not :found or (path.get(1) is some(next) and @has_member(inner, next)) {
+      @follow_in_module(edit trace, inner, path[1..])
+    }
   } else if lookup is :circular {
     trace.circles.push("{place}:{name}")
-  } else {
+  } else if lookup is :missing {
     trace.untraced.push("{place}:{name}")
   }
+}
+
+fn Linker.has_member(self, module: Str, name: Str) -> Bool {
+  @layout.submodule(module, name) is not none
+    or (@layout.file_of(module) is some(file) and not @homes_of(file, name).is_empty())
 }

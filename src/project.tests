@@ -103,3 +103,46 @@ test "a global that a function imports leads to that function, and to what it im
   )
   expect relied_on(main, [("a.py", "X = 1")]) == ["main.py:load", "a.py:X"]
 }
+
+test "a star import counts wherever Python might use its name" {
+  main = each(
+    "X = None\nfrom a import *\ndef f(): X",
+    "X = None\ntry: from a import *\nexcept ImportError: pass\ndef f(): X",
+    "from b import X\nfrom a import *\ndef f(): X",
+    "from a import *\nif DEBUG: X = 2\ndef f(): X",
+    "from a import *\nX += 1\ndef f(): X",
+    "from a import *\nf = X\nX = 2",
+    "if DEBUG: from a import *\nelse: from b import *\ndef f(): X",
+    "from a import *\nf = X\nfrom b import *",
+    "from a import *\nfrom sometimes import *\ndef f(): X",
+    "from a import *\nfrom computed import *\ndef f(): X",
+    "from a import *\nfrom deleted import *\ndef f(): X",
+  )
+  others = [
+    ("a.py", "X = 1"),
+    ("b.py", "X = 2"),
+    ("sometimes.py", "if DEBUG: X = 2"),
+    ("computed.py", "__all__ = names()\nX = 2"),
+    ("deleted.py", "X = 2\ndel X"),
+  ]
+  expect relied_on(main, others).has("a.py:X")
+}
+
+test "a star import doesn't count for a name that's always replaced before it's used" {
+  others = [("a.py", "X = 1"), ("b.py", "X = 2")]
+  expect relied_on("from a import *\ndef X(): pass\ndef f(): X", others) == ["main.py:X"]
+  expect relied_on("from a import *\nfrom b import X\ndef f(): X", others) == ["b.py:X"]
+  expect relied_on("from a import *\nfrom b import *\ndef f(): X", others) == ["b.py:X"]
+}
+
+test "a computed __all__ may export a private name" {
+  expect relied_on("from a import *\ndef f(): _X", [("a.py", "__all__ = names()\n_X = 1")])
+    == ["a.py:_X"]
+}
+
+test "importing a module replaces its package's global of the same name" {
+  others = [("club/__init__.py", "dues = None"), ("club/dues.py", "def owed(): pass")]
+  expect relied_on("import club.dues\ndef f(): club.dues.owed()", others)
+    == ["club/__init__.py:dues", "club/dues.py:owed"]
+  expect relied_on("import club\ndef f(): club.dues.clear()", others) == ["club/__init__.py:dues"]
+}

@@ -8,7 +8,7 @@ import sys
 import warnings
 from dataclasses import dataclass, field, replace
 
-from stet import Import, Kind, Origin, Reference, Source, Span, Statement, Unparsable
+from stet import Import, Kind, Origin, Reference, Source, Span, StarImport, Statement, Unparsable
 
 # The parser warns of things like odd escapes, which aren't a tour's business.
 warnings.simplefilter("ignore")
@@ -41,7 +41,8 @@ def parse(contents):
     # splitlines() would also split at a form feed, which the parser doesn't count as a line's end.
     lines = text.split("\n")
     statements = list(statements_of(tree, lines, tables))
-    return Source(lines, statements, imports_in(tree.body), exports_of(tree, statements))
+    imports, exports = imports_in(tree.body), exports_of(tree, statements)
+    return Source(lines, statements, imports, star_imports_in(tree), sure_bindings_in(tree), exports)
 
 
 def statements_of(tree, lines, tables):
@@ -138,7 +139,7 @@ def names_bound_by(leaf):
 def always_bound_by(statement):
     """Returns the names that have a value whenever the statement has run. A block may skip its own."""
     if isinstance(statement, IMPORTS):
-        return [name for name, _ in imports_in([statement]) if name != "*"]
+        return [name for name, _ in imports_in([statement])]
     if isinstance(statement, ast.AnnAssign) and not statement.value:
         return []
     return names_bound_by(statement)
@@ -148,6 +149,11 @@ def deleted_by(statement):
     targets = [target for leaf in leaves(statement) if isinstance(leaf, ast.Delete) for target in leaf.targets]
     nodes = [node for target in targets for node in ast.walk(target)]
     return {node.id for node in nodes if isinstance(node, ast.Name) and isinstance(node.ctx, ast.Del)}
+
+
+def sure_bindings_in(tree):
+    deleted = {name for statement in tree.body for name in deleted_by(statement)}
+    return [(name, node.lineno) for node in tree.body for name in always_bound_by(node) if name not in deleted]
 
 
 def targets_of(leaf):
@@ -193,6 +199,16 @@ def imports_in(block):
         for leaf in leaves(statement)
         if isinstance(leaf, IMPORTS)
         for alias in leaf.names
+        if alias.name != "*"
+    ]
+
+
+def star_imports_in(tree):
+    return [
+        StarImport(import_of(leaf, leaf.names[0])[1], leaf.lineno, leaf is not statement)
+        for statement in tree.body
+        for leaf in leaves(statement)
+        if isinstance(leaf, ast.ImportFrom) and leaf.names[0].name == "*"
     ]
 
 

@@ -32,11 +32,16 @@ pub data Statement {
   is_documented: Bool,
 }
 
+// `is_conditional` is true inside an `if`, a `try` or the like.
+pub data StarImport { source: Import, line: Size, is_conditional: Bool }
+
 pub data Source {
   lines: List<Text>,
   statements: List<Statement>,
-  imports: List<(Text, Import)>,  // the global that each binds, which is * for a star import
-  exports: List<Text>?,           // `__all__`, if it's one plain list
+  imports: List<(Text, Import)>,  // with the global that each binds
+  star_imports: List<StarImport>,
+  sure_bindings: List<(Text, Size)>,  // the lines that always bind a global, if it's never deleted
+  exports: List<Text>?,               // `__all__`, if it's one plain list
 } where statements.all(statement => statement.span.last <= lines.size)
 
 pub data Unparsable { reason: Text }

@@ -158,8 +158,16 @@ test "top-level imports are listed by the name that they bind" {
     """
   imports = Python.parse(text).imports
   expect imports.map(((name, source)) => "{name}={source.spelled()}")
-    == ["os=os", "dues=club.dues", "b=.:a", "*=.c.d"]
-  expect imports.map(((_, source)) => source.is_standard_library) == [true, false, false, false]
+    == ["os=os", "dues=club.dues", "b=.:a"]
+  expect imports.map(((_, source)) => source.is_standard_library) == [true, false, false]
+  expect Python.parse(text).star_imports
+      .map(star => (star.source.spelled(), star.line, star.is_conditional))
+    == [(".c.d", 5, true)]
+}
+
+test "a binding is sure if nothing can skip or delete it" {
+  text = "import a\nb = c = 1\nd: int\nif a: e = 1\ndef f(): pass\nif a: del c, b[a]"
+  expect Python.parse(text).sure_bindings == [("a", 1), ("b", 2), ("f", 5)]
 }
 
 fn exports(text: Str) -> Text { Python.parse(text).exports?.join(" ") else "unknown" }
