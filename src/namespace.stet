@@ -58,18 +58,18 @@ pub fn Namespace.definitions_of(self, name: Str) -> List<Int> {
 
 pub fn Namespace.imports_of(self, name: Str) -> List<Import> { @imports.get(name) else [] }
 
-fn Namespace.has_computed_exports(self) -> Bool { @exports is none and @binds("__all__") }
-
-// Whether a star import of this file would give the name, if the file has it.
+// Whether a star import of this file would give the name, if the file has it. A computed `__all__`
+// may list any name.
 pub fn Namespace.may_export(self, name: Str) -> Bool {
-  if @exports is some(names) { return names.has(name) }
-  @has_computed_exports() or not name.starts_with("_")
+  if @exports is some(names) {
+    names.has(name)
+  } else {
+    @binds("__all__") or not name.starts_with("_")
+  }
 }
 
-pub fn Namespace.always_exports(self, name: Str) -> Bool {
-  if @exports is some(names) { return names.has(name) }
-  not @has_computed_exports() and not name.starts_with("_") and @sure_lines.has(name)
-}
+// A star import fails unless it gets all that `__all__` lists.
+pub fn Namespace.always_exports(self, name: Str) -> Bool { @exports?.has(name) == true }
 
 fn Namespace.is_unused_until(self, name: Str, line: Size) -> Bool {
   if @first_uses.get(name) is some(first) { line < first } else { true }

@@ -2,7 +2,7 @@
 import ./definitions { Definition, definitions_in }
 import ./layout { Layout }
 import ./namespace { Namespace }
-import ./python { Import, Reference, Source }
+import ./python { Import, Reference, Source, StarImport }
 
 // The source is none if the file couldn't be read.
 pub data File { name: Text, source: Source? }
@@ -80,21 +80,23 @@ fn Linker.follow_reference(self, edit trace: Trace, file: Str, reference: Refere
     return @follow_import(edit trace, file, source, reference.attributes)
   }
 
-  lookup = @follow_global(edit trace, file, reference.name, reference.attributes)
+  homes = @homes_from_inside(file, reference.name)
+  lookup = @follow_global(edit trace, homes, reference.name, reference.attributes)
   if lookup is :missing and reference.origin is :global { trace.untraced.push(reference.name) }
 }
 
 type Lookup = found | missing | circular
 
+// A name's homes are the files whose bindings may give it its value.
 fn Linker.follow_global(
   self,
   edit trace: Trace,
-  file: Str,
+  homes: [Text],
   name: Str,
   attributes: [Text],
 ) -> Lookup {
   var lookup = Lookup.missing
-  for home in @homes_of(file, name) {
+  for home in homes {
     key = (home, ([Text(name)] + attributes).join("."))
     if not trace.is_finished.has(key) {
       trace.is_finished[key] = false
@@ -117,25 +119,42 @@ fn Linker.follow_bindings(self, edit trace: Trace, file: Str, name: Str, attribu
   for source in namespace.imports_of(name) { @follow_import(edit trace, file, source, attributes) }
 }
 
-// The files whose bindings may give a global its value: its own, and those behind its star imports.
-fn Linker.homes_of(self, file: Str, name: Str) -> List<Text> {
+// The file's own code can't see a star import's name if something else always replaces it first.
+fn Linker.homes_from_inside(self, file: Str, name: Str) -> List<Text> {
+  namespace = @namespaces[file]
   var searched = Set<Text>()
-  @search_star_imports(file, name, edit searched)
-  searched.keys().filter(home => @namespaces.get(home)?.binds(name) == true)
+  for _, star in reverse namespace.star_imports {
+    if namespace.replaces(name, star) { break }
+    exporter = @exporter_of(file, star, name) else continue
+    @search_star_imports(exporter, name, edit searched)
+    if @namespaces[exporter].always_exports(name) and namespace.hides_earlier(name, star) { break }
+  }
+
+  ([Text(file)] + searched.keys()).filter(home => @namespaces[home].binds(name))
+}
+
+// An importer may see any of them, since in a circle of imports the file has only partly run.
+fn Linker.homes_from_outside(self, module: Str, name: Str) -> List<Text> {
+  var searched = Set<Text>()
+  if @layout.file_of(module) is some(file) { @search_star_imports(file, name, edit searched) }
+  searched.keys().filter(home => @namespaces[home].binds(name))
 }
 
 fn Linker.search_star_imports(self, file: Str, name: Str, edit searched: Set<Text>) {
+  namespace = @namespaces.get(file) else return
   if searched.has(file) { return }
   searched.add(file)
-  namespace = @namespaces.get(file) else return
   for _, star in reverse namespace.star_imports {
-    if namespace.replaces(name, star) { return }
-    module = @layout.locate(file, star.source) else continue
-    other = @layout.file_of(module) else continue
-    exporter = @namespaces.get(other) else continue
-    if exporter.may_export(name) { @search_star_imports(other, name, edit searched) }
-    if exporter.always_exports(name) and namespace.hides_earlier(name, star) { return }
+    if @exporter_of(file, star, name) is some(exporter) {
+      @search_star_imports(exporter, name, edit searched)
+    }
   }
+}
+
+// The file that a star import reads, if it's in the map and would give this name.
+fn Linker.exporter_of(self, file: Str, star: StarImport, name: Str) -> Text? {
+  exporter = try @layout.file_of(try @layout.locate(file, star.source))
+  if @namespaces.get(exporter)?.may_export(name) == true { exporter } else { none }
 }
 
 fn Linker.follow_import(self, edit trace: Trace, file: Str, source: Import, attributes: [Text]) {
@@ -149,19 +168,13 @@ fn Linker.follow_import(self, edit trace: Trace, file: Str, source: Import, attr
 
 // The path is empty if the module itself is used as a value, as in `getattr(views, name)`.
 fn Linker.follow_in_module(self, edit trace: Trace, module: Str, path: [Text]) {
-  file = @layout.file_of(module)
-  place = file else if module.is_empty() { "." } else { module }
+  place = @layout.file_of(module) else if module.is_empty() { "." } else { module }
   name = path.first() else {
     trace.untraced.push(place)
     return
   }
 
-  lookup: Lookup = if file is some(home) {
-    @follow_global(edit trace, home, name, path[1..])
-  } else {
-    :missing
-  }
-
+  lookup = @follow_global(edit trace, @homes_from_outside(module, name), name, path[1..])
   if @layout.submodule(module, name) is some(inner) {
     // Importing a submodule replaces any global of its name, so the path may mean either.
     if lookup is not :found or (path.get(1) is some(next) and @has_member(inner, next)) {
@@ -175,6 +188,5 @@ fn Linker.follow_in_module(self, edit trace: Trace, module: Str, path: [Text]) {
 }
 
 fn Linker.has_member(self, module: Str, name: Str) -> Bool {
-  @layout.submodule(module, name) is not none
-    or (@layout.file_of(module) is some(file) and not @homes_of(file, name).is_empty())
+  @layout.submodule(module, name) is not none or not @homes_from_outside(module, name).is_empty()
 }

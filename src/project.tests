@@ -120,7 +120,7 @@ test "a star import counts wherever Python might use its name" {
   )
   others = [
     ("a.py", "X = 1"),
-    ("b.py", "X = 2"),
+    ("b.py", "__all__ = ['X']\nX = 2"),
     ("sometimes.py", "if DEBUG: X = 2"),
     ("computed.py", "__all__ = names()\nX = 2"),
     ("deleted.py", "X = 2\ndel X"),
@@ -129,7 +129,7 @@ test "a star import counts wherever Python might use its name" {
 }
 
 test "a star import doesn't count for a name that's always replaced before it's used" {
-  others = [("a.py", "X = 1"), ("b.py", "X = 2")]
+  others = [("a.py", "X = 1"), ("b.py", "__all__ = ['X']\nX = 2")]
   expect relied_on("from a import *\ndef X(): pass\ndef f(): X", others) == ["main.py:X"]
   expect relied_on("from a import *\nfrom b import X\ndef f(): X", others) == ["b.py:X"]
   expect relied_on("from a import *\nfrom b import *\ndef f(): X", others) == ["b.py:X"]
@@ -145,4 +145,14 @@ test "importing a module replaces its package's global of the same name" {
   expect relied_on("import club.dues\ndef f(): club.dues.owed()", others)
     == ["club/__init__.py:dues", "club/dues.py:owed"]
   expect relied_on("import club\ndef f(): club.dues.clear()", others) == ["club/__init__.py:dues"]
+}
+
+test "a circle of imports may see a file before it has replaced or bound a name" {
+  package = "from a import *\nimport main\nX = 2"
+  expect relied_on("from b import X\ndef f(): X", [("a.py", "X = 1"), ("b.py", package)])
+    == ["b.py:X", "a.py:X"]
+  expect relied_on("from a import *\nfrom b import *\ndef f(): X", [
+    ("a.py", "X = 1"),
+    ("b.py", "import main\nX = 2"),
+  ]) == ["b.py:X", "a.py:X"]
 }

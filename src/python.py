@@ -152,8 +152,7 @@ def deleted_by(statement):
 
 
 def sure_bindings_in(tree):
-    deleted = {name for statement in tree.body for name in deleted_by(statement)}
-    return [(name, node.lineno) for node in tree.body for name in always_bound_by(node) if name not in deleted]
+    return [(name, node.lineno) for node in tree.body for name in always_bound_by(node)]
 
 
 def targets_of(leaf):

@@ -40,7 +40,7 @@ pub data Source {
   statements: List<Statement>,
   imports: List<(Text, Import)>,  // with the global that each binds
   star_imports: List<StarImport>,
-  sure_bindings: List<(Text, Size)>,  // the lines that always bind a global, if it's never deleted
+  sure_bindings: List<(Text, Size)>,  // the lines that always bind a global
   exports: List<Text>?,               // `__all__`, if it's one plain list
 } where statements.all(statement => statement.span.last <= lines.size)
 

@@ -165,9 +165,9 @@ test "top-level imports are listed by the name that they bind" {
     == [(".c.d", 5, true)]
 }
 
-test "a binding is sure if nothing can skip or delete it" {
-  text = "import a\nb = c = 1\nd: int\nif a: e = 1\ndef f(): pass\nif a: del c, b[a]"
-  expect Python.parse(text).sure_bindings == [("a", 1), ("b", 2), ("f", 5)]
+test "a binding is sure if nothing can skip it" {
+  text = "import a\nb = c = 1\nd: int\nif a: e = 1\ndef f(): pass"
+  expect Python.parse(text).sure_bindings == [("a", 1), ("b", 2), ("c", 2), ("f", 5)]
 }
 
 fn exports(text: Str) -> Text { Python.parse(text).exports?.join(" ") else "unknown" }

@@ -2,20 +2,24 @@
 """Generates projects, runs them, and checks that a tour has each reference that Python really followed.
 
 In a project, `made` stamps a value with the line that defines it, and `see` notes which line used it.
-No global has two meanings, so the tour must have just those references.
+In a tidy project no name has two meanings, so the tour must have just those references. In a crowded
+one a few names hide each other in every way, and the tour may have more, but mustn't miss any.
 """
 import builtins
 import importlib
 import os
 import random
 import sys
+import textwrap
 import traceback
+from collections import Counter
 from pathlib import Path
 
 sys.dont_write_bytecode = True
 import tours
 
-PROJECTS = int(os.environ.get("PROJECTS", 300))
+PROJECTS = 300
+FIRST = int(os.environ.get("BATCH", 0)) * PROJECTS  # Set BATCH to try other projects.
 FOLDER = Path("project").resolve()
 
 # Each is an import, and how it makes the name usable. A module is written whole, or as parent and leaf.
@@ -68,10 +72,21 @@ DECOYS = [
     "{new} = made((lambda: ({root} := 0) + see({root}))())",
 ]
 
+# Only a run can tell what these use, so they're for crowded projects.
+MURKY = [
+    "del {root}",
+    "{root} += made()",
+    "@made\nclass {new}:\n    {root} += made()",
+    "@made\nclass {new}:\n    if 1 < 0:\n        {root} = 0\n    see({use})",
+    "@made\nclass {new}:\n    {root} = 0\n    del {root}\n    see({use})",
+    "@made\ndef {new}({root}=0):\n    class Inner:\n        {root} = see({use})",
+]
+BLOCKS = ["if 1 > 0:\n{}", "if 1 < 0:\n{}", "try:\n{}\nexcept OSError:\n    pass"]
+
 
 class Project:
     def __init__(self, number):
-        self.rng, self.count = random.Random(number), 0
+        self.rng, self.is_crowded, self.count = random.Random(number), number % 3 > 0, 0
         top = f"p{number}"
 
         # Most imports are from a module that's earlier here. `loose` has no __init__.py.
@@ -88,12 +103,14 @@ class Project:
 
     def new_name(self, module=None):
         self.count += 1
-        name = f"N{self.count}"
+        name = self.rng.choice(["X", "Y", "Z", "_W", "max"]) if self.is_crowded else f"N{self.count}"
         if module:
             self.names[module].append(name)
         return name
 
     def add(self, module, statement):
+        if self.is_crowded and self.rng.random() < 0.25:
+            statement = self.rng.choice(BLOCKS).format(textwrap.indent(statement, "    "))
         self.statements[module].append(statement)
 
     def spelled(self, module, importer):
@@ -116,7 +133,7 @@ class Project:
         words.update(module=self.spelled(source, module), parent=self.spelled(parent, module))
         statement, use = statement.format(**words), use.format(**words)
 
-        forms = DEFINITIONS + DECOYS
+        forms = DEFINITIONS + DECOYS + MURKY * self.is_crowded
         form = rng.choice(forms + WITH_IMPORTS * (statement != "" and "*" not in statement))
         if statement and "{statement}" not in form:
             self.add(module, statement)
@@ -168,11 +185,18 @@ def caller():
 
 
 class Value:
-    pass
+    def __add__(self, other):
+        """`x += made()` uses x. As in any program, it fails if x is a module."""
+        seen.add((other.place, self.place))
+        return other
 
 
 def made(what=None):
-    value = what if getattr(what, "__qualname__", None) and not hasattr(what, "place") else Value()
+    value = what if callable(what) and not hasattr(what, "place") and what is not max else Value()
+    if isinstance(value, type):
+        # What's reached through a class's fields is that class's reference, and not its user's.
+        for name in [name for name in vars(value) if not name.startswith("__")]:
+            delattr(value, name)
     value.place = caller()
     if callable(value):
         callables.append(value)
@@ -200,9 +224,10 @@ def run_modules(modules):
 builtins.made, builtins.see = made, see
 FOLDER.mkdir()
 sys.path.insert(0, str(FOLDER))
-projects = [Project(number) for number in range(PROJECTS)]
+projects = [Project(number) for number in range(FIRST, FIRST + PROJECTS)]
 followed = set().union(*(project.run() for project in projects))
 texts = {file: text for project in projects for file, text in project.texts().items()}
+tidy = {file for project in projects if not project.is_crowded for file in project.texts()}
 
 stops = tours.whole_tour(FOLDER, texts)
 showing = tours.by_line(stops)
@@ -212,13 +237,13 @@ for use, definition in sorted(followed):
     used.add((user, need))
     if need is not user and need not in user.needs:
         problems.append(f"{use[0]}:{use[1]} uses {need}, but the tour has only {user.needs} and {user.untraced}")
-for stop in stops:
+for stop in (stop for stop in stops if stop.file in tidy):
     extra = [need for need in stop.needs if (stop, need) not in used] + stop.outside
     extra += [name for name in stop.untraced if name not in ("made", "see")]
     if extra:
         problems.append(f"{stop} doesn't use {extra}")
 
-across = sum(use[0] != definition[0] for use, definition in followed)
-print(*problems, f"{across} references across files", sep="\n")
+across = Counter(use[0] in tidy for use, definition in followed if use[0] != definition[0])
+print(*problems, f"across files: {across[True]} references in tidy projects, and {across[False]} in crowded", sep="\n")
 assert not problems, f"{len(problems)} differences"
-assert across > 10 * PROJECTS, "it compared too little"
+assert min(across[True], across[False]) > 3 * PROJECTS, "it compared too little"
