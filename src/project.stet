@@ -30,13 +30,32 @@ pub fn Project.new(folder_name: Str, files: [File]) -> Project {
     definitions.append(in_file)
   }
 
-  linker = Linker { layout: Layout(folder_name, files.map(file => file.name)), namespaces }
+  linker = Linker(Layout(folder_name, files.map(file => file.name)), namespaces)
   var links = List<Links>()
   for index, definition in definitions { links.push(linker.links_of(index, definition)) }
   Project { definitions, links }
 }
 
-type Linker { layout: Layout, namespaces: Map<Text, Namespace> }
+type Linker {
+  layout: Layout,
+  namespaces: Map<Text, Namespace>,
+
+  // Each file's star imports of files in the map, with the last first. Every name is looked for
+  // in these, so they're located just once.
+  exporters: Map<Text, List<(StarImport, Text)>>,
+}
+
+fn Linker.new(take layout: Layout, take namespaces: Map<Text, Namespace>) -> Linker {
+  var exporters = Map<Text, List<(StarImport, Text)>>()
+  for file, namespace in namespaces {
+    exporters[file] = namespace.star_imports.reversed().filter_map(star => {
+      exporter = try layout.file_of(try layout.locate(file, star.source))
+      if namespaces.has(exporter) { some((star, exporter)) } else { none }
+    })
+  }
+
+  Linker { layout, namespaces, exporters }
+}
 
 // What has been found for one reference so far.
 type Trace {
@@ -96,8 +115,9 @@ fn Linker.follow_global(
   attributes: [Text],
 ) -> Lookup {
   var lookup = Lookup.missing
+  dotted = ([Text(name)] + attributes).join(".")
   for home in homes {
-    key = (home, ([Text(name)] + attributes).join("."))
+    key = (home, dotted)
     if not trace.is_finished.has(key) {
       trace.is_finished[key] = false
       @follow_bindings(edit trace, home, name, attributes)
@@ -123,9 +143,9 @@ fn Linker.follow_bindings(self, edit trace: Trace, file: Str, name: Str, attribu
 fn Linker.homes_from_inside(self, file: Str, name: Str) -> List<Text> {
   namespace = @namespaces[file]
   var searched = Set<Text>()
-  for _, star in reverse namespace.star_imports {
+  for (star, exporter) in @exporters[file] {
     if namespace.replaces(name, star) { break }
-    exporter = @exporter_of(file, star, name) else continue
+    if not @namespaces[exporter].may_export(name) { continue }
     @search_star_imports(exporter, name, edit searched)
     if @namespaces[exporter].always_exports(name) and namespace.hides_earlier(name, star) { break }
   }
@@ -141,20 +161,14 @@ fn Linker.homes_from_outside(self, module: Str, name: Str) -> List<Text> {
 }
 
 fn Linker.search_star_imports(self, file: Str, name: Str, edit searched: Set<Text>) {
-  namespace = @namespaces.get(file) else return
+  exporters = @exporters.get(file) else return
   if searched.has(file) { return }
   searched.add(file)
-  for _, star in reverse namespace.star_imports {
-    if @exporter_of(file, star, name) is some(exporter) {
+  for (_, exporter) in exporters {
+    if not searched.has(exporter) and @namespaces[exporter].may_export(name) {
       @search_star_imports(exporter, name, edit searched)
     }
   }
-}
-
-// The file that a star import reads, if it's in the map and would give this name.
-fn Linker.exporter_of(self, file: Str, star: StarImport, name: Str) -> Text? {
-  exporter = try @layout.file_of(try @layout.locate(file, star.source))
-  if @namespaces.get(exporter)?.may_export(name) == true { exporter } else { none }
 }
 
 fn Linker.follow_import(self, edit trace: Trace, file: Str, source: Import, attributes: [Text]) {
