@@ -206,3 +206,22 @@ test "a wrong feature or size is refused" with scenarios {
     expect run_command("tour club main --lines {most} --stops {most}").exit_code == 0
   })
 }
+
+test "one long definition takes its session over the budget, and no other" with scenarios {
+  with_club(() => {
+    text = run_command("tour club remind --lines 2").stdout
+    expect text.contains(
+      "(3 lines)\n\n> This session is over the budget, because it's one definition"
+    )
+    expect text.count("over the budget") == 1
+  })
+}
+
+test "a feature that could be two things, or is a method, says what to choose" with scenarios {
+  with_club(() => {
+    write_file("club/b.py", "def main(): pass\nclass Member:\n  def pay(self): pass")
+    expect run_command("tour club main") == refusal("main could be any of app.py:main, b.py:main")
+    expect run_command("tour club Member.pay")
+      == refusal("Member.pay is part of a class, which is read whole. Choose Member")
+  })
+}
