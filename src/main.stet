@@ -71,6 +71,10 @@ fn run(options: Options) -> u8 {
 }
 
 fn main() -> u8 {
+  // Rule 7: it changes no file, and starts no program that could run the project.
+  claim never uses files except [files.read]
+  claim never uses programs
+
   options = cli.read<Options>("handover") catch e { return cli.report(e) }
   run(options) catch e {
     match e {
