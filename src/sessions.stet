@@ -37,6 +37,12 @@ pub fn pack(groups: [List<Int>], line_counts: [Size], budget: Int) -> List<Sessi
     // The sessions so far hold exactly the groups before `start`.
     invariant sessions.flat_map(session => session.groups) == groups[..start]
 
+    // Each is full, and the last had no room for the group at `start`.
+    invariant are_full(line_counts, budget, sessions)
+    invariant if sessions.last() is some(last) and start < groups.size {
+      session_length(line_counts, last.groups) + group_length(line_counts, groups[start]) > budget
+    }
+
     end = start + count_that_fit(groups[start..], line_counts, budget)
     sessions.push(Session { groups: groups[start..end] })
     start = end
