@@ -29,7 +29,7 @@ spec fn never_looks_ahead(needs: [List<Int>], groups: [List<Int>]) -> Bool {
 }
 
 // It's one definition, or several that all rely on each other.
-pub spec fn is_indivisible(needs: [List<Int>], group: [Int]) -> Bool {
+spec fn is_indivisible(needs: [List<Int>], group: [Int]) -> Bool {
   every user in group {
     every target in group { relies_on(needs, user, target) }
   }
@@ -70,7 +70,6 @@ pub fn whole_cycles(needs: [List<Int>]) -> List<List<Int>> {
     panic("the cycles are wrong")
   }
 
-  prove are_all_cycles(needs, groups)
   groups.sorted_by(group => group[0])
 }
 
@@ -135,15 +134,7 @@ fn has_all(groups: [List<Int>], count: Size) -> Bool {
       }
     }
 
-    for member in group {
-      invariant every d in 0..count {
-        if is_found[d] {
-          any other in groups { other.has(d) }
-        }
-      }
-
-      is_found[member] = true
-    }
+    for member in group { is_found[member] = true }
   }
 
   is_found.all(found => found)
@@ -160,7 +151,6 @@ fn is_in_order(needs: [List<Int>], groups: [List<Int>]) -> Bool {
   // Each group has to be new to all the groups before it.
   var is_marked = List.filled(needs.size, false)
   for g, group in groups {
-    invariant is_fully_marked(needs, is_marked)
     invariant every earlier in 0..g {
       every user in groups[earlier] { 0 <= user < needs.size and is_marked[user] }
     }
@@ -172,9 +162,6 @@ fn is_in_order(needs: [List<Int>], groups: [List<Int>]) -> Bool {
         }
       }
     }
-
-    invariant has_no_repeats(groups[..g])
-    invariant never_looks_ahead(needs, groups[..g])
 
     if group.any(member => is_marked[member]) or Set.of(group).size != group.size { return false }
     mark_reached(needs, edit is_marked, group)
@@ -205,8 +192,6 @@ fn first_leads_to_all(needs: [List<Int>], group: [Int], direction: Direction) ->
   neighbors = neighbors_of(needs, group, direction)
   var found = Set.of([group[0]]), pending: List<Int> = [group[0]]
   while pending.pop() is some(from) {
-    invariant every member in pending { leads(needs, direction, group[0], member) }
-
     for to in neighbors.get(from) else continue {
       invariant every member in found { leads(needs, direction, group[0], member) }
       invariant every member in pending { leads(needs, direction, group[0], member) }

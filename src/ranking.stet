@@ -59,7 +59,6 @@ pub fn needed_groups(needs: [List<Int>], features: [Feature]) -> List<Group> {
   users = users_by_cycle(needs, cycles, distances)
   var groups = List<Group>()
   for at, members in cycles {
-    invariant every group in groups { is_needed_group(needs, features, group) }
     invariant every c in 0..at {
       if needed_by[c].size > 0 {
         any group in groups { group.members == cycles[c] }
@@ -93,7 +92,6 @@ fn features_by_cycle(
 
   var needed_by = List.filled(cycles.size, List<Int>())
   for index, feature in features {
-    invariant needed_by.size == cycles.size
     invariant every c in 0..cycles.size {
       needed_by[c] == features_needing(needs, features[..index], cycles[c][0])
     }
@@ -101,15 +99,6 @@ fn features_by_cycle(
     var is_needed = List.filled(needs.size, false)
     mark_reached(needs, edit is_needed, feature.starts)
     for at, members in cycles {
-      invariant needed_by.size == cycles.size
-      invariant every c in 0..at {
-        needed_by[c] == features_needing(needs, features[..index + 1], cycles[c][0])
-      }
-
-      invariant every c in at..cycles.size {
-        needed_by[c] == features_needing(needs, features[..index], cycles[c][0])
-      }
-
       if is_needed[members[0]] { needed_by[at].push(index) }
     }
   }

@@ -44,6 +44,8 @@ pub fn mark_reached(needs: [List<Int>], edit is_marked: List<Bool>, starts: [Int
   var pending = copy starts
   while pending.pop() is some(user) {
     invariant is_marked.size == needs.size
+
+    // Marks are only added, and only to what the starts rely on.
     invariant every next in pending { is_reached(needs, starts, next) }
     invariant every d in 0..needs.size {
       if (old is_marked)[d] { is_marked[d] }
@@ -53,6 +55,7 @@ pub fn mark_reached(needs: [List<Int>], edit is_marked: List<Bool>, starts: [Int
       if is_marked[d] { (old is_marked)[d] or is_reached(needs, starts, d) }
     }
 
+    // Each start, and each need of a marked definition, is marked or pending.
     invariant every start in starts {
       pending.has(start) or (0 <= start < needs.size and is_marked[start])
     }
@@ -73,6 +76,7 @@ pub fn mark_reached(needs: [List<Int>], edit is_marked: List<Bool>, starts: [Int
   proof marks_follow_reliance(needs, is_marked)
 }
 
+// The marked definitions are a closed set, so nothing that one relies on can be outside it.
 proof fn marks_follow_reliance(needs: [List<Int>], is_marked: [Bool]) {
   require is_fully_marked(needs, is_marked)
   claim every user in 0..needs.size {

@@ -2,9 +2,10 @@
 part proofs/tour
 
 import ./features { Feature }
-import ./order { arrange, has_same_groups, is_indivisible, is_reading_order, is_whole_cycle }
+import ./order { arrange, has_same_groups, is_reading_order, is_whole_cycle }
 import ./ranking {
-  Group, Selection, divides_needed, feature_count, has_member, member_count, most_needed,
+  Group, Selection, divides_needed, feature_count, has_member, is_needed_group, member_count,
+  most_needed,
 }
 import ./reliance { relies_on }
 import ./sessions { Session, are_full, keeps_budget, pack }
@@ -90,6 +91,7 @@ pub fn plan(needs: [List<Int>], line_counts: [Size], features: [Feature], limits
   selection = most_needed(needs, features, limits.stops)
   groups = arrange(needs, selection.chosen.map(group => group.members))
   proof stops_are_the_chosen(needs, selection.chosen, groups)
+  proof chosen_are_needed(needs, features, selection.chosen)
   proof reads_in_order(needs, groups)
   sessions = pack(groups, line_counts, limits.session_lines)
   Tour { sessions, selection, numbers: numbered(groups.flat_map(group => group)) }

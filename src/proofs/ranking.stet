@@ -5,10 +5,6 @@ proof fn cycle_is_needed_whole(needs: [List<Int>], features: [Feature], a: Int, 
   require relies_on(needs, a, b), relies_on(needs, b, a)
   claim features_needing(needs, features, a) == features_needing(needs, features, b)
 
-  prove every f in features {
-    is_reached(needs, f.starts, a) == is_reached(needs, f.starts, b)
-  }
-
   if features.size > 0 {
     cycle_is_needed_whole(needs, features[..features.size - 1], a, b)
   }
@@ -31,23 +27,4 @@ proof fn splitting_keeps_members(groups: [Group], first: [Group], rest: [Group])
   claim every group in first {
     every member in group.members { not has_member(rest, member) }
   }
-
-  permutation_has_same_items(first + rest, groups)
-  spec lists = groups.map(group => group.members)
-  prove every g in 0..groups.size {
-    every h in 0..groups.size { g == h or are_apart(groups[g], groups[h]) }
-  } by {
-    prove lists[g] == groups[g].members and lists[h] == groups[h].members
-  }
-
-  permutation_all_pairs(first + rest, groups, (a, b) => are_apart(a, b))
-  prove every g in 0..first.size {
-    every h in 0..rest.size { are_apart(first[g], rest[h]) }
-  } by {
-    prove are_apart((first + rest)[g], (first + rest)[first.size + h])
-  }
-}
-
-spec fn are_apart(a: Group, b: Group) -> Bool {
-  every member in a.members { not b.members.has(member) }
 }

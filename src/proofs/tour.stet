@@ -29,26 +29,21 @@ proof fn stops_are_the_chosen(needs: [List<Int>], chosen: [Group], groups: [List
       }
     }
   } by {
-    permutation_has_same_items(group, members)
-    permutation_size(group, members)
     reordered_cycle(needs, group, members)
   }
+}
 
-  prove every group in groups {
-    every member in group { has_member(chosen, member) }
+proof fn chosen_are_needed(needs: [List<Int>], features: [Feature], chosen: [Group]) {
+  require every group in chosen { is_needed_group(needs, features, group) }
+  claim every definition in 0..needs.size {
+    if has_member(chosen, definition) { feature_count(needs, features, definition) > 0 }
   }
-
-  prove every group in chosen { ranked.has(group.members) }
-  prove ranked.sum(group => group.size) == member_count(chosen)
 }
 
 proof fn reordered_cycle(needs: [List<Int>], group: [Int], members: [Int]) {
   claim if is_permutation(group, members) and is_whole_cycle(needs, members) {
     is_whole_cycle(needs, group)
   }
-
-  permutation_has_same_items(group, members)
-  permutation_size(group, members)
 }
 
 proof fn joined(groups: [List<Int>]) {
@@ -83,15 +78,5 @@ proof fn reads_in_order(needs: [List<Int>], groups: [List<Int>]) {
     reads_in_order(needs, before)
     done = before.flat_map(group => group)
     prove stops == done + last
-    prove every user in done {
-      any group in before { group.has(user) }
-    }
-
-    prove every user in done {
-      every member in last { user != member and not relies_on(needs, user, member) }
-    }
-
-    prove last.all_distinct(stop => stop)
-    prove is_indivisible(needs, last)
   }
 }
