@@ -5,10 +5,11 @@
 - **How many definitions are "most important"?** The user says, with `--stops`. Mutually dependent definitions are taken all or none, so the last group may take the tour past that number.
 - **Must a feature's own starting point be in the tour?** Here it's ranked like the rest, so a short tour may leave it out. The tour then says so.
 - **What is a line of the budget?** A line of an excerpt, blank lines and comments included. An excerpt is the whole definition.
+- **Which binding of a name does a stop rely on, when only a run could tell?** Here, all of them, as with a fallback or a star import for each platform. An extra stop costs some reading, while a missed one breaks rules 2 and 5 unnoticed.
 
 ## Rules that must always hold
 1. I never read the same definition twice.
-2. I meet a definition after every included one that it relies on, unless they form a cycle.
+2. I meet a definition after every included one that it relies on, even by way of one that's left out, unless they form a cycle.
 3. Definitions that depend on each other are in one session.
 4. A session is over my line budget only when it holds one indivisible group.
 5. If a stop relies on something that the tour leaves out, the stop names it.
@@ -19,8 +20,12 @@
 - Top-level statements that define the same name are one definition. So is a whole `if`, `try` or `with` block that defines names.
 - A statement that only fills in a name of its own file, such as `FEES[3] = 25` or `app.register(views)`, is part of that name's definition.
 - The rest of a file's top-level code, including its loops and its `if __name__ == "__main__"` block, is the definition `__main__`. Imports aren't definitions.
-- Decorators, base classes, defaults and annotations, even quoted ones, count as references. So does assigning a global.
-- A global that no statement defines leads to the functions or top-level code that assign it.
+- Decorators, base classes, defaults and annotations, even quoted ones, count as references. So does assigning a global, and so does `X += 1`.
+- A global that no statement defines leads to the functions or top-level code that assign or import it. Any global also leads to whatever is imported under its name.
+- A name leads to every star import that could give it. For a file's own code, a star import is hidden if, before the name is first used, the file always binds it again, or always star-imports a module whose plain `__all__` lists it. A computed `__all__` may give any name.
+- In a class's body, a name leads to the global too, unless the class has surely bound it by then.
+- If a package has a global and a submodule of one name, `club.dues.owed` leads to the global, and also to the submodule's `owed` if it has one.
+- A line that two definitions share, as in `A = 1; B = 2`, is in both of their excerpts.
 - A stop also names what it uses from other packages, and what couldn't be traced: an unknown name, a name in a skipped file, or a whole module used as a value.
 - Among definitions that equally many features need, the one nearer a feature's start ranks higher, then the one with more users, then the earlier by file and line.
 - A definition that no chosen feature needs is never a stop.

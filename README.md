@@ -34,14 +34,31 @@ It exits with 0 if all went well, 1 if the output lacks files that couldn't be r
 References come from Python's `ast` and `symtable`, so the project is parsed and never run. What only happens at run time, such as `getattr` with a computed name, a plugin that registers itself or a method of an object that's passed in, isn't seen.
 
 ## What's proved
-These hold for the planned tour, given the map of references and each definition's length.
-- Packing into sessions loses, repeats, moves and splits no group. A session is over the budget only if it holds one group, and ends only when the next group wouldn't fit.
-- No group is left out in favor of one with a lower count of features. Groups are taken until there are enough stops, and no further.
-- Each definition that a stop refers to is in the tour, or in that stop's list of omissions.
-- A stop gets a question exactly when it was found to be undocumented.
+The proofs start from the map of references, each definition's length and each feature's starts. They end at the planned tour, before it's written as Markdown. One definition *relies on* another if references lead from it to the other, directly or not, and a feature *needs* what its starts rely on.
 
-**Checked on every run,** by a check that's proved: no definition appears twice, none refers to one in a later group, and a group is one definition or several that all rely on each other. If that failed, the program would stop without a tour.
+**Checked on every run.** A library finds the cycles and proposes the order. A check that's proved then decides, and if it failed, the program would stop without a tour. That it never refuses is only tested, on generated maps and on every map of four definitions.
+- No definition appears twice.
+- A stop comes after every stop that it relies on, even through definitions that are left out, unless they form a cycle.
+- Each group of stops is one definition that's in no cycle, or exactly one whole cycle.
 
-**Only tested:** reading Python, following imports, counting lines and the features that need a definition, that ordering keeps all the chosen groups, and writing the Markdown. The tests compare plans with a plain model on generated graphs, and check the rules on the printed tours of a project with 10,000 definitions.
+**Proved for every tour that passes that check:**
+- A group is never split between sessions. A session is over the budget only if it holds one group, and ends only when the next group wouldn't fit.
+- The features that the plan lists for a definition are exactly those that need it. Nothing is left out in favor of a definition that fewer of them need.
+- Every stop is needed by a feature. There are as many stops as you asked for, or else all that the features need, and only a cycle takes the tour past that number.
+- The plan's stops are exactly the definitions that were chosen, and it lists as left out exactly the other needed ones.
+- Each stop's number is its place in the tour. Given a stop's references, the list of omissions has exactly those that aren't stops.
+- The function that words a question gives one exactly when its definition was found to be undocumented.
 
-The program may only read the folder that you name. Python runs in a sandbox, with no access to your files or the network.
+The compiler checks that the program changes no file and starts no other program. At run time it may only read the folder that you name, and Python runs in a sandbox, with no access to your files or the network.
+
+**Only tested:**
+
+| What | How |
+|-|-|
+| Reading Python and following imports | Examples, and two comparisons with Python itself. test/bytecode.py checks a tour of the standard library against its bytecode and against real imports. test/running_python.py runs 300 generated projects, and checks that their tours miss no reference that Python followed, and add none where each name has one meaning |
+| Excerpts and their lengths | Examples, every excerpt of the standard library, and the sessions of test/large_project.py |
+| Ties in the ranking | A plain model, on generated maps |
+| Writing the Markdown, including each stop's omissions and questions | Examples, and test/large_project.py, which checks the rules on the printed tours of 10,000 definitions |
+| Finding files and features, guessing at sys.path, deciding what's documented, and `starts` | Examples |
+
+All of it was tested on Python 3.11. The few lines for later versions' syntax have never run.
