@@ -156,3 +156,15 @@ test "a circle of imports may see a file before it has replaced or bound a name"
     ("b.py", "import main\nX = 2"),
   ]) == ["b.py:X", "a.py:X"]
 }
+
+test "a block's own variable doesn't tie it to other code that uses that name" {
+  block = each(
+    "with open('a') as it: f = it.read()",
+    "with open('a') as it, open(it.name) as other: f = [it.tell() for _ in other]",
+    "f = dict()\nfor it in 'ab': f[it] = 1",
+    "try: f = 1\nexcept OSError as it: print(it)",
+    "if (it := input()) != '': f = it",
+    "match input():\n  case [it] if it: f = it",
+  )
+  expect relied_on("{block}\nif __name__ == '__main__':\n  for it in f: print(it)").is_empty()
+}
