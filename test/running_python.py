@@ -55,6 +55,18 @@ DEFINITIONS = [
     "for _ in [0]:\n    see({use})",
 ]
 
+# Any number of blocks in a file may have variables of their own called `it` and `step`.
+WITH_VARIABLES = [
+    "with made() as it:\n    {new} = made([see(it), see({use})])",
+    "with made() as it, see(it):\n    {new} = made([see(it) for _ in [see({use})]])",
+    "{new} = made()\nfor it in [made()]:\n    {new}.field = see(it), see({use})",
+    "for _ in [0]:\n    step = made()\n    step += made()\n    see(step), see({use})",
+    "{new} = made()\nfor step in [made()]:\n    {new}.field = see(step), see({use})",
+    "try:\n    {new} = made(see({use}))\nexcept OSError as it:\n    see(it)",
+    "if (it := made()) is not None:\n    {new} = made([see(it), see({use})])",
+    "match 0:\n    case it if not see(it):\n        {new} = made([see(it), see({use})])",
+]
+
 # These have the import inside them.
 WITH_IMPORTS = [
     "@made\ndef {new}():\n    {statement}\n    see({use})",
@@ -80,6 +92,14 @@ MURKY = [
     "@made\nclass {new}:\n    if 1 < 0:\n        {root} = 0\n    see({use})",
     "@made\nclass {new}:\n    {root} = 0\n    del {root}\n    see({use})",
     "@made\ndef {new}({root}=0):\n    class Inner:\n        {root} = see({use})",
+    "{new} = made(see(it))",
+    "for it in []:\n    see(it)\nelse:\n    see(it)",
+    "with made() as it:\n    @made\n    def {new}():\n        see(it)",
+    "def reset():\n    global it\n    it = made()\nfor it in [0]:\n    reset()\n    see(it)",
+]
+MURKY_IMPORTS = [
+    "with made() as it:\n    from {module} import {name} as it\n    {new} = made(see(it))",
+    "with made() as it:\n    from {module} import *\n    {new} = made(see(it))",
 ]
 BLOCKS = ["if 1 > 0:\n{}", "if 1 < 0:\n{}", "try:\n{}\nexcept OSError:\n    pass"]
 
@@ -133,13 +153,13 @@ class Project:
         words.update(module=self.spelled(source, module), parent=self.spelled(parent, module))
         statement, use = statement.format(**words), use.format(**words)
 
-        forms = DEFINITIONS + DECOYS + MURKY * self.is_crowded
+        forms = DEFINITIONS + WITH_VARIABLES + DECOYS + (MURKY + MURKY_IMPORTS * (source != module)) * self.is_crowded
         form = rng.choice(forms + WITH_IMPORTS * (statement != "" and "*" not in statement))
         if statement and "{statement}" not in form:
             self.add(module, statement)
             self.names[module] += [use] * ("." not in use)
         new = self.new_name(module if "{new}" in form else None)
-        self.add(module, form.format(new=new, use=use, root=use.split(".")[0], statement=statement))
+        self.add(module, form.format(new=new, use=use, root=use.split(".")[0], statement=statement, **words))
 
     def add_exports(self, module):
         if self.rng.random() < 0.3:
@@ -189,6 +209,12 @@ class Value:
         """`x += made()` uses x. As in any program, it fails if x is a module."""
         seen.add((other.place, self.place))
         return other
+
+    def __enter__(self):
+        return self
+
+    def __exit__(self, *_):
+        pass
 
 
 def made(what=None):
