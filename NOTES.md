@@ -22,6 +22,7 @@
 - The rest of a file's top-level code, including its loops and its `if __name__ == "__main__"` block, is the definition `__main__`. Imports aren't definitions.
 - Decorators, base classes, defaults and annotations, even quoted ones, count as references. So does assigning a global, and so does `X += 1`.
 - A global that no statement defines leads to the functions or top-level code that assign or import it. Any global also leads to whatever is imported under its name.
+- A top-level block that reads what it has surely just bound, such as its loop variable or the `file` of `with open(...) as file`, doesn't rely on other code that uses that name.
 - A name leads to every star import that could give it. For a file's own code, a star import is hidden if, before the name is first used, the file always binds it again, or always star-imports a module whose plain `__all__` lists it. A computed `__all__` may give any name.
 - In a class's body, a name leads to the global too, unless the class has surely bound it by then.
 - If a package has a global and a submodule of one name, `club.dues.owed` leads to the global, and also to the submodule's `owed` if it has one.

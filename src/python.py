@@ -47,13 +47,14 @@ def parse(contents):
 
 def statements_of(tree, lines, tables):
     previous_end = 0
+    shared = {name for node in ast.walk(tree) if isinstance(node, ast.Global) for name in node.names}
     for node, following in zip(tree.body, [*tree.body[1:], None]):
         if not all(is_filler(leaf) for leaf in leaves(node)):
-            yield describe(node, following, lines, previous_end, tables)
+            yield describe(node, following, lines, previous_end, tables, shared)
         previous_end = node.end_lineno
 
 
-def describe(node, following, lines, previous_end, tables):
+def describe(node, following, lines, previous_end, tables, shared):
     kind, names = definition_in(node)
     start = first_code_line(node, lines)
     first, last = start, node.end_lineno
@@ -68,7 +69,7 @@ def describe(node, following, lines, previous_end, tables):
     if kind == Kind.variable and is_string(following) and following.lineno == last + 1:
         is_documented, last = True, following.end_lineno
 
-    sets, imports, references = uses_in(node, tables)
+    sets, imports, references = uses_in(node, tables, own_reads_in(node, shared))
     return Statement(kind, Span(first, last), names, changed_name(node), sets, imports, references, is_documented)
 
 
@@ -128,12 +129,12 @@ def definition_in(node):
 def names_bound_by(leaf):
     if isinstance(leaf, SCOPES):
         return [leaf.name]
-    return [
-        node.id
-        for target in targets_of(leaf)
-        for node in ast.walk(target)
-        if isinstance(node, ast.Name) and isinstance(node.ctx, ast.Store)
-    ]
+    return [name for target in targets_of(leaf) for name in stored_in(target)]
+
+
+def stored_in(target):
+    nodes = ast.walk(target) if target else []
+    return [node.id for node in nodes if isinstance(node, ast.Name) and isinstance(node.ctx, ast.Store)]
 
 
 def always_bound_by(statement):
@@ -304,12 +305,63 @@ def global_origin(name):
     return Origin.global_or_builtin if name in BUILTINS else Origin.global_
 
 
-def uses_in(statement, tables):
+def own_reads_in(statement, shared):
+    """Returns the Name nodes that read what this same top-level block has surely just bound.
+
+    `file` in `with open(a) as file` is a global, but it has nothing to do with another block's `file`.
+    The block can't be sure of a name that it imports, or of a `shared` one, which a function may assign.
+    """
+    imports = [leaf for leaf in leaves(statement) if isinstance(leaf, IMPORTS)]
+    imported = {import_of(leaf, alias)[0] for leaf in imports for alias in leaf.names}
+    if "*" in imported:
+        return set()
+
+    reads, pending = set(), [(statement, frozenset())]
+    while pending:
+        node, bound = pending.pop()
+        if isinstance(node, ast.Name) and node.id in bound:
+            reads.add(node)
+        elif not isinstance(node, (*SCOPES, ast.Lambda)):  # Their code may run later.
+            pending.extend(parts_with_bindings(node, bound))
+    return {read for read in reads if read.id not in shared and read.id not in imported}
+
+
+def parts_with_bindings(node, bound):
+    """Yields each of the node's children, with the names that are surely bound when it runs."""
+    for part, value in ast.iter_fields(node):
+        names = bound.union(bound_by_header(node)) if part in ("body", "guard") else bound
+        for child in value if isinstance(value, list) else [value]:
+            if isinstance(child, ast.AST):
+                yield child, names
+            if isinstance(child, ast.stmt):
+                names = names.union(always_bound_by(child))
+            elif isinstance(child, ast.withitem):
+                names = names.union(stored_in(child.optional_vars))
+
+
+def bound_by_header(block):
+    """Returns the names that a block's first line binds before its body runs."""
+    if isinstance(block, ast.For):
+        return stored_in(block.target)
+    if isinstance(block, ast.With):
+        return [name for item in block.items for name in stored_in(item.optional_vars)]
+    if isinstance(block, ast.ExceptHandler):
+        return [block.name] if block.name else []
+    if isinstance(block, ast.match_case):
+        return [part.name for part in ast.walk(block.pattern) if getattr(part, "name", None)]
+    if isinstance(block, (ast.If, ast.While)):
+        test = block.test.left if isinstance(block.test, ast.Compare) else block.test
+        return [test.target.id] if isinstance(test, ast.NamedExpr) else []
+    return []
+
+
+def uses_in(statement, tables, own_reads):
     """Returns the globals that a statement assigns, those that its functions import, and its references.
 
     It keeps its own stack, since a long chain of `elif` or `+` is deeper than Python's.
     """
     sets, imports, references, pending = {}, [], {}, [(statement, None)]
+    updated = set()  # `x += 1` reads x too.
     while pending:
         node, scope = pending.pop()
         attributes = []
@@ -324,6 +376,8 @@ def uses_in(statement, tables):
                 into_globals = [(name, source) for name, source in imports_in([node]) if name in scope.global_names]
                 sets.update((name, True) for name, _ in into_globals)
                 imports += into_globals
+            if isinstance(node, ast.AugAssign):
+                updated.add(node.target)
             pending.extend(reversed(list(parts_of(node, scope, tables))))
             continue
 
@@ -332,7 +386,8 @@ def uses_in(statement, tables):
             sets[node.id] = True
 
         # A function that assigns a global relies on it. A top-level assignment just defines it.
-        if not is_store or (scope and node.id in scope.global_names):
+        is_use = not is_store or node in updated or (scope and node.id in scope.global_names)
+        if is_use and node not in own_reads:
             key = (node.id, *attributes)
             for origin in origins_of(node.id, scope):
                 reference = Reference(node.id, attributes, origin)
@@ -357,9 +412,7 @@ def parts_of(node, scope, tables):
     for annotation in (getattr(node, "annotation", None), getattr(node, "returns", None)):
         yield from ((quoted, scope) for quoted in quoted_types(annotation))
 
-    if isinstance(node, ast.AugAssign) and isinstance(node.target, ast.Name):
-        yield ast.Name(node.target.id, ast.Load()), scope  # `x += 1` reads x too.
-    elif isinstance(node, ast.Lambda):
+    if isinstance(node, ast.Lambda):
         # symtable can't tell two lambdas or comprehensions on one line apart, so their names come from the tree.
         parameters = {child.arg for child in ast.iter_child_nodes(node.args) if isinstance(child, ast.arg)}
         assigned = {child.target.id for child in ast.walk(node.body) if isinstance(child, ast.NamedExpr)}
