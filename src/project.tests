@@ -168,3 +168,19 @@ test "a block's own variable doesn't tie it to other code that uses that name" {
   )
   expect relied_on("{block}\nif __name__ == '__main__':\n  for it in f: print(it)").is_empty()
 }
+
+test "a variable relies on the top-level code that works out its value" {
+  change = each(
+    "for k in 'ab': T += fee(k)",
+    "for k in 'ab':\n  v = fee(k)\n  T[k] = v",
+    "T.setdefault('a', []).append(fee)",
+  )
+  project = project_of([("a.py", "def fee(k): pass\nT = dict()\n{change}\nprint(T)")])
+  expect project.definitions.map(definition => definition.name) == ["fee", "T", "__main__"]
+  expect project.needs() == [[], [0], [1]]
+}
+
+test "a name leads to a loop that assigns it, even if the loop does more" {
+  expect relied_on("T = 0\nfor k in 'ab':\n  T += 1\n  print(k)\ndef f(): T")
+    == ["main.py:T", "main.py:__main__"]
+}
