@@ -41,3 +41,40 @@ test "a comment on a later change doesn't document the definition" {
 }
 
 test "an empty file has no definitions" { expect outline("").is_empty() }
+
+test "however a statement fills in one name, it's part of that name's definition" {
+  change = each(
+    "T[k] = 1",
+    "T.a.b += 1",
+    "T[k] = T.a = 1",
+    "T.a, T.b = 1, 2",
+    "T.add(k)",
+    "T.get(k).add(1)",
+    "T.route(k)(1)",
+    "del T[k]",
+  )
+  statement = each(
+    change,
+    "for k in K: {change}",
+    "for k in K:\n  v, w = k\n  v.sort()\n  {change}",
+    "for k in K:\n  if k: continue\n  {change}\n  break",
+    "while T:\n  T = T.next\n  {change}",
+    "try:\n  import k\n  {change}\nexcept ImportError: pass",
+  )
+  expect outline("T = dict()\n{statement}") == ["variable T 1-{1 + statement.lines().size}"]
+}
+
+test "a statement that does more than fill in one name is top-level code" {
+  statement = each(
+    "T()",
+    "T().run()",
+    "del T",
+    "T.a = U.a = 1",
+    "T.a = sys.a = 1",
+    "for k in K:\n  T[k] = 1\n  print(k)",
+    "while True:\n  T.draw()\n  U.tick()",
+    "if __name__ == '__main__': T = 1",
+  )
+  expect definitions("T = 1\nU = 2\n{statement}").map(definition => definition.name)
+    == ["T", "U", "__main__"]
+}

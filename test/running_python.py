@@ -93,6 +93,12 @@ MURKY = [
     "@made\nclass {new}:\n    {root} = 0\n    del {root}\n    see({use})",
     "@made\ndef {new}({root}=0):\n    class Inner:\n        {root} = see({use})",
     "{new} = made(see(it))",
+    "for {root} in [made()]:\n    see(0)",
+    "for _ in [0]:\n    {root} += made()",
+    "for _ in [0]:\n    {root} = made(see({use}))\n    see(0)",
+    "with made() as {root}:\n    {new} = made()",
+    "see({root} := made())",
+    "for _ in [0]:\n    if 1 < 0:\n        step = 0\n    see(step)",
     "for it in []:\n    see(it)\nelse:\n    see(it)",
     "with made() as it:\n    @made\n    def {new}():\n        see(it)",
     "def reset():\n    global it\n    it = made()\nfor it in [0]:\n    reset()\n    see(it)",
