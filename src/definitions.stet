@@ -18,6 +18,7 @@ pub data Definition {
   excerpts: List<Excerpt>,
   is_documented: Bool,
   sets: List<Text>,
+  presets: List<Text>,
   references: List<Reference>,
 }
 
@@ -49,7 +50,12 @@ pub fn definitions_in(file: Str, source: Source) -> List<Definition> {
 // The names whose definition this statement is part of.
 fn owners_of(statement: Statement, defined: Set<Text>) -> List<Text> {
   if not statement.defines.is_empty() { return statement.defines }
-  if statement.changes is some(name) and defined.has(name) { [name] } else { [script_name] }
+
+  // It may fill in one name, with the help of variables of its own.
+  match statement.changes.filter(name => defined.has(name) or not statement.sets.has(name)) {
+    [name] if defined.has(name) => [name]
+    else => [script_name]
+  }
 }
 
 // Which kind names a definition that has several, as after `load = None` and then `def load()`.
@@ -76,6 +82,7 @@ fn definition_of(
     excerpts: excerpts_of(lines, statements),
     is_documented: statements.any(statement => statement.kind == kind and statement.is_documented),
     sets: statements.flat_map(statement => statement.sets),
+    presets: statements.flat_map(statement => statement.presets),
     references: statements.flat_map(statement => statement.references),
   }
 }

@@ -6,6 +6,7 @@ import ./python { Import, Source, StarImport }
 pub type Namespace {
   defined: Map<Text, Int>,
   set_by: Map<Text, List<Int>>,
+  preset_by: Map<Text, List<Int>>,
   imports: Map<Text, List<Import>>,
   pub readonly star_imports: List<StarImport>,
   exports: List<Text>?,
@@ -16,9 +17,11 @@ pub type Namespace {
 // `first_index` is the index in the project of the file's first definition.
 pub fn Namespace.new(source: Source, definitions: [Definition], first_index: Size) -> Namespace {
   var defined = Map<Text, Int>(), set_by = Map<Text, List<Int>>()
+  var preset_by = Map<Text, List<Int>>()
   for at, definition in definitions {
     for name in definition.names() { defined[name] = first_index + at }
     for name in definition.sets { set_by.get_or_insert(name, []).push(first_index + at) }
+    for name in definition.presets { preset_by.get_or_insert(name, []).push(first_index + at) }
   }
 
   var imports = Map<Text, List<Import>>(), sure_lines = Map<Text, List<Size>>()
@@ -38,6 +41,7 @@ pub fn Namespace.new(source: Source, definitions: [Definition], first_index: Siz
   Namespace {
     defined,
     set_by,
+    preset_by,
     imports,
     star_imports: source.star_imports,
     exports: source.exports,
@@ -51,9 +55,10 @@ pub fn Namespace.binds(self, name: Str) -> Bool {
   @defined.has(name) or @imports.has(name) or @set_by.has(name)
 }
 
-// The definitions that assign a name only count if none defines it.
+// Code that assigns a name after its file is imported only counts if nothing defines it.
 pub fn Namespace.definitions_of(self, name: Str) -> List<Int> {
-  if @defined.get(name) is some(index) { [index] } else { @set_by.get(name) else [] }
+  index = @defined.get(name) else return @set_by.get(name) else []
+  [index] + (@preset_by.get(name) else [])
 }
 
 pub fn Namespace.imports_of(self, name: Str) -> List<Import> { @imports.get(name) else [] }

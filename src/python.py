@@ -6,6 +6,7 @@ import re
 import symtable
 import sys
 import warnings
+from collections import defaultdict
 from dataclasses import dataclass, field, replace
 
 from stet import Import, Kind, Origin, Reference, Source, Span, StarImport, Statement, Unparsable
@@ -70,7 +71,9 @@ def describe(node, following, lines, previous_end, tables, shared):
         is_documented, last = True, following.end_lineno
 
     sets, imports, references = uses_in(node, tables, own_reads_in(node, shared))
-    return Statement(kind, Span(first, last), names, changed_name(node), sets, imports, references, is_documented)
+    presets = [] if is_main_guard(node) else [name for name, is_at_top in sets.items() if is_at_top]
+    changes = changed_names(node)
+    return Statement(kind, Span(first, last), names, changes, list(sets), presets, imports, references, is_documented)
 
 
 # What a statement defines
@@ -166,26 +169,28 @@ def targets_of(leaf):
     return []
 
 
-def changed_name(node):
-    if is_main_guard(node):
-        return None
-    names = {owner_changed_by(leaf) for leaf in leaves(node)}
-    return names.pop() if len(names) == 1 else None
+def changed_names(node):
+    """Returns the names that a statement assigns or fills in, or none of them if it does anything else."""
+    steps = [leaf for leaf in leaves(node) if not is_filler(leaf) and not isinstance(leaf, (ast.Break, ast.Continue))]
+    names = [name for step in steps for name in names_changed_by(step) or [None]]
+    return [] if None in names or is_main_guard(node) else list(dict.fromkeys(names))
 
 
-def owner_changed_by(leaf):
-    """Returns x for `x.a = 1`, `x[k] = 1` or `x.add(1)`."""
+def names_changed_by(leaf):
     if isinstance(leaf, ast.Expr) and isinstance(leaf.value, ast.Call):
-        parts = [leaf.value.func]
-    else:
-        parts = targets_of(leaf)
-    if len(parts) != 1 or isinstance(parts[0], ast.Name):
-        return None
+        return [owner_of(leaf.value)]
+    if isinstance(leaf, ast.Delete):
+        return [owner_of(target) for target in leaf.targets]
+    targets = [part for target in targets_of(leaf) for part in getattr(target, "elts", [target])]
+    return [name for target in targets for name in stored_in(target) or [owner_of(target)]]
 
-    owner = parts[0]
-    while isinstance(owner, (ast.Attribute, ast.Subscript)):
-        owner = owner.value
-    return owner.id if isinstance(owner, ast.Name) else None
+
+def owner_of(node):
+    """Returns x for `x.a`, `x[k]` or `x.get(k).add(1)`, but not for `x` or `x().run()`."""
+    outer = None
+    while isinstance(node, (ast.Attribute, ast.Subscript, ast.Call)):
+        outer, node = node, node.func if isinstance(node, ast.Call) else node.value
+    return node.id if isinstance(node, ast.Name) and isinstance(outer, (ast.Attribute, ast.Subscript)) else None
 
 
 # Imports
@@ -226,7 +231,7 @@ def import_of(node, alias):
 
 
 def exports_of(tree, statements):
-    if sum("__all__" in (*statement.defines, statement.changes) for statement in statements) != 1:
+    if sum("__all__" in (*statement.defines, *statement.changes) for statement in statements) != 1:
         return None
     for node in tree.body:
         if isinstance(node, (ast.Assign, ast.AnnAssign)) and names_bound_by(node) == ["__all__"]:
@@ -358,9 +363,10 @@ def bound_by_header(block):
 def uses_in(statement, tables, own_reads):
     """Returns the globals that a statement assigns, those that its functions import, and its references.
 
+    Each global maps to whether top-level code assigns it, and not just a function.
     It keeps its own stack, since a long chain of `elif` or `+` is deeper than Python's.
     """
-    sets, imports, references, pending = {}, [], {}, [(statement, None)]
+    sets, imports, references, pending = defaultdict(bool), [], {}, [(statement, None)]
     updated = set()  # `x += 1` reads x too.
     while pending:
         node, scope = pending.pop()
@@ -371,10 +377,11 @@ def uses_in(statement, tables, own_reads):
 
         if not isinstance(node, ast.Name):
             if isinstance(node, SCOPES) and (scope is None or node.name in scope.global_names):
-                sets[node.name] = True
+                sets[node.name] |= scope is None
             if isinstance(node, IMPORTS) and scope:
                 into_globals = [(name, source) for name, source in imports_in([node]) if name in scope.global_names]
-                sets.update((name, True) for name, _ in into_globals)
+                for name, _ in into_globals:
+                    sets.setdefault(name, False)
                 imports += into_globals
             if isinstance(node, ast.AugAssign):
                 updated.add(node.target)
@@ -383,7 +390,7 @@ def uses_in(statement, tables, own_reads):
 
         is_store = isinstance(node.ctx, ast.Store)
         if is_store and (scope is None or node.id in scope.global_names):
-            sets[node.id] = True
+            sets[node.id] |= scope is None
 
         # A function that assigns a global relies on it. A top-level assignment just defines it.
         is_use = not is_store or node in updated or (scope and node.id in scope.global_names)
@@ -394,7 +401,7 @@ def uses_in(statement, tables, own_reads):
                 if reference not in references.setdefault(key, []):
                     references[key].append(reference)
 
-    return list(sets), imports, [reference for same_name in references.values() for reference in same_name]
+    return sets, imports, [reference for same_name in references.values() for reference in same_name]
 
 
 def parts_of(node, scope, tables):

@@ -25,9 +25,11 @@ pub data Statement {
   kind: Kind,
   span: Span,
   defines: List<Text>,
-  changes: Text?,  // the name, if all that it does is fill one in, as `PRICES["tea"] = 2` does
-  sets: List<Text>,  // the globals that it assigns, even in a loop or by `global x`
-  imports: List<(Text, Import)>,  // those of them that a function imports, after `global x`
+  // what it assigns or fills in, as by `PRICES["tea"] = 2`, if that's all it does
+  changes: List<Text>,
+  sets: List<Text>,               // the globals that it assigns, even in a loop or by `global x`
+  presets: List<Text>,            // those of them that it assigns when the file is imported
+  imports: List<(Text, Import)>,  // those that a function imports, after `global x`
   references: List<Reference>,
   is_documented: Bool,
 }

@@ -47,16 +47,16 @@ test "a block that defines names is one statement, and one that only imports is 
   expect outline(text) == ["function split,SEPARATOR 5-7", "variable FEES 8-9"]
 }
 
-fn changed(text: Str) -> Text { statements(text)[0].changes else "nothing" }
+fn changed(text: Str) -> Text { statements(text)[0].changes.join(" ") }
 
 test changed {
   "FEES['tea'] = 2"                      => "FEES"
   "app.config.update(a=1)"               => "app"
   "for k in KEYS: FEES[k] = 0"           => "FEES"
-  "for k in KEYS: FEES[k] = 0; print(k)" => "nothing"
-  "FEES = 2"                             => "nothing"
-  "main()"                               => "nothing"
-  "if __name__ == '__main__': app.run()" => "nothing"
+  "for k in KEYS: FEES[k] = 0; print(k)" => ""
+  "FEES = 2"                             => "FEES"
+  "main()"                               => ""
+  "if __name__ == '__main__': app.run()" => ""
 }
 
 fn is_documented(text: Str) -> Bool { statements(text).last()?.is_documented == true }
