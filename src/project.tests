@@ -184,3 +184,9 @@ test "a name leads to a loop that assigns it, even if the loop does more" {
   expect relied_on("T = 0\nfor k in 'ab':\n  T += 1\n  print(k)\ndef f(): T")
     == ["main.py:T", "main.py:__main__"]
 }
+
+test "a loop that does all its work in its condition is top-level code" {
+  project = project_of([("game.py", "def play(): pass\nwhile play(): pass")])
+  expect project.definitions.map(definition => definition.name) == ["play", "__main__"]
+  expect project.needs() == [[], [0]]
+}
