@@ -4,6 +4,7 @@
 The program finds references with ast and symtable. This finds them in the compiled bytecode, and
 follows imports by really importing, so the two share no mistakes.
 """
+import ast
 import builtins
 import dis
 import importlib
@@ -99,6 +100,15 @@ def with_aliases(stops):
     return found
 
 
+def lines_of_import_blocks(text):
+    return {
+        line
+        for statement in ast.parse(text).body
+        if any(isinstance(node, (ast.Import, ast.ImportFrom)) for node in ast.walk(statement))
+        for line in range(statement.lineno, statement.end_lineno + 1)
+    }
+
+
 def check_file(file, text):
     uses = list(uses_in(compile(text, file, "exec", dont_inherit=True)))
     imported = {name for action, _, name, _ in uses if action == "imports"}
@@ -110,8 +120,11 @@ def check_file(file, text):
     module = real_module(file)
     for action, line, name, attributes in uses:
         users = showing.get((file, line))
-        if action != "reads" or not users or re.fullmatch("__.*__", name):
-            continue  # No stop shows a block that only imports.
+        if action != "reads" or re.fullmatch("__.*__", name):
+            continue
+        if not users:
+            expect("a block that imports", line in lines_of_import_blocks(text), f"no stop shows {file}:{line}")
+            continue
 
         place = f"{file}:{line} reads {'.'.join([name, *attributes])}"
         needs = {*users, *(need for user in users for need in user.needs)}

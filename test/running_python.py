@@ -53,6 +53,9 @@ DEFINITIONS = [
     "@made\nclass {new}(see({use}) and object):\n    pass",
     "{new} = made()\n{new}.field = see({use})",
     "for _ in [0]:\n    see({use})",
+    "for _ in [see({use})]:\n    pass",
+    "while see({use}) is None:\n    'Waits.'",
+    "with made(see({use})):\n    pass",
 ]
 
 # Any number of blocks in a file may have variables of their own called `it` and `step`.
@@ -265,6 +268,9 @@ stops = tours.whole_tour(FOLDER, texts)
 showing = tours.by_line(stops)
 problems, used = [], set()
 for use, definition in sorted(followed):
+    if use not in showing or definition not in showing:
+        problems.append(f"{use} uses {definition}, but no stop shows one of those lines")
+        continue
     [user], [need] = showing[use], showing[definition]
     used.add((user, need))
     if need is not user and need not in user.needs:
