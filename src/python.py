@@ -50,7 +50,7 @@ def statements_of(tree, lines, tables):
     previous_end = 0
     shared = {name for node in ast.walk(tree) if isinstance(node, ast.Global) for name in node.names}
     for node, following in zip(tree.body, [*tree.body[1:], None]):
-        if not all(is_filler(leaf) for leaf in leaves(node)):
+        if not is_filler(node) and not only_imports(node):
             yield describe(node, following, lines, previous_end, tables, shared)
         previous_end = node.end_lineno
 
@@ -105,6 +105,12 @@ def is_string(node):
 
 def is_filler(node):
     return isinstance(node, (*IMPORTS, ast.Pass)) or is_string(node)
+
+
+def only_imports(block):
+    """A block with no import is there for its first line, as `while play(): pass` is."""
+    inside = list(leaves(block))
+    return all(is_filler(leaf) for leaf in inside) and any(isinstance(leaf, IMPORTS) for leaf in inside)
 
 
 def is_main_guard(node):
