@@ -190,3 +190,14 @@ test "a loop that does all its work in its condition is top-level code" {
   expect project.definitions.map(definition => definition.name) == ["play", "__main__"]
   expect project.needs() == [[], [0]]
 }
+
+test "what a scope hands on, or uses in an odd place, is a reference" {
+  main = each(
+    "class f:\n  from a import X\n  def pay(self): self.X()",
+    "def f():\n  X = None\n  def load():\n    nonlocal X\n    from a import X\n  load()\n  X()",
+    "from a import X\ndef f(): [0 for X['k'] in 'ab']",
+    "from a import X\nf = lambda: ((lambda: (X := 1)), X)",
+    "from a import X\ndef f(a: 'list[\"X\"]'): pass",
+  )
+  expect relied_on(main, [("a.py", "X = 1")]) == ["a.py:X"]
+}
