@@ -40,6 +40,8 @@ DEFINITIONS = [
     "{new}, _{new} = made(), (lambda: see({use}))()",
     "{new} = made([{root} for {root} in [see({use})]])",
     "{new} = made(f'{{see({use})}}')",
+    "{new} = made([0 for dict()[see({use})] in [0]])",
+    "{new} = made((lambda: [(lambda: ({root} := 0))(), see({use})])())",
     "@made\ndef {new}():\n    see({use})",
     "@made\ndef {new}({root}=see({use})):\n    see({root})",
     "@made\ndef {new}() -> see({use}):\n    {root} = 0",
@@ -76,6 +78,14 @@ WITH_IMPORTS = [
     "@made\ndef {new}():\n    if 1 > 0:\n        {statement}\n    (lambda: see({use}))()",
     "@made\nclass {new}:\n    {statement}\n    see({use})",
     "@made\nclass {new}:\n    def __init__(self):\n        {statement}\n        see({use})",
+]
+
+# These import a name in one scope for the use of another.
+HANDED_ON = [
+    "@made\nclass {new}:\n    from {module} import {name}",
+    "@made\nclass {new}:\n    if 1 > 0:\n        from {module} import {name} as method",
+    "@made\ndef {new}(late=0):\n    def load():\n        nonlocal late\n        from {module} import {name} as late\n"
+    "    load()\n    see(late)",
 ]
 
 # These only seem to use the global `root`.
@@ -162,7 +172,9 @@ class Project:
         words.update(module=self.spelled(source, module), parent=self.spelled(parent, module))
         statement, use = statement.format(**words), use.format(**words)
 
-        forms = DEFINITIONS + WITH_VARIABLES + DECOYS + (MURKY + MURKY_IMPORTS * (source != module)) * self.is_crowded
+        forms = DEFINITIONS + WITH_VARIABLES + DECOYS + MURKY * self.is_crowded
+        if source != module:
+            forms += HANDED_ON + MURKY_IMPORTS * self.is_crowded
         form = rng.choice(forms + WITH_IMPORTS * (statement != "" and "*" not in statement))
         if statement and "{statement}" not in form:
             self.add(module, statement)
@@ -231,6 +243,8 @@ def made(what=None):
     if isinstance(value, type):
         # What's reached through a class's fields is that class's reference, and not its user's.
         for name in [name for name in vars(value) if not name.startswith("__")]:
+            if hasattr(vars(value)[name], "place"):
+                seen.add((caller(), vars(value)[name].place))
             delattr(value, name)
     value.place = caller()
     if callable(value):
