@@ -20,7 +20,7 @@
 - Top-level statements that define the same name are one definition. So is a whole `if`, `try` or `with` block that defines names.
 - A statement that only fills in a name of its own file, such as `FEES[3] = 25` or `app.register(views)`, is part of that name's definition. So is a loop that only fills in or assigns one such name, apart from its own variables.
 - The rest of a file's top-level code, including its other loops and its `if __name__ == "__main__"` block, is the definition `__main__`. Imports aren't definitions.
-- Decorators, base classes, defaults and annotations, even quoted ones, count as references. So does assigning a global, and so does `X += 1`.
+- Decorators, base classes, defaults and annotations, even quoted ones, count as references. So does assigning a global, and so do `X += 1` and an import in a class's body.
 - A global leads to its definition, to any other code that assigns it when the file is imported, and to whatever is imported under its name. If no statement defines it, it also leads to the functions or main block that assign or import it.
 - A top-level block that reads what it has surely just bound, such as its loop variable or the `file` of `with open(...) as file`, doesn't rely on other code that uses that name.
 - A name leads to every star import that could give it. For a file's own code, a star import is hidden if, before the name is first used, the file always binds it again, or always star-imports a module whose plain `__all__` lists it. A computed `__all__` may give any name.

@@ -268,6 +268,7 @@ class Scope:
     parent: "Scope | None"
     local_names: set
     global_names: set = field(default_factory=set)
+    nonlocal_names: set = field(default_factory=set)
     imports: list = field(default_factory=list)
     is_class: bool = False
     private_prefix: str = ""  # Inside `class A`, the symbol table spells __x as _A__x.
@@ -283,7 +284,8 @@ def scope_of(node, parent, tables):
     prefix = "_" + node.name.lstrip("_") if is_class else parent.private_prefix if parent else ""
     local_names = {as_written(symbol, prefix) for symbol in symbols if symbol.is_local()}
     global_names = {as_written(symbol, prefix) for symbol in symbols if symbol.is_declared_global()}
-    return Scope(parent, local_names, global_names, imports_in(node.body), is_class, prefix)
+    nonlocal_names = {as_written(symbol, prefix) for symbol in symbols if symbol.is_nonlocal()}
+    return Scope(parent, local_names, global_names, nonlocal_names, imports_in(node.body), is_class, prefix)
 
 
 def as_written(symbol, private_prefix):
@@ -374,6 +376,7 @@ def uses_in(statement, tables, own_reads):
     """
     sets, imports, references, pending = defaultdict(bool), [], {}, [(statement, None)]
     updated = set()  # `x += 1` reads x too.
+    handed_on = []  # These imports may be used from another scope, as by `self.owed()`.
     while pending:
         node, scope = pending.pop()
         attributes = []
@@ -385,10 +388,12 @@ def uses_in(statement, tables, own_reads):
             if isinstance(node, SCOPES) and (scope is None or node.name in scope.global_names):
                 sets[node.name] |= scope is None
             if isinstance(node, IMPORTS) and scope:
-                into_globals = [(name, source) for name, source in imports_in([node]) if name in scope.global_names]
-                for name, _ in into_globals:
-                    sets.setdefault(name, False)
-                imports += into_globals
+                for name, source in imports_in([node]):
+                    if name in scope.global_names:
+                        sets.setdefault(name, False)
+                        imports.append((name, source))
+                    elif scope.is_class or name in scope.nonlocal_names:
+                        handed_on.append(Reference(name, [], Origin.imported(source)))
             if isinstance(node, ast.AugAssign):
                 updated.add(node.target)
             pending.extend(reversed(list(parts_of(node, scope, tables))))
@@ -407,7 +412,9 @@ def uses_in(statement, tables, own_reads):
                 if reference not in references.setdefault(key, []):
                     references[key].append(reference)
 
-    return sets, imports, [reference for same_name in references.values() for reference in same_name]
+    found = [reference for same_name in references.values() for reference in same_name]
+    unused = [import_ for import_ in handed_on if not any(use.origin == import_.origin for use in found)]
+    return sets, imports, found + unused
 
 
 def parts_of(node, scope, tables):
@@ -428,8 +435,7 @@ def parts_of(node, scope, tables):
     if isinstance(node, ast.Lambda):
         # symtable can't tell two lambdas or comprehensions on one line apart, so their names come from the tree.
         parameters = {child.arg for child in ast.iter_child_nodes(node.args) if isinstance(child, ast.arg)}
-        assigned = {child.target.id for child in ast.walk(node.body) if isinstance(child, ast.NamedExpr)}
-        yield node.body, Scope(scope, parameters | assigned)
+        yield node.body, Scope(scope, parameters | set(walrus_targets(node.body)))
     elif isinstance(node, ast.ClassDef):
         yield from class_parts(node, scope_of(node, scope, tables))
     elif isinstance(node, FUNCTIONS):
@@ -437,13 +443,21 @@ def parts_of(node, scope, tables):
         yield from ((child, inner) for child in body)
 
 
+def walrus_targets(expression):
+    pending = [expression]
+    while pending:
+        node = pending.pop()
+        if isinstance(node, ast.NamedExpr):
+            yield node.target.id
+        pending.extend([node.args] if isinstance(node, ast.Lambda) else ast.iter_child_nodes(node))
+
+
 def comprehension_parts(node, scope):
-    targets = [part for clause in node.generators for part in ast.walk(clause.target)]
-    inner = Scope(scope, {part.id for part in targets if isinstance(part, ast.Name)})
+    inner = Scope(scope, {name for clause in node.generators for name in stored_in(clause.target)})
     first, *rest = node.generators
     yield first.iter, scope
     results = [child for child in ast.iter_child_nodes(node) if not isinstance(child, ast.comprehension)]
-    yield from ((child, inner) for child in (*first.ifs, *rest, *results))
+    yield from ((child, inner) for child in (first.target, *first.ifs, *rest, *results))
 
 
 def class_parts(node, scope):
@@ -468,9 +482,11 @@ def quoted_types(annotation):
         node = pending.pop()
         if is_text(node):
             try:
-                yield ast.parse(node.value, mode="eval").body
+                quoted = ast.parse(node.value, mode="eval").body
             except (SyntaxError, ValueError, RecursionError, MemoryError):
-                pass  # An annotation may be any text, and this one names no type.
+                continue  # An annotation may be any text, and this one names no type.
+            yield quoted
+            pending.append(quoted)
         elif isinstance(node, ast.Subscript):
             generic = getattr(node.value, "id", None) or getattr(node.value, "attr", None)
             if generic == "Annotated" and isinstance(node.slice, ast.Tuple):
