@@ -201,3 +201,13 @@ test "what a scope hands on, or uses in an odd place, is a reference" {
   )
   expect relied_on(main, [("a.py", "X = 1")]) == ["a.py:X"]
 }
+
+test "a namesake of its package doesn't hide a module" {
+  main = each(
+    "from club.dues import owed\ndef f(): owed()",
+    "import club.dues\ndef f(): club.dues.owed()",
+  )
+  (user, namesake) = each(("club/boats.py", "club/club.py"), ("tests/a.py", "tests/club/b.py"))
+  project = project_of([(user, main), (namesake, ""), ("club/dues.py", "def owed(): pass")])
+  expect project.needs() == [[1], []]
+}
