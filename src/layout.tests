@@ -60,3 +60,18 @@ test "a package is preferred to a file of the same name" (is_reversed: Bool) {
   expect layout.submodule("club", "mail") == "club/mail"
   expect layout.submodule("club", "gone") is none
 }
+
+test "an import that only one place can satisfy leads there" {
+  (statement, module) = each(
+    ("from club.mail.send import post", "club/mail/send"),
+    ("from club.mail import send", "club/mail"),
+    ("import club.mail.send", "club"),
+    ("import club.mail", "club"),
+  )
+  folder = each("club", "club/admin", "tests", "tests/unit")
+  namesake = each("club.py", "club/other.py", "club/other/mail/send.py")
+  root = each("", "src/")
+  importer = "{folder}/user.py"
+  files: List<Text> = [importer, "{folder}/{namesake}", "{root}club/mail/send.py"]
+  expect located(files, importer, statement) == root + module
+}
