@@ -67,12 +67,21 @@ pub fn Layout.locate(self, importer: Str, source: Import) -> Text? {
   }
 
   rest = source.module[1..].join("/")
-  candidates = @candidates(importer, source)
+  namesakes = @candidates(importer, source)
+  able = namesakes.filter(top => @can_satisfy(top, source))
+  candidates = if able.is_empty() { namesakes } else { able }
   if candidates.first_where(module => @files.has(module)) is some(top) { return below(top, rest) }
 
   // A mere folder is the last thing that Python tries.
   if source.is_standard_library { return none }
   candidates.map(top => below(top, rest)).first_where(module => @has(module))
+}
+
+// Whether the import could succeed if its first name meant `top`. A package may give any name,
+// but a plain file has no modules inside it, and a mere folder has nothing else.
+fn Layout.can_satisfy(self, top: Str, source: Import) -> Bool {
+  module = below(top, (source.module[1..] + source.tail).join("/"))
+  @is_package(top) or @files.has(module) or @has(below(module, source.member else ""))
 }
 
 // The modules that the first name of an absolute import could mean, likeliest first. Nothing

@@ -225,15 +225,15 @@ def star_imports_in(tree):
 
 def import_of(node, alias):
     if isinstance(node, ast.Import):
-        level, module, member = 0, alias.name.split("."), None
+        level, module, member, tail = 0, alias.name.split("."), None, []
         if not alias.asname:
-            del module[1:]  # `import a.b` binds only a.
+            module, tail = module[:1], module[1:]
     else:
-        level, module = node.level, node.module.split(".") if node.module else []
+        level, module, tail = node.level, node.module.split(".") if node.module else [], []
         member = None if alias.name == "*" else alias.name
 
     is_standard = level == 0 and module[0] in sys.stdlib_module_names
-    return alias.asname or alias.name.split(".")[0], Import(level, module, member, is_standard)
+    return alias.asname or alias.name.split(".")[0], Import(level, module, member, tail, is_standard)
 
 
 def exports_of(tree, statements):

@@ -8,7 +8,14 @@ pub type Kind = function | class | variable | script
 pub data Span { first: Size, last: Size } where 1 <= first <= last
 
 // `from ..club.dues import owed` has level 2, the module club.dues and the member owed.
-pub data Import { level: Size, module: List<Text>, member: Text?, is_standard_library: Bool }
+// `import club.dues` binds only the module club, and has dues as its tail.
+pub data Import {
+  level: Size,
+  module: List<Text>,
+  member: Text?,
+  tail: List<Text>,
+  is_standard_library: Bool,
+}
 
 // Where a name that isn't a local variable gets its value.
 pub type Origin =
