@@ -211,3 +211,32 @@ test "a namesake of its package doesn't hide a module" {
   project = project_of([(user, main), (namesake, ""), ("club/dues.py", "def owed(): pass")])
   expect project.needs() == [[1], []]
 }
+
+test "a submodule is one of its package's globals" {
+  (main, package) = each(
+    ("from club import *\ndef f(): dues.owed()", "__all__ = ['dues']"),
+    ("from club import *\ndef f(): dues.owed()", "from .dues import owed"),
+    ("from b import dues\ndef f(): dues.owed()", "__all__ = ['dues']"),
+    ("from club import *\nf = X", "from .dues import owed\nX = dues.owed"),
+  )
+  project = project_of([
+    ("club/dues.py", "def owed(): pass"),
+    ("club/__init__.py", package),
+    ("b.py", "from club import *"),
+    ("main.py", main),
+  ])
+  expect project.links.any(links => links.needs.has(0))
+  expect project.links.all(links => links.untraced.is_empty())
+}
+
+test "a submodule doesn't hide a builtin that's called" {
+  expect relied_on("from club import *\nf = input()", [
+    ("club/__init__.py", ""),
+    ("club/input.py", ""),
+  ]).is_empty()
+}
+
+test "`import a.b as c` gives whatever the package has by that name" {
+  others = [("club/__init__.py", "from .book import book"), ("club/book.py", "def book(): pass")]
+  expect relied_on("import club.book as b\ndef f(): b()", others) == ["club/book.py:book"]
+}
