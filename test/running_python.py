@@ -33,6 +33,10 @@ IMPORTS = [
     ("import {absolute} as {alias}", "{alias}.{name}"),
 ]
 
+# Importing a module makes it a global of its package, if that has an __init__.py.
+FROM_PACKAGE = ("from {module} import {name} as {alias}\nfrom {parent} import *", "{leaf}.{name}")
+IN_PACKAGE = ("from {module} import {name} as {alias}", "{leaf}.{name}")
+
 # Each defines `new`, and evaluates `use`. `root` is the first name in that.
 DEFINITIONS = [
     "{new} = made(see({use}))",
@@ -141,8 +145,9 @@ class Project:
             self.add_exports(module)
 
     def new_name(self, module=None):
+        """In a crowded project, it may be a builtin's name or a module's."""
         self.count += 1
-        name = self.rng.choice(["X", "Y", "Z", "_W", "max"]) if self.is_crowded else f"N{self.count}"
+        name = self.rng.choice(["X", "Y", "Z", "_W", "max", "a"]) if self.is_crowded else f"N{self.count}"
         if module:
             self.names[module].append(name)
         return name
@@ -167,7 +172,10 @@ class Project:
         source = rng.choice(earlier if rng.random() < 0.9 else self.modules)
         name = rng.choice(self.names[source])
         parent, _, leaf = source.rpartition(".")
-        statement, use = ("", name) if source == module else rng.choice(IMPORTS if parent else IMPORTS[:3])
+        imports = IMPORTS if parent else IMPORTS[:3]
+        if parent in self.packages:
+            imports = imports + [IN_PACKAGE if parent == module else FROM_PACKAGE]
+        statement, use = ("", name) if source == module else rng.choice(imports)
         words = dict(name=name, alias=self.new_name(), absolute=source, leaf=leaf)
         words.update(module=self.spelled(source, module), parent=self.spelled(parent, module))
         statement, use = statement.format(**words), use.format(**words)
@@ -184,7 +192,8 @@ class Project:
 
     def add_exports(self, module):
         if self.rng.random() < 0.3:
-            names = [name for name in dict.fromkeys(self.names[module]) if self.rng.random() < 0.7]
+            leaves = [other.rpartition(".")[2] for other in self.modules if other.rpartition(".")[0] == module]
+            names = [name for name in dict.fromkeys(self.names[module] + leaves) if self.rng.random() < 0.7]
             self.statements[module].insert(0, f"__all__ = {names}")
 
     def file_of(self, module):
