@@ -25,7 +25,7 @@
 - A top-level block that reads what it has surely just bound, such as its loop variable or the `file` of `with open(...) as file`, doesn't rely on other code that uses that name.
 - A name leads to every star import that could give it. For a file's own code, a star import is hidden if, before the name is first used, the file always binds it again, or always star-imports a module whose plain `__all__` lists it. A computed `__all__` may give any name.
 - In a class's body, a name leads to the global too, unless the class has surely bound it by then.
-- If a package has a global and a submodule of one name, `club.dues.owed` leads to the global, and also to the submodule's `owed` if it has one.
+- A submodule counts as a global of its package, in its `__init__.py` and in a star import of that. If a package has a global and a submodule of one name, `club.dues.owed` leads to the global, and also to the submodule's `owed` if it has one.
 - A line that two definitions share, as in `A = 1; B = 2`, is in both of their excerpts.
 - A stop also names what it uses from other packages, and what couldn't be traced: an unknown name, a name in a skipped file, or a whole module used as a value.
 - Among definitions that equally many features need, the one nearer a feature's start ranks higher, then the one with more users, then the earlier by file and line.

@@ -58,6 +58,11 @@ pub fn Layout.submodule(self, module: Str, name: Str) -> Text? {
   if @has(path) { path } else { none }
 }
 
+// Importing a submodule makes it a global of its package's __init__.py.
+pub fn Layout.submodule_in(self, file: Str, name: Str) -> Text? {
+  if is_package_file(file) { @submodule(parent(file), name) } else { none }
+}
+
 // Returns the module that an import in the file `importer` names, or none if it's from outside the
 // project. It may be one that's missing from a package of the project's.
 pub fn Layout.locate(self, importer: Str, source: Import) -> Text? {

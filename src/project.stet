@@ -100,23 +100,54 @@ fn Linker.follow_reference(self, edit trace: Trace, file: Str, reference: Refere
   }
 
   homes = @homes_from_inside(file, reference.name)
-  lookup = @follow_global(edit trace, homes, reference.name, reference.attributes)
-  if lookup is :missing and reference.origin is :global { trace.untraced.push(reference.name) }
+  has_default = reference.origin is not :global
+  lookup = @follow_name(edit trace, homes, reference.name, reference.attributes, has_default)
+  if lookup is :missing and not has_default { trace.untraced.push(reference.name) }
 }
 
 type Lookup = found | missing | circular
 
-// A name's homes are the files whose bindings may give it its value.
+// Where a name may get its value: the files that bind it, and the submodules that it may mean.
+type Homes { files: List<Text>, submodules: List<Text> }
+
+fn Linker.homes_among(self, files: [Text], name: Str) -> Homes {
+  Homes {
+    files: files.filter(file => @namespaces[file].binds(name)),
+    submodules: files.filter_map(file => @layout.submodule_in(file, name)),
+  }
+}
+
+// `has_default` is true if the name has a value even when no home gives it one, as a builtin does.
+fn Linker.follow_name(
+  self,
+  edit trace: Trace,
+  homes: Homes,
+  name: Str,
+  attributes: [Text],
+  has_default: Bool = false,
+) -> Lookup {
+  lookup = @follow_global(edit trace, homes.files, name, attributes)
+  has_other_value = has_default or lookup is :found
+  for module in homes.submodules {
+    // Importing a submodule replaces any global of its name, so the path may mean either.
+    if not has_other_value or (attributes.first() is some(next) and @has_member(module, next)) {
+      @follow_in_module(edit trace, module, attributes)
+    }
+  }
+
+  if homes.submodules.is_empty() { lookup } else { :found }
+}
+
 fn Linker.follow_global(
   self,
   edit trace: Trace,
-  homes: [Text],
+  files: [Text],
   name: Str,
   attributes: [Text],
 ) -> Lookup {
   var lookup = Lookup.missing
   dotted = ([Text(name)] + attributes).join(".")
-  for home in homes {
+  for home in files {
     key = (home, dotted)
     if not trace.is_finished.has(key) {
       trace.is_finished[key] = false
@@ -140,7 +171,7 @@ fn Linker.follow_bindings(self, edit trace: Trace, file: Str, name: Str, attribu
 }
 
 // The file's own code can't see a star import's name if something else always replaces it first.
-fn Linker.homes_from_inside(self, file: Str, name: Str) -> List<Text> {
+fn Linker.homes_from_inside(self, file: Str, name: Str) -> Homes {
   namespace = @namespaces[file]
   var searched = Set<Text>()
   for (star, exporter) in @exporters[file] {
@@ -150,14 +181,18 @@ fn Linker.homes_from_inside(self, file: Str, name: Str) -> List<Text> {
     if @namespaces[exporter].always_exports(name) and namespace.hides_earlier(name, star) { break }
   }
 
-  ([Text(file)] + searched.keys()).filter(home => @namespaces[home].binds(name))
+  @homes_among([Text(file)] + searched.keys(), name)
 }
 
 // An importer may see any of them, since in a circle of imports the file has only partly run.
-fn Linker.homes_from_outside(self, module: Str, name: Str) -> List<Text> {
+fn Linker.homes_from_outside(self, module: Str, name: Str) -> Homes {
   var searched = Set<Text>()
   if @layout.file_of(module) is some(file) { @search_star_imports(file, name, edit searched) }
-  searched.keys().filter(home => @namespaces[home].binds(name))
+  var homes = @homes_among(searched.keys(), name)
+
+  // The package may have no __init__.py, or one that couldn't be read.
+  if @layout.submodule(module, name) is some(inner) { homes.submodules.push_unique(inner) }
+  homes
 }
 
 fn Linker.search_star_imports(self, file: Str, name: Str, edit searched: Set<Text>) {
@@ -188,19 +223,14 @@ fn Linker.follow_in_module(self, edit trace: Trace, module: Str, path: [Text]) {
     return
   }
 
-  lookup = @follow_global(edit trace, @homes_from_outside(module, name), name, path[1..])
-  if @layout.submodule(module, name) is some(inner) {
-    // Importing a submodule replaces any global of its name, so the path may mean either.
-    if lookup is not :found or (path.get(1) is some(next) and @has_member(inner, next)) {
-      @follow_in_module(edit trace, inner, path[1..])
-    }
-  } else if lookup is :circular {
-    trace.circles.push("{place}:{name}")
-  } else if lookup is :missing {
-    trace.untraced.push("{place}:{name}")
+  match @follow_name(edit trace, @homes_from_outside(module, name), name, path[1..]) {
+    :found => {}
+    :circular => trace.circles.push("{place}:{name}")
+    :missing => trace.untraced.push("{place}:{name}")
   }
 }
 
 fn Linker.has_member(self, module: Str, name: Str) -> Bool {
-  @layout.submodule(module, name) is not none or not @homes_from_outside(module, name).is_empty()
+  homes = @homes_from_outside(module, name)
+  not homes.files.is_empty() or not homes.submodules.is_empty()
 }

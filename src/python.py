@@ -228,6 +228,8 @@ def import_of(node, alias):
         level, module, member, tail = 0, alias.name.split("."), None, []
         if not alias.asname:
             module, tail = module[:1], module[1:]
+        elif len(module) > 1:
+            member = module.pop()  # `import a.b as c` gives whatever a has by the name b.
     else:
         level, module, tail = node.level, node.module.split(".") if node.module else [], []
         member = None if alias.name == "*" else alias.name

@@ -158,7 +158,7 @@ test "top-level imports are listed by the name that they bind" {
     """
   imports = Python.parse(text).imports
   expect imports.map(((name, source)) => "{name}={source.spelled()}")
-    == ["os=os", "dues=club.dues", "b=.:a"]
+    == ["os=os", "dues=club:dues", "b=.:a"]
   expect imports.map(((_, source)) => source.is_standard_library) == [true, false, false]
   expect Python.parse(text).star_imports
       .map(star => (star.source.spelled(), star.line, star.is_conditional))
