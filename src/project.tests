@@ -240,3 +240,25 @@ test "`import a.b as c` gives whatever the package has by that name" {
   others = [("club/__init__.py", "from .book import book"), ("club/book.py", "def book(): pass")]
   expect relied_on("import club.book as b\ndef f(): b()", others) == ["club/book.py:book"]
 }
+
+test "an __all__ that's added to may export more than it lists" {
+  exporter = each(
+    "__all__ = []\nif POSIX:\n  def open(): pass\n  __all__.append('open')",
+    "__all__ = []\ndef export(g): __all__.append(g.__name__)\n@export\ndef open(): pass",
+  )
+  expect relied_on("from a import *\ndef f(): open()", [("a.py", exporter)]) == ["a.py:open"]
+}
+
+test "a circle of imports may see a file before it has set its __all__" {
+  expect relied_on("from a import *\ndef f(): X", [("a.py", "X = 1\nimport main\n__all__ = []")])
+    == ["a.py:X"]
+  expect relied_on("from a import *\nfrom b import *\ndef f(): X", [
+    ("a.py", "X = 1"),
+    ("b.py", "import main\n__all__ = ['X']\nX = 2"),
+  ]) == ["b.py:X", "a.py:X"]
+}
+
+test "importing other packages above __all__ doesn't make it unsure" {
+  exporter = "import os, flask\n__all__ = []\ndef open(): pass"
+  expect relied_on("from a import *\ndef f(): open()", [("a.py", exporter)]).is_empty()
+}
