@@ -124,6 +124,13 @@ MURKY_IMPORTS = [
     "with made() as it:\n    from {module} import {name} as it\n    {new} = made(see(it))",
     "with made() as it:\n    from {module} import *\n    {new} = made(see(it))",
 ]
+LATE_EXPORTS = [
+    "__all__ += {}",
+    "__all__.extend({})",
+    "if 1 > 0:\n    _late = 0\n    __all__.extend({})",
+    "def _export():\n    __all__.extend({})\n_export()",
+    "_exported = __all__\n_exported += {}",
+]
 BLOCKS = ["if 1 > 0:\n{}", "if 1 < 0:\n{}", "try:\n{}\nexcept OSError:\n    pass"]
 
 
@@ -194,7 +201,11 @@ class Project:
         if self.rng.random() < 0.3:
             leaves = [other.rpartition(".")[2] for other in self.modules if other.rpartition(".")[0] == module]
             names = [name for name in dict.fromkeys(self.names[module] + leaves) if self.rng.random() < 0.7]
-            self.statements[module].insert(0, f"__all__ = {names}")
+            late = [names.pop()] if names and self.is_crowded and self.rng.random() < 0.5 else []
+            at = self.rng.choice([0, self.rng.randint(0, len(self.statements[module]))])
+            self.statements[module].insert(at, f"__all__ = {names}")
+            if late:
+                self.statements[module].append(self.rng.choice(LATE_EXPORTS).format(late))
 
     def file_of(self, module):
         return module.replace(".", "/") + ("/__init__.py" if module in self.packages else ".py")
