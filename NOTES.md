@@ -23,7 +23,7 @@
 - Decorators, base classes, defaults and annotations, even quoted ones, count as references. So does assigning a global, and so do `X += 1` and an import in a class's body.
 - A global leads to its definition, to any other code that assigns it when the file is imported, and to whatever is imported under its name. If no statement defines it, it also leads to the functions or main block that assign or import it.
 - A top-level block that reads what it has surely just bound, such as its loop variable or the `file` of `with open(...) as file`, doesn't rely on other code that uses that name.
-- A name leads to every star import that could give it. For a file's own code, a star import is hidden if, before the name is first used, the file always binds it again, or always star-imports a module whose plain `__all__` lists it. A computed `__all__` may give any name.
+- A name leads to every star import that could give it. For a file's own code, a star import is hidden if, before the name is first used, the file always binds it again, or always star-imports a module whose plain `__all__` lists it. An `__all__` that's computed, or that other code in its file mentions, may give any name. One that's below an import from the project hides nothing and may give any public name too, since a circle of imports could get there first.
 - In a class's body, a name leads to the global too, unless the class has surely bound it by then.
 - A submodule counts as a global of its package, in its `__init__.py` and in a star import of that. If a package has a global and a submodule of one name, `club.dues.owed` leads to the global, and also to the submodule's `owed` if it has one.
 - A line that two definitions share, as in `A = 1; B = 2`, is in both of their excerpts.

@@ -10,12 +10,18 @@ pub type Namespace {
   imports: Map<Text, List<Import>>,
   pub readonly star_imports: List<StarImport>,
   exports: List<Text>?,
+  is_exports_late: Bool,  // a circle of imports may read the file before its `__all__` is set
   sure_lines: Map<Text, List<Size>>,  // the lines that always bind it
-  first_uses: Map<Text, Size>,        // where the first statement that refers to it begins
+  first_uses: Map<Text, Size>,  // where the first statement that refers to it begins
 }
 
 // `first_index` is the index in the project of the file's first definition.
-pub fn Namespace.new(source: Source, definitions: [Definition], first_index: Size) -> Namespace {
+pub fn Namespace.new(
+  source: Source,
+  definitions: [Definition],
+  first_index: Size,
+  is_in_project: fn(Import) -> Bool,
+) -> Namespace {
   var defined = Map<Text, Int>(), set_by = Map<Text, List<Int>>()
   var preset_by = Map<Text, List<Int>>()
   for at, definition in definitions {
@@ -44,7 +50,8 @@ pub fn Namespace.new(source: Source, definitions: [Definition], first_index: Siz
     preset_by,
     imports,
     star_imports: source.star_imports,
-    exports: source.exports,
+    exports: source.exports?.names,
+    is_exports_late: source.exports?.imports_above.any(is_in_project) == true,
     sure_lines,
     first_uses,
   }
@@ -66,15 +73,18 @@ pub fn Namespace.imports_of(self, name: Str) -> List<Import> { @imports.get(name
 // Whether a star import of this file would give the name, if the file has it. A computed `__all__`
 // may list any name.
 pub fn Namespace.may_export(self, name: Str) -> Bool {
+  is_public = not name.starts_with("_")
   if @exports is some(names) {
-    names.has(name)
+    names.has(name) or (@is_exports_late and is_public)
   } else {
-    @binds("__all__") or not name.starts_with("_")
+    @binds("__all__") or is_public
   }
 }
 
 // A star import fails unless it gets all that `__all__` lists.
-pub fn Namespace.always_exports(self, name: Str) -> Bool { @exports?.has(name) == true }
+pub fn Namespace.always_exports(self, name: Str) -> Bool {
+  not @is_exports_late and @exports?.has(name) == true
+}
 
 fn Namespace.is_unused_until(self, name: Str, line: Size) -> Bool {
   if @first_uses.get(name) is some(first) { line < first } else { true }

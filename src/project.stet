@@ -22,15 +22,21 @@ pub data Project { definitions: List<Definition>, links: List<Links> }
 pub fn Project.needs(self) -> List<List<Int>> { @links.map(links => links.needs) }
 
 pub fn Project.new(folder_name: Str, files: [File]) -> Project {
+  layout = Layout(folder_name, files.map(file => file.name))
   var definitions = List<Definition>(), namespaces = Map<Text, Namespace>()
   for file in files {
     source = file.source else continue
     in_file = definitions_in(file.name, source)
-    namespaces[file.name] = Namespace(source, in_file, definitions.size)
+    namespaces[file.name] = Namespace(
+      source,
+      in_file,
+      definitions.size,
+      from => layout.locate(file.name, from) is not none,
+    )
     definitions.append(in_file)
   }
 
-  linker = Linker(Layout(folder_name, files.map(file => file.name)), namespaces)
+  linker = Linker(layout, namespaces)
   var links = List<Links>()
   for index, definition in definitions { links.push(linker.links_of(index, definition)) }
   Project { definitions, links }

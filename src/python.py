@@ -9,7 +9,7 @@ import warnings
 from collections import defaultdict
 from dataclasses import dataclass, field, replace
 
-from stet import Import, Kind, Origin, Reference, Source, Span, StarImport, Statement, Unparsable
+from stet import Exports, Import, Kind, Origin, Reference, Source, Span, StarImport, Statement, Unparsable
 
 # The parser warns of things like odd escapes, which aren't a tour's business.
 warnings.simplefilter("ignore")
@@ -42,7 +42,8 @@ def parse(contents):
     # splitlines() would also split at a form feed, which the parser doesn't count as a line's end.
     lines = text.split("\n")
     statements = list(statements_of(tree, lines, tables))
-    imports, exports = imports_in(tree.body), exports_of(tree, statements)
+    imports = imports_in(tree.body)
+    exports = exports_of(tree, statements, imports)
     return Source(lines, statements, imports, star_imports_in(tree), sure_bindings_in(tree), exports)
 
 
@@ -238,14 +239,21 @@ def import_of(node, alias):
     return alias.asname or alias.name.split(".")[0], Import(level, module, member, tail, is_standard)
 
 
-def exports_of(tree, statements):
-    if sum("__all__" in (*statement.defines, *statement.changes) for statement in statements) != 1:
+def exports_of(tree, statements, imports):
+    """Any code that so much as reads `__all__` may add to it."""
+    names = [name for name, _ in imports]
+    for statement in statements:
+        names += [*statement.sets, *(reference.name for reference in statement.references)]
+    if names.count("__all__") != 1:
         return None
-    for node in tree.body:
+
+    for at, node in enumerate(tree.body):
         if isinstance(node, (ast.Assign, ast.AnnAssign)) and names_bound_by(node) == ["__all__"]:
             items = getattr(node.value, "elts", None)
             if items is not None and all(is_text(item) and item.value.isidentifier() for item in items):
-                return [item.value for item in items]
+                above = [part for earlier in tree.body[:at] for part in ast.walk(earlier) if isinstance(part, IMPORTS)]
+                imports_above = [import_of(part, alias)[1] for part in above for alias in part.names]
+                return Exports([item.value for item in items], imports_above)
     return None
 
 

@@ -44,13 +44,16 @@ pub data Statement {
 // `is_conditional` is true inside an `if`, a `try` or the like.
 pub data StarImport { source: Import, line: Size, is_conditional: Bool }
 
+// An `__all__` that's one plain list. The imports above it include those in functions.
+pub data Exports { names: List<Text>, imports_above: List<Import> }
+
 pub data Source {
   lines: List<Text>,
   statements: List<Statement>,
   imports: List<(Text, Import)>,  // with the global that each binds
   star_imports: List<StarImport>,
   sure_bindings: List<(Text, Size)>,  // the lines that always bind a global
-  exports: List<Text>?,               // `__all__`, if it's one plain list
+  exports: Exports?,
 } where statements.all(statement => statement.span.last <= lines.size)
 
 pub data Unparsable { reason: Text }

@@ -170,7 +170,7 @@ test "a binding is sure if nothing can skip it" {
   expect Python.parse(text).sure_bindings == [("a", 1), ("b", 2), ("c", 2), ("f", 5)]
 }
 
-fn exports(text: Str) -> Text { Python.parse(text).exports?.join(" ") else "unknown" }
+fn exports(text: Str) -> Text { Python.parse(text).exports?.names.join(" ") else "unknown" }
 
 test exports {
   "__all__ = ['a', '_b']"                => "a _b"
