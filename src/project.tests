@@ -262,3 +262,19 @@ test "importing other packages above __all__ doesn't make it unsure" {
   exporter = "import os, flask\n__all__ = []\ndef open(): pass"
   expect relied_on("from a import *\ndef f(): open()", [("a.py", exporter)]).is_empty()
 }
+
+// Only a build with Python 3.12 or later can fail these.
+test "a comprehension's variable doesn't hide a global from the functions beside it" {
+  expect relied_on("x = 1\ndef f():\n  [x for x in 'ab']\n  return lambda: x") == ["main.py:x"]
+}
+
+test "type parameters hide no other names" {
+  (main, expected) = each(
+    ("T = 1\n@T\ndef f[T](): pass", "main.py:T"),
+    ("T = 1\ndef f[T](a=T): pass", "main.py:T"),
+    ("Id = 1\nclass f:\n  Id = int\n  def get[T](self, a: Id): pass", ""),
+    ("class f:\n  def get[T](self, __a: T): return __a", ""),
+  )
+  if project_of([("main.py", "def f[T](): pass")]).definitions.is_empty() { return }
+  expect relied_on(main).join(" ") == expected
+}
