@@ -275,6 +275,6 @@ test "type parameters hide no other names" {
     ("Id = 1\nclass f:\n  Id = int\n  def get[T](self, a: Id): pass", ""),
     ("class f:\n  def get[T](self, __a: T): return __a", ""),
   )
-  if project_of([("main.py", "def f[T](): pass")]).definitions.is_empty() { return }
-  expect relied_on(main).join(" ") == expected
+  is_too_new = project_of([("main.py", "def f[T](): pass")]).definitions.is_empty()
+  expect is_too_new or relied_on(main).join(" ") == expected
 }

@@ -52,6 +52,8 @@ DEFINITIONS = [
     "@made\ndef {new}():\n    def inner():\n        see({use})\n    inner()",
     "@made\ndef {new}({root}=0):\n    def inner():\n        global {root}\n        see({use})\n    inner()",
     "@made\ndef {new}():\n    [{root} for {root} in [0]], (lambda {root}: {root})(0)\n    see({use})",
+    "@made\ndef {new}():\n    [{root} for {root} in [0]]\n    (lambda: see({use}))()",
+    "@made\ndef {new}():\n    {{{root}: 0 for {root} in [0]}}\n    def inner():\n        see({use})\n    inner()",
     "@made\nclass {new}:\n    field = see({use})",
     "@made\nclass {new}:\n    {root} = see({use}) and 0",
     "@made\nclass {new}:\n    {root} = 0\n    def __init__(self):\n        see({use})",
@@ -97,9 +99,22 @@ DECOYS = [
     "@made\ndef {new}({root}=0):\n    (lambda: see({root}))()",
     "@made\ndef {new}():\n    for {root} in [0]:\n        see({root})",
     "@made\ndef {new}():\n    match 0:\n        case {root}:\n            see({root})",
+    "@made\ndef {new}():\n    [{root} for {root} in [0]]\n    {root} = 0\n    see({root})",
+    "@made\ndef {new}({root}=0):\n    [{root} for {root} in [0]]\n    see({root})",
     "@made\nclass {new}:\n    {root} = 0\n    see({root})",
     "{new} = made((lambda: ({root} := 0) + see({root}))())",
 ]
+
+if sys.version_info >= (3, 12):
+    DEFINITIONS += [
+        "@made\ndef {new}[T](field: see({use}) = 0):\n    pass",
+        "@made\ndef {new}[{root}](field=see({use})):\n    see({root})",
+        "@made\nclass {new}[T](see({use}) and object):\n    pass",
+    ]
+    DECOYS += [
+        "@made\ndef {new}[{root}]():\n    see({root})",
+        "@made\nclass {new}:\n    {root} = 0\n    def method[T](self, __own: see({root})):\n        __own",
+    ]
 
 # Only a run can tell what these use, so they're for crowded projects.
 MURKY = [
