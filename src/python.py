@@ -281,6 +281,7 @@ class Scope:
     nonlocal_names: set = field(default_factory=set)
     imports: list = field(default_factory=list)
     is_class: bool = False
+    sees_class: bool = False  # A method's type parameters and annotations do.
     private_prefix: str = ""  # Inside `class A`, the symbol table spells __x as _A__x.
 
     # In a class, these are its own names that have no value yet, and those that may have none.
@@ -293,9 +294,34 @@ def scope_of(node, parent, tables):
     is_class = isinstance(node, ast.ClassDef)
     prefix = "_" + node.name.lstrip("_") if is_class else parent.private_prefix if parent else ""
     local_names = {as_written(symbol, prefix) for symbol in symbols if symbol.is_local()}
+    given = {as_written(symbol, prefix) for symbol in symbols if symbol.is_parameter() or symbol.is_imported()}
+    local_names -= comprehension_variables(node.body) - given
     global_names = {as_written(symbol, prefix) for symbol in symbols if symbol.is_declared_global()}
     nonlocal_names = {as_written(symbol, prefix) for symbol in symbols if symbol.is_nonlocal()}
-    return Scope(parent, local_names, global_names, nonlocal_names, imports_in(node.body), is_class, prefix)
+    return Scope(parent, local_names, global_names, nonlocal_names, imports_in(node.body), is_class, private_prefix=prefix)
+
+
+def comprehension_variables(body):
+    """Returns the names that only a body's comprehensions assign. From Python 3.12, symtable calls them its own."""
+    variables, others, pending = set(), set(), list(body)
+    while pending:
+        node = pending.pop()
+        if isinstance(node, ast.comprehension):
+            variables.update(stored_in(node.target))
+            pending += [node.iter, *node.ifs]
+        elif isinstance(node, ast.Name):
+            if not isinstance(node.ctx, ast.Load):
+                others.add(node.id)
+        else:
+            others.add(getattr(node, "name", None) or getattr(node, "rest", None))  # def, class, except or case
+            pending += outer_parts(node)
+    return variables - others
+
+
+def outer_parts(node):
+    """Returns the node's children, apart from the body of a function, a class or a lambda."""
+    body = {*node.body} if isinstance(node, SCOPES) else {node.body} if isinstance(node, ast.Lambda) else ()
+    return [child for child in ast.iter_child_nodes(node) if child not in body]
 
 
 def as_written(symbol, private_prefix):
@@ -308,7 +334,7 @@ def origins_of(name, innermost):
     scope = innermost
     while scope:
         # A class's names can't be seen from its methods.
-        if scope is innermost or not scope.is_class:
+        if scope is innermost or not scope.is_class or (innermost.sees_class and scope is innermost.parent):
             if name in scope.global_names:
                 break
             imported = [Origin.imported(source) for bound, source in scope.imports if bound == name]
@@ -429,16 +455,17 @@ def uses_in(statement, tables, own_reads):
 
 def parts_of(node, scope, tables):
     """Yields each of the node's children, with the scope in which Python evaluates it."""
-    if getattr(node, "type_params", None):  # Python 3.12 added `def f[T]`.
-        scope = Scope(scope, {parameter.name for parameter in node.type_params})
-
     if isinstance(node, COMPREHENSIONS):
         yield from comprehension_parts(node, scope)
         return
 
-    body = node.body if isinstance(node, SCOPES) else [node.body] if isinstance(node, ast.Lambda) else []
-    in_body = set(body)
-    yield from ((child, scope) for child in ast.iter_child_nodes(node) if child not in in_body)
+    if getattr(node, "type_params", None):  # Python 3.12 added `def f[T]`.
+        outer, names = scope, {parameter.name for parameter in node.type_params}
+        scope = Scope(outer, names, sees_class=True, private_prefix=outer.private_prefix if outer else "")
+        yield from generic_parts(node, outer, scope)
+    else:
+        yield from ((child, scope) for child in outer_parts(node))
+
     for annotation in (getattr(node, "annotation", None), getattr(node, "returns", None)):
         yield from ((quoted, scope) for quoted in quoted_types(annotation))
 
@@ -450,7 +477,16 @@ def parts_of(node, scope, tables):
         yield from class_parts(node, scope_of(node, scope, tables))
     elif isinstance(node, FUNCTIONS):
         inner = scope_of(node, scope, tables)
-        yield from ((child, inner) for child in body)
+        yield from ((child, inner) for child in node.body)
+
+
+def generic_parts(node, outer, inner):
+    """Only decorators and defaults can't see the type parameters."""
+    for child in outer_parts(node):
+        if isinstance(child, ast.arguments):
+            yield from ((part, inner if isinstance(part, ast.arg) else outer) for part in ast.iter_child_nodes(child))
+        else:
+            yield child, outer if child in getattr(node, "decorator_list", ()) else inner
 
 
 def walrus_targets(expression):
@@ -459,7 +495,7 @@ def walrus_targets(expression):
         node = pending.pop()
         if isinstance(node, ast.NamedExpr):
             yield node.target.id
-        pending.extend([node.args] if isinstance(node, ast.Lambda) else ast.iter_child_nodes(node))
+        pending += outer_parts(node)
 
 
 def comprehension_parts(node, scope):
