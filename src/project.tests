@@ -278,3 +278,7 @@ test "type parameters hide no other names" {
   is_too_new = project_of([("main.py", "def f[T](): pass")]).definitions.is_empty()
   expect is_too_new or relied_on(main).join(" ") == expected
 }
+
+test "the module __main__ isn't the file's own top-level code" {
+  expect relied_on("import __main__\ndef f(): __main__.db\nprint(f())") == ["+__main__.db"]
+}
