@@ -282,3 +282,10 @@ test "type parameters hide no other names" {
 test "the module __main__ isn't the file's own top-level code" {
   expect relied_on("import __main__\ndef f(): __main__.db\nprint(f())") == ["+__main__.db"]
 }
+
+test "renaming a module's alias changes no reference" {
+  alias = each("other", "__main__", "main", "max")
+  code = each("", "print(f())", "for _ in 'ab': f()", "if __name__ == '__main__': f()")
+  expect relied_on("import a as {alias}\ndef f(): {alias}.X\n{code}", [("a.py", "X = 1")])
+    == ["a.py:X"]
+}
