@@ -25,7 +25,10 @@ pub fn Namespace.new(
   var defined = Map<Text, Int>(), set_by = Map<Text, List<Int>>()
   var preset_by = Map<Text, List<Int>>()
   for at, definition in definitions {
-    for name in definition.names() { defined[name] = first_index + at }
+    if definition.kind is not :script {  // That one's name is only a label.
+      for name in definition.names() { defined[name] = first_index + at }
+    }
+
     for name in definition.sets { set_by.get_or_insert(name, []).push(first_index + at) }
     for name in definition.presets { preset_by.get_or_insert(name, []).push(first_index + at) }
   }
