@@ -6,7 +6,7 @@ import re
 import symtable
 import sys
 import warnings
-from collections import defaultdict
+from collections import Counter, defaultdict
 from dataclasses import dataclass, field, replace
 
 from stet import Exports, Import, Kind, Origin, Reference, Source, Span, StarImport, Statement, Unparsable
@@ -49,7 +49,7 @@ def parse(contents):
 
 def statements_of(tree, lines, tables):
     previous_end = 0
-    shared = {name for node in ast.walk(tree) if isinstance(node, ast.Global) for name in node.names}
+    shared = {name for node in nested_statements(tree.body) if isinstance(node, ast.Global) for name in node.names}
     for node, following in zip(tree.body, [*tree.body[1:], None]):
         if not is_filler(node) and not only_imports(node):
             yield describe(node, following, lines, previous_end, tables, shared)
@@ -90,6 +90,16 @@ def leaves(statement):
             pending.extend(reversed(inner))
         else:
             yield node
+
+
+def nested_statements(block):
+    """Yields every statement in a block, even inside its functions and classes, in no particular order."""
+    pending = list(block)
+    while pending:
+        node = pending.pop()
+        yield node
+        for part in ("body", "orelse", "finalbody", "handlers", "cases"):
+            pending += getattr(node, part, ())
 
 
 def blocks_of(node):
@@ -251,7 +261,7 @@ def exports_of(tree, statements, imports):
         if isinstance(node, (ast.Assign, ast.AnnAssign)) and names_bound_by(node) == ["__all__"]:
             items = getattr(node.value, "elts", None)
             if items is not None and all(is_text(item) and item.value.isidentifier() for item in items):
-                above = [part for earlier in tree.body[:at] for part in ast.walk(earlier) if isinstance(part, IMPORTS)]
+                above = [part for part in nested_statements(tree.body[:at]) if isinstance(part, IMPORTS)]
                 imports_above = [import_of(part, alias)[1] for part in above for alias in part.names]
                 return Exports([item.value for item in items], imports_above)
     return None
@@ -294,15 +304,16 @@ def scope_of(node, parent, tables):
     is_class = isinstance(node, ast.ClassDef)
     prefix = "_" + node.name.lstrip("_") if is_class else parent.private_prefix if parent else ""
     local_names = {as_written(symbol, prefix) for symbol in symbols if symbol.is_local()}
-    given = {as_written(symbol, prefix) for symbol in symbols if symbol.is_parameter() or symbol.is_imported()}
-    local_names -= comprehension_variables(node.body) - given
+    if sys.version_info >= (3, 12):  # Its symbol tables count a comprehension's variables as the scope's own.
+        given = {as_written(symbol, prefix) for symbol in symbols if symbol.is_parameter() or symbol.is_imported()}
+        local_names -= comprehension_variables(node.body) - given
     global_names = {as_written(symbol, prefix) for symbol in symbols if symbol.is_declared_global()}
     nonlocal_names = {as_written(symbol, prefix) for symbol in symbols if symbol.is_nonlocal()}
     return Scope(parent, local_names, global_names, nonlocal_names, imports_in(node.body), is_class, private_prefix=prefix)
 
 
 def comprehension_variables(body):
-    """Returns the names that only a body's comprehensions assign. From Python 3.12, symtable calls them its own."""
+    """Returns the names that only a body's comprehensions assign."""
     variables, others, pending = set(), set(), list(body)
     while pending:
         node = pending.pop()
@@ -362,30 +373,33 @@ def own_reads_in(statement, shared):
     """
     imports = [leaf for leaf in leaves(statement) if isinstance(leaf, IMPORTS)]
     imported = {import_of(leaf, alias)[0] for leaf in imports for alias in leaf.names}
-    if "*" in imported:
+    if not blocks_of(statement) or "*" in imported:
         return set()
 
-    reads, pending = set(), [(statement, frozenset())]
+    reads, bound, pending = set(), Counter(), [iter([statement])]
     while pending:
-        node, bound = pending.pop()
-        if isinstance(node, ast.Name) and node.id in bound:
+        node = next(pending[-1], None)
+        if node is None:
+            pending.pop()
+        elif isinstance(node, ast.Name) and bound[node.id]:
             reads.add(node)
         elif not isinstance(node, (*SCOPES, ast.Lambda)):  # Their code may run later.
-            pending.extend(parts_with_bindings(node, bound))
+            pending.append(parts_in_order(node, bound))
     return {read for read in reads if read.id not in shared and read.id not in imported}
 
 
-def parts_with_bindings(node, bound):
-    """Yields each of the node's children, with the names that are surely bound when it runs."""
+def parts_in_order(node, bound):
+    """Yields the node's children. While each is visited, `bound` counts the names that it's sure to find bound."""
     for part, value in ast.iter_fields(node):
-        names = bound.union(bound_by_header(node)) if part in ("body", "guard") else bound
+        added = bound_by_header(node) if part in ("body", "guard") else []
+        bound.update(added)
         for child in value if isinstance(value, list) else [value]:
             if isinstance(child, ast.AST):
-                yield child, names
-            if isinstance(child, ast.stmt):
-                names = names.union(always_bound_by(child))
-            elif isinstance(child, ast.withitem):
-                names = names.union(stored_in(child.optional_vars))
+                yield child
+                names = stored_in(child.optional_vars) if isinstance(child, ast.withitem) else always_bound_by(child)
+                bound.update(names)
+                added += names
+        bound.subtract(added)
 
 
 def bound_by_header(block):

@@ -140,6 +140,12 @@ test "a chain that's deeper than Python's stack is followed" {
   expect references("X = a" + " + b".repeat(1500)) == "a b"
 }
 
+test "a block of many thousand constants is read in good time" {
+  var text = "if a:\n  C0 = 0\n"
+  for n in 1..20_000 { text.add("  C{n} = C{n - 1}\n") }
+  expect references(text) == "a"
+}
+
 test "a statement says which globals it sets" {
   expect statements("def f():\n  global a\n  a = b = 1")[0].sets == ["f", "a"]
   expect statements("def f():\n  global a\n  import a, b")[0].sets == ["f", "a"]
