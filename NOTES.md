@@ -6,13 +6,16 @@
 - **Must a feature's own starting point be in the tour?** Here it's ranked like the rest, so a short tour may leave it out. The tour then says so.
 - **What is a line of the budget?** A line of an excerpt, blank lines and comments included. An excerpt is the whole definition.
 - **Which binding of a name does a stop rely on, when only a run could tell?** Here, all of them, as with a fallback or a star import for each platform. An extra stop costs some reading, while a missed one breaks rules 2 and 5 unnoticed.
+- **Does a reader of a variable rely on the code that changes it later?** Here it doesn't, and that code isn't named. After `db = None`, a tour shows that line, and not the `connect()` or the main block that assigns `db`. Nor does it follow a change from another file, or a block that fills in a table while doing other things. Counting these would often make a whole program one cycle. A main loop with no `if __name__` guard does count, since it runs on import, so it forms a cycle with the functions that it calls if they read what it assigns. A middle way is to list them at the variable's stop, without ordering by them.
+- **Does a name rely on the condition that chose its import?** Here it doesn't. After `if USE_SQLITE: from lite import Db`, a user of `Db` relies on it but not on `USE_SQLITE`, since a block that only imports is no definition.
+- **Is a name in quotes a reference, outside an annotation?** Here it isn't, as in `Crew = list["Member"]`, `cast("Member", x)` or `ForeignKey("Member")`. Following these means knowing each library that does it.
 
 ## Rules that must always hold
 1. I never read the same definition twice.
 2. I meet a definition after every included one that it relies on, even by way of one that's left out, unless they form a cycle.
 3. Definitions that depend on each other are in one session.
 4. A session is over my line budget only when it holds one indivisible group.
-5. If a stop relies on something that the tour leaves out, the stop names it.
+5. If a stop refers to something that the tour leaves out, the stop names it. What that needs in turn is listed at the tour's end.
 6. Nothing is left out in favor of a definition that fewer of my features need.
 7. Making a tour never runs or changes my project.
 

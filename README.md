@@ -31,7 +31,7 @@ Build it with `stet release -o out/handover`, which needs Python 3.11 or later a
 
 It exits with 0 if all went well, 1 if the output lacks files that couldn't be read or parsed, and 2 if there's no usable output.
 
-References come from Python's `ast` and `symtable`, so the project is parsed and never run. What only happens at run time, such as `getattr` with a computed name, a plugin that registers itself or a method of an object that's passed in, isn't seen.
+References come from Python's `ast` and `symtable`, so the project is parsed and never run. What only happens at run time, such as `getattr` with a computed name, a plugin that registers itself or a method of an object that's passed in, isn't seen. Nor does a variable lead to the functions that change it after it's defined. Files are parsed by the Python that the program was built with, so one with newer syntax is reported and skipped.
 
 ## What's proved
 The proofs start from the map of references, each definition's length and each feature's starts. They end at the planned tour, before it's written as Markdown. One definition *relies on* another if references lead from it to the other, directly or not, and a feature *needs* what its starts rely on.
@@ -49,7 +49,7 @@ The proofs start from the map of references, each definition's length and each f
 - Each stop's number is its place in the tour. Given a stop's references, the list of omissions has exactly those that aren't stops.
 - The function that words a question gives one exactly when its definition was found to be undocumented.
 
-The compiler checks that the program changes no file and starts no other program. At run time it may only read the folder that you name, and Python runs in a sandbox, with no access to your files or the network.
+The compiler checks that the program changes no file and starts no other program. At run time it may only read paths that its command line names, and Python runs in a sandbox, with no access to your files or the network.
 
 **Only tested:**
 
@@ -61,4 +61,4 @@ The compiler checks that the program changes no file and starts no other program
 | Writing the Markdown, including each stop's omissions and questions | Examples, and test/large_project.py, which checks the rules on the printed tours of 10,000 definitions |
 | Finding files and features, guessing at sys.path, deciding what's documented, and `starts` | Examples |
 
-All of it was tested on Python 3.11. The few lines for later versions' syntax have never run.
+The tests use the `python3` that's first on the PATH, and have passed with 3.11, 3.12 and 3.13. Only 3.12 or later tests type parameters, and the way that those versions treat comprehensions.
