@@ -1,14 +1,7 @@
 # Notes
 
 ## Open questions about the spec
-- **Is a method a definition?** Here it isn't: a class is read whole. Without types, `thing.save()` can't be traced to a method, so a tour of separate methods would silently miss dependencies. The price is that a long class makes a long session.
-- **How many definitions are "most important"?** The user says, with `--stops`. Mutually dependent definitions are taken all or none, so the last group may take the tour past that number.
-- **Must a feature's own starting point be in the tour?** Here it's ranked like the rest, so a short tour may leave it out. The tour then says so.
-- **What is a line of the budget?** A line of an excerpt, blank lines and comments included. An excerpt is the whole definition.
-- **Which binding of a name does a stop rely on, when only a run could tell?** Here, all of them, as with a fallback or a star import for each platform. An extra stop costs some reading, while a missed one breaks rules 2 and 5 unnoticed.
-- **Does a reader of a variable rely on the code that changes it later?** Here it doesn't, and that code isn't named. After `db = None`, a tour shows that line, and not the `connect()` or the main block that assigns `db`. Nor does it follow a change from another file, or a block that fills in a table while doing other things. Counting these would often make a whole program one cycle. A main loop with no `if __name__` guard does count, since it runs on import, so it forms a cycle with the functions that it calls if they read what it assigns. A middle way is to list them at the variable's stop, without ordering by them.
-- **Does a name rely on the condition that chose its import?** Here it doesn't. After `if USE_SQLITE: from lite import Db`, a user of `Db` relies on it but not on `USE_SQLITE`, since a block that only imports is no definition.
-- **Is a name in quotes a reference, outside an annotation?** Here it isn't, as in `Crew = list["Member"]`, `cast("Member", x)` or `ForeignKey("Member")`. Following these means knowing each library that does it.
+None.
 
 ## Rules that must always hold
 1. I never read the same definition twice.
@@ -18,6 +11,8 @@
 5. If a stop refers to something that the tour leaves out, the stop names it. What that needs in turn is listed at the tour's end.
 6. Nothing is left out in favor of a definition that fewer of my features need.
 7. Making a tour never runs or changes my project.
+8. A stop names every definition that changes it in one of the three ways below, and no other.
+9. Being listed under "Changed by" never adds a stop, moves one or makes a cycle.
 
 ## Other rules
 - Top-level statements that define the same name are one definition. So is a whole `if`, `try` or `with` block that defines names.
@@ -29,6 +24,12 @@
 - A name leads to every star import that could give it. For a file's own code, a star import is hidden if, before the name is first used, the file always binds it again, or always star-imports a module whose plain `__all__` lists it. An `__all__` that's computed, or that other code in its file mentions, may give any name. One that's below an import from the project hides nothing and may give any public name too, since a circle of imports could get there first.
 - In a class's body, a name leads to the global too, unless the class has surely bound it by then.
 - A submodule counts as a global of its package, in its `__init__.py` and in a star import of that. If a package has a global and a submodule of one name, `club.dues.owed` leads to the global, and also to the submodule's `owed` if it has one.
+- A stop's last fact, "Changed by", lists each other definition that changes it, once, in order of file and then line, whether or not a feature needs it. It has no effect on the rest of the tour, or on `starts`. A definition changes a stop if it does one of these to a name that the stop defines:
+  1. It assigns or deletes the name, by any binding of that global in the stop's file, or from anywhere through its module, as in `store.db = None`.
+  2. It assigns or deletes an item or attribute, at any depth.
+  3. It calls `append`, `extend`, `insert`, `add`, `update`, `setdefault`, `pop`, `popitem`, `remove`, `discard`, `clear`, `sort` or `reverse` on the name itself, or on an item of it at any depth.
+- The name in a change is traced as a reference is. Rebinding an imported name changes nothing at its source, even through the module that imported it. A global that no statement defines belongs to no stop, so its changes aren't listed.
+- A slice counts as an item, and a decorator such as `@HANDLERS.append` as a call. An import in a definition is a binding, and a star import there binds what a file of the project could give. An annotation with no value assigns nothing.
 - A line that two definitions share, as in `A = 1; B = 2`, is in both of their excerpts.
 - A stop also names what it uses from other packages, and what couldn't be traced: an unknown name, a name in a skipped file, or a whole module used as a value.
 - Among definitions that equally many features need, the one nearer a feature's start ranks higher, then the one with more users, then the earlier by file and line.

@@ -33,6 +33,16 @@ It exits with 0 if all went well, 1 if the output lacks files that couldn't be r
 
 References come from Python's `ast` and `symtable`, so the project is parsed and never run. What only happens at run time, such as `getattr` with a computed name, a plugin that registers itself or a method of an object that's passed in, isn't seen. Nor does a variable lead to the functions that change it after it's defined. Files are parsed by the Python that the program was built with, so one with newer syntax is reported and skipped.
 
+## Limits
+- A class is read whole, so a method is never a stop of its own.
+- A cycle may take the tour past `--stops`.
+- A feature's start is ranked like the rest, so a short tour may leave it out. The tour then says so.
+- A line of the budget is a line of an excerpt, blank lines and comments included.
+- A name that only a run could resolve, as with a fallback or an import for each platform, leads to all its bindings.
+- An import's condition isn't a reference. After `if USE_SQLITE: from lite import Db`, a user of `Db` doesn't rely on `USE_SQLITE`.
+- Nor is a quoted name outside an annotation, as in `ForeignKey("Member")`.
+- References aren't followed to a name that a top-level comprehension's walrus assigns, to a mangled private global such as `_Club__fee`, or through a script's import of itself.
+
 ## What's proved
 The proofs start from the map of references, each definition's length and each feature's starts. They end at the planned tour, before it's written as Markdown. One definition *relies on* another if references lead from it to the other, directly or not, and a feature *needs* what its starts rely on.
 
