@@ -225,3 +225,38 @@ test "a feature that could be two things, or is a method, says what to choose" w
       == refusal("Member.pay is part of a class, which is read whole. Choose Member")
   })
 }
+
+// Tours the files, which are in club/. Returns the stops' headings and facts, and any remarks.
+fn stops_of(arguments: Str, files: [(Str, Str)]) -> Text {
+  for (name, text) in files { write_file("club/{name}", text) }
+  result = run_command("tour club {arguments}")
+  expect result.exit_code == 0 and result.stderr.is_empty()
+  result.stdout.split_text("\n## ")
+    .filter(section => section.starts_with("Session"))
+    .flat_map(section => section.lines())
+    .filter(line => ["### ", "- ", "> "].any(mark => line.starts_with(mark)))
+    .join("\n")
+}
+
+test "a file with its folder's name doesn't hide its neighbors" with scenarios {
+  files = [
+    ("club.py", "def main(): pass"),
+    ("dues.py", "def owed(): return 10"),
+    ("remind.py", "from club import dues\ndef remind(): return dues.owed()"),
+    ("report.py", "import club.dues as dues\ndef report(): return dues.owed()"),
+  ]
+  expected = """
+    ### 1. `owed`
+    - Needed by: `remind`, `report`
+    - Used by: `remind` (stop 2), `report` (stop 3)
+    ### 2. `remind`
+    - Needed by: `remind`
+    - Builds on: `owed` (stop 1)
+    ### 3. `report`
+    - Needed by: `report`
+    - Builds on: `owed` (stop 1)
+    """
+  scenarios.run(main, autostart: false, () => {
+    expect stops_of("remind report", files) == expected
+  })
+}
