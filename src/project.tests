@@ -289,3 +289,51 @@ test "renaming a module's alias changes no reference" {
   expect relied_on("import a as {alias}\ndef f(): {alias}.X\n{code}", [("a.py", "X = 1")])
     == ["a.py:X"]
 }
+
+test "a namesake that lacks a module's name changes no reference to that module" {
+  user = each(
+    "from club import dues\ndef f(): dues.owed()",
+    "from club import dues as d\ndef f(): d.owed()",
+    "from club.dues import owed\ndef f(): owed()",
+    "from club.dues import *\ndef f(): owed()",
+    "import club.dues\ndef f(): club.dues.owed()",
+    "import club.dues as dues\ndef f(): dues.owed()",
+    "import club as c\ndef f(): c.dues.owed()",
+    "def f():\n  from club import dues\n  dues.owed()",
+    "from club import mail\ndef f(): mail.send.owed()",
+    "import club.mail as mail\ndef f(): mail.send.owed()",
+    "from club.mail import send\ndef f(): send.owed()",
+  )
+  namesake = each(
+    "def main(): pass",
+    "from tkinter import *",
+    "from club import dues",
+    "from .user import *",
+    "def unparsable(:",
+  )
+  (near, club) =
+    each(("", ""), ("club/", "club/"), ("club/admin/", "club/"), ("tests/", "src/club/"))
+  files: List<(Str, Str)> = [
+    ("{near}user.py", user),
+    ("{club}dues.py", "def owed(): pass"),
+    ("{club}mail/send.py", "def owed(): pass"),
+  ]
+  alone = project_of(files).links[0]
+  expect alone.needs.size == 1
+  expect project_of(files + [("{near}club.py", namesake)]).links[0] == alone
+}
+
+test "a namesake that has the name keeps it, unless the import asks for a module" {
+  others = [
+    ("club.py", each("dues = 1", "def dues(): pass", "from a import *")),
+    ("a.py", "dues = 1"),
+    ("dues.py", "def owed(): pass"),
+  ]
+  found = relied_on("from club import dues\ndef f(): dues.owed()", others)
+  expect found.size == 1 and found[0].ends_with(":dues")
+  expect relied_on("import club.dues as d\ndef f(): d.owed()", others) == ["dues.py:owed"]
+}
+
+test "a name that neither a namesake nor its folder has is untraced" {
+  expect relied_on("from club import gone\ndef f(): gone()", [("club.py", "")]) == ["?club.py:gone"]
+}
