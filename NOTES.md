@@ -35,7 +35,7 @@ None.
 - Among definitions that equally many features need, the one nearer a feature's start ranks higher, then the one with more users, then the earlier by file and line.
 - A definition that no chosen feature needs is never a stop.
 - A definition is documented if it has a docstring or a comment directly above it. For a variable, a comment after it or a string below it also counts. Banners, TODOs and comments for tools don't.
-- An absolute import is looked for in the folders above the importing file that aren't packages, nearest first. Unless it's a name of the standard library's, it's then looked for in their src/ folders and in the packages above the file. The project's folder can be imported by its own name. A file or plain folder that lacks the module that's asked for gives way to one that has it. In redis.py, `import redis` is taken to mean another package.
+- An absolute import is looked for in the folders above the importing file that aren't packages, nearest first. Unless it's a name of the standard library's, it's then looked for in their src/ folders and in the packages above the file. The project's folder can be imported by its own name. A file or plain folder that lacks the module that's asked for gives way to one that has it. So `from club import dues` leads to club/dues.py unless club.py has a `dues` of its own, and `import club.dues as dues` always does. In redis.py, `import redis` is taken to mean another package.
 - Only `.py` files are read. Hidden files and folders, virtual environments, `__pycache__`, `node_modules` and `site-packages` are passed over, and the project's .gitignore isn't read.
 - Links aren't followed. A `.py` file that's a link, or that the bundled Python can't parse, is reported and skipped.
 - `starts` leaves out variables that neither use nor are used by any definition.

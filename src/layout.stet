@@ -82,11 +82,18 @@ pub fn Layout.locate(self, importer: Str, source: Import) -> Text? {
   candidates.map(top => below(top, rest)).first_where(module => @has(module))
 }
 
+// Returns what the import would name if it also asked for the submodule `name`, if that's there.
+pub fn Layout.locate_with(self, importer: Str, source: Import, name: Str) -> Text? {
+  module = try @locate(importer, Import { ..source, tail: [name] })
+  if @has(below(module, name)) { module } else { none }
+}
+
 // Whether the import could succeed if its first name meant `top`. A package may give any name,
 // but a plain file has no modules inside it, and a mere folder has nothing else.
 fn Layout.can_satisfy(self, top: Str, source: Import) -> Bool {
   module = below(top, (source.module[1..] + source.tail).join("/"))
-  @is_package(top) or @files.has(module) or @has(below(module, source.member else ""))
+  member = if source.tail.is_empty() { source.member else "" } else { "" }
+  @is_package(top) or @files.has(module) or @has(below(module, member))
 }
 
 // The modules that the first name of an absolute import could mean, likeliest first. Nothing

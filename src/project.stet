@@ -214,10 +214,21 @@ fn Linker.search_star_imports(self, file: Str, name: Str, edit searched: Set<Tex
 
 fn Linker.follow_import(self, edit trace: Trace, file: Str, source: Import, attributes: [Text]) {
   path: List<Text> = if source.member is some(member) { [member] + attributes } else { attributes }
-  if @layout.locate(file, source) is some(module) {
-    @follow_in_module(edit trace, module, path)
-  } else {
+  module = @layout.locate(file, source) else {
     trace.outside.push(".".repeat(source.level) + (source.module + path).join("."))
+    return
+  }
+
+  if path.first() is some(name)
+      and @layout.locate_with(file, source, name) is some(folder)
+      and folder != module {
+    // club.py gives way to club/dues.py if it has no `dues`, or gets that by a circle of imports.
+    circles = trace.circles.size
+    has_name = @has_member(module, name)
+    if has_name { @follow_in_module(edit trace, module, path) }
+    if not has_name or trace.circles.size > circles { @follow_in_module(edit trace, folder, path) }
+  } else {
+    @follow_in_module(edit trace, module, path)
   }
 }
 

@@ -241,6 +241,7 @@ def import_of(node, alias):
             module, tail = module[:1], module[1:]
         elif len(module) > 1:
             member = module.pop()  # `import a.b as c` gives whatever a has by the name b.
+            tail = [member]
     else:
         level, module, tail = node.level, node.module.split(".") if node.module else [], []
         member = None if alias.name == "*" else alias.name

@@ -8,7 +8,8 @@ pub type Kind = function | class | variable | script
 pub data Span { first: Size, last: Size } where 1 <= first <= last
 
 // `from ..club.dues import owed` has level 2, the module club.dues and the member owed.
-// `import club.dues` binds only the module club, and has dues as its tail.
+// `import club.dues` binds only the module club, and has dues as its tail, which must be a module.
+// `import club.dues as d` has dues as both its member and its tail.
 pub data Import {
   level: Size,
   module: List<Text>,
