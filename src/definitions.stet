@@ -52,7 +52,7 @@ fn owners_of(statement: Statement, defined: Set<Text>) -> List<Text> {
   if not statement.defines.is_empty() { return statement.defines }
 
   // It may fill in one name, with the help of variables of its own.
-  match statement.changes.filter(name => defined.has(name) or not statement.sets.has(name)) {
+  match statement.works_out.filter(name => defined.has(name) or not statement.sets.has(name)) {
     [name] if defined.has(name) => [name]
     else => [script_name]
   }

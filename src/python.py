@@ -71,10 +71,10 @@ def describe(node, following, lines, previous_end, tables, shared):
     if kind == Kind.variable and is_string(following) and following.lineno == last + 1:
         is_documented, last = True, following.end_lineno
 
-    sets, imports, references = uses_in(node, tables, own_reads_in(node, shared))
+    sets, imports, references = uses_in(nodes_in(node, tables), own_reads_in(node, shared))
     presets = [] if is_main_guard(node) else [name for name, is_at_top in sets.items() if is_at_top]
-    changes = changed_names(node)
-    return Statement(kind, Span(first, last), names, changes, list(sets), presets, imports, references, is_documented)
+    works_out = worked_out_by(node)
+    return Statement(kind, Span(first, last), names, works_out, list(sets), presets, imports, references, is_documented)
 
 
 # What a statement defines
@@ -186,14 +186,14 @@ def targets_of(leaf):
     return []
 
 
-def changed_names(node):
+def worked_out_by(node):
     """Returns the names that a statement assigns or fills in, or none of them if it does anything else."""
     steps = [leaf for leaf in leaves(node) if not is_filler(leaf) and not isinstance(leaf, (ast.Break, ast.Continue))]
-    names = [name for step in steps for name in names_changed_by(step) or [None]]
+    names = [name for step in steps for name in names_filled_by(step) or [None]]
     return [] if None in names or is_main_guard(node) else list(dict.fromkeys(names))
 
 
-def names_changed_by(leaf):
+def names_filled_by(leaf):
     if isinstance(leaf, ast.Expr) and isinstance(leaf.value, ast.Call):
         return [owner_of(leaf.value)]
     if isinstance(leaf, ast.Delete):
@@ -419,22 +419,43 @@ def bound_by_header(block):
     return []
 
 
-def uses_in(statement, tables, own_reads):
+def nodes_in(statement, tables):
+    """Returns each of a statement's nodes in order, with its scope. A dotted name such as `a.b.c` is one node.
+
+    It keeps its own stack, since a long chain of `elif` or `+` is deeper than Python's.
+    """
+    nodes, pending = [], [(statement, None)]
+    while pending:
+        node, scope = entry = pending.pop()
+        nodes.append(entry)
+        if isinstance(node, ast.Attribute):
+            root, _ = split_dotted(node)
+            if not isinstance(root, ast.Name):
+                pending.append((root, scope))
+        elif not isinstance(node, (ast.Name, ast.Constant)):
+            pending.extend(reversed(list(parts_of(node, scope, tables))))
+    return nodes
+
+
+def split_dotted(node):
+    """Returns the node of `a` and ["b", "c"] for `a.b.c`."""
+    attributes = []
+    while isinstance(node, ast.Attribute):
+        attributes.insert(0, node.attr)
+        node = node.value
+    return node, attributes
+
+
+def uses_in(nodes, own_reads):
     """Returns the globals that a statement assigns, those that its functions import, and its references.
 
     Each global maps to whether top-level code assigns it, and not just a function.
-    It keeps its own stack, since a long chain of `elif` or `+` is deeper than Python's.
     """
-    sets, imports, references, pending = defaultdict(bool), [], {}, [(statement, None)]
+    sets, imports, references = defaultdict(bool), [], {}
     updated = set()  # `x += 1` reads x too.
     handed_on = []  # These imports may be used from another scope, as by `self.owed()`.
-    while pending:
-        node, scope = pending.pop()
-        attributes = []
-        while isinstance(node, ast.Attribute):
-            attributes.insert(0, node.attr)
-            node = node.value
-
+    for whole, scope in nodes:
+        node, attributes = split_dotted(whole)
         if not isinstance(node, ast.Name):
             if isinstance(node, SCOPES) and (scope is None or node.name in scope.global_names):
                 sets[node.name] |= scope is None
@@ -447,7 +468,6 @@ def uses_in(statement, tables, own_reads):
                         handed_on.append(Reference(name, [], Origin.imported(source)))
             if isinstance(node, ast.AugAssign):
                 updated.add(node.target)
-            pending.extend(reversed(list(parts_of(node, scope, tables))))
             continue
 
         is_store = isinstance(node.ctx, ast.Store)

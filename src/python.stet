@@ -34,7 +34,7 @@ pub data Statement {
   span: Span,
   defines: List<Text>,
   // what it assigns or fills in, as by `PRICES["tea"] = 2`, if that's all it does
-  changes: List<Text>,
+  works_out: List<Text>,
   sets: List<Text>,               // the globals that it assigns, even in a loop or by `global x`
   presets: List<Text>,            // those of them that it assigns when the file is imported
   imports: List<(Text, Import)>,  // those that a function imports, after `global x`

@@ -47,9 +47,9 @@ test "a block that defines names is one statement, and one that only imports is 
   expect outline(text) == ["function split,SEPARATOR 5-7", "variable FEES 8-9"]
 }
 
-fn changed(text: Str) -> Text { statements(text)[0].changes.join(" ") }
+fn worked_out(text: Str) -> Text { statements(text)[0].works_out.join(" ") }
 
-test changed {
+test worked_out {
   "FEES['tea'] = 2"                      => "FEES"
   "app.config.update(a=1)"               => "app"
   "for k in KEYS: FEES[k] = 0"           => "FEES"
