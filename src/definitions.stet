@@ -1,6 +1,6 @@
 // Gathers a file's statements into definitions, which are what a tour stops at.
 import graph
-import ./python { Kind, Reference, Source, Statement }
+import ./python { Change, Kind, Reference, Source, Statement }
 
 // The name of the definition that holds a file's top-level code.
 const script_name = "__main__"
@@ -20,6 +20,7 @@ pub data Definition {
   sets: List<Text>,
   presets: List<Text>,
   references: List<Reference>,
+  changes: List<Change>,
 }
 
 // No two definitions in a project have the same address.
@@ -84,6 +85,7 @@ fn definition_of(
     sets: statements.flat_map(statement => statement.sets),
     presets: statements.flat_map(statement => statement.presets),
     references: statements.flat_map(statement => statement.references),
+    changes: statements.flat_map(statement => statement.changes),
   }
 }
 

@@ -260,3 +260,72 @@ test "a file with its folder's name doesn't hide its neighbors" with scenarios {
     expect stops_of("remind report", files) == expected
   })
 }
+
+const store = """
+  # The open database.
+  db = None
+
+
+  def connect():
+      "Opens it."
+      global db
+      db = open("club.db")
+
+
+  def members():
+      "Reads it."
+      return db.read()
+  """
+
+test "a stop names what changes it, which adds nothing else to the tour" with scenarios {
+  expected = """
+    # A reading tour of `club`
+
+    This tour has 2 stops in 1 session, with a budget of 120 lines for each session. Read it in order: a stop comes after the stops that it relies on, unless they form a cycle.
+
+    ## Features
+
+    - `members` needs 2 definitions, and the tour has 2. Starts at: `members` (stop 2).
+
+    ## Contents
+
+    - Session 1 (5 lines): `db`, `members`
+
+    ## Session 1 (5 lines)
+
+    ### 1. `db`
+
+    Variable in `store.py`, lines 1-2.
+
+    - Needed by: `members`
+    - Used by: `members` (stop 2)
+    - Changed by: `store.py:connect` (line 5)
+
+    ```python
+    # The open database.
+    db = None
+    ```
+
+    ### 2. `members`
+
+    Function in `store.py`, lines 11-13.
+
+    - Needed by: `members`
+    - Builds on: `db` (stop 1)
+
+    ```python
+    def members():
+        "Reads it."
+        return db.read()
+    ```
+
+    ## Questions for the authors
+
+    There are none, since every stop is documented.
+    """
+  scenarios.run(main, autostart: false, files: [("club/store.py", store)], () => {
+    expect run_command("tour club members") == CommandResult { stdout: expected + "\n" }
+    expect run_command("starts club").stdout
+      == "reach  start\n    2  store.py:connect\n    2  store.py:members\n"
+  })
+}

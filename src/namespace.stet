@@ -4,7 +4,7 @@ import ./definitions { Definition }
 import ./python { Import, Source, StarImport }
 
 pub type Namespace {
-  defined: Map<Text, Int>,
+  pub readonly defined: Map<Text, Int>,
   set_by: Map<Text, List<Int>>,
   preset_by: Map<Text, List<Int>>,
   imports: Map<Text, List<Import>>,

@@ -2,7 +2,7 @@
 import ./definitions { Definition, definitions_in }
 import ./layout { Layout }
 import ./namespace { Namespace }
-import ./python { Import, Reference, Source, StarImport }
+import ./python { Change, Import, Reference, Source, StarImport }
 
 // The source is none if the file couldn't be read.
 pub data File { name: Text, source: Source? }
@@ -16,8 +16,11 @@ pub data Links {
 }
 
 // The definitions are in order of their files, and then of their lines.
-pub data Project { definitions: List<Definition>, links: List<Links> }
-  where definitions.size == links.size
+pub data Project {
+  definitions: List<Definition>,
+  links: List<Links>,
+  changers: List<List<Int>>,  // for each, the others that change it. That isn't a need
+} where definitions.size == links.size == changers.size
 
 pub fn Project.needs(self) -> List<List<Int>> { @links.map(links => links.needs) }
 
@@ -39,7 +42,23 @@ pub fn Project.new(folder_name: Str, files: [File]) -> Project {
   linker = Linker(layout, namespaces)
   var links = List<Links>()
   for index, definition in definitions { links.push(linker.links_of(index, definition)) }
-  Project { definitions, links }
+  changed = definitions.map(definition => {
+    definition.changes.flat_map(change => linker.changed_by(definition.file, change))
+  })
+
+  Project { definitions, links, changers: changers_of(changed) }
+}
+
+// `changed[changer]` lists the definitions that it changes, with repeats, and perhaps itself.
+fn changers_of(changed: [List<Int>]) -> List<List<Int>> {
+  var changers = List.filled(changed.size, List<Int>())
+  for changer, targets in changed {
+    for target in targets {
+      if target != changer and changers[target].last() != changer { changers[target].push(changer) }
+    }
+  }
+
+  changers
 }
 
 type Linker {
@@ -97,6 +116,21 @@ fn Linker.links_of(self, index: Int, definition: Definition) -> Links {
     needs: needs.keys().filter(need => need != index),
     outside: outside.keys().sorted(),
     untraced: untraced.keys().sorted(),
+  }
+}
+
+// The definitions that a change in this file is made to.
+fn Linker.changed_by(self, file: Str, change: Change) -> List<Int> {
+  defined = @namespaces[file].defined
+  match change {
+    :binding(name) => if defined.get(name) is some(index) { [index] } else { [] }
+    :star_import(source) => {
+      module = @layout.locate(file, source) else return []
+      exporter = @namespaces.get(@layout.file_of(module) else return []) else return []
+      defined.filter_map((name, index) => {
+        if exporter.may_export(name) and @has_member(module, name) { some(index) } else { none }
+      })
+    }
   }
 }
 

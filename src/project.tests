@@ -337,3 +337,74 @@ test "a namesake that has the name keeps it, unless the import asks for a module
 test "a name that neither a namesake nor its folder has is untraced" {
   expect relied_on("from club import gone\ndef f(): gone()", [("club.py", "")]) == ["?club.py:gone"]
 }
+
+// What changes `X`, which is on the first line of store.py. `rest` is the rest of that file.
+fn changers(rest: Str, others: [(Str, Str)] = []) -> List<Text> {
+  project = project_of([("store.py", "X = dict()\n{rest}")] + others)
+  project.changers[0].map(changer => project.definitions[changer].address())
+}
+
+fn indented(block: Str) -> Text { block.lines().map(line => "  {line}").join("\n") }
+
+// Every way to assign or delete the name X.
+const bindings: List<Text> = [
+  "X = 1",
+  "a, [b, *X] = c",
+  "X += 1",
+  "del a, X",
+  "for X in a: pass",
+  "with a as X: pass",
+  "try: pass\nexcept a as X: pass",
+  "print(X := 1)",
+  "[[(X := b) for b in c] for c in a]",
+  "def X(): pass",
+  "class X: pass",
+  "import X.a",
+  "from a import b as X",
+  "match a:\n  case X: pass",
+  "match a:\n  case [*X]: pass",
+  "match a:\n  case \{**X}: pass",
+]
+
+test "any binding of a global changes its definition" {
+  binding = indented(each(bindings))
+  expect changers("def f():\n  global X\n{binding}") == ["store.py:f"]
+  expect changers("class f:\n def g(self):\n  global X\n{binding}") == ["store.py:f"]
+  expect changers("if __name__ == '__main__':\n{binding}\n  run()") == ["store.py:__main__"]
+}
+
+test "a binding of a local, or of another file's global, changes nothing" {
+  binding = indented(each(bindings))
+  expect changers("def f():\n{binding}").is_empty()
+  expect changers("def f(X):\n def g():\n  nonlocal X\n{binding}").is_empty()
+  expect changers("def f():\n global X\n def g():\n{binding}").is_empty()
+
+  statement = each("from store import X", "from store import *", "")
+  expect changers("", [("a.py", "{statement}\ndef f():\n  global X\n{binding}")]).is_empty()
+}
+
+test "what only looks like a binding of the global changes nothing" {
+  code = each(
+    "def f():\n  global X\n  return X",
+    "def f():\n  global X\n  return [X for X in a], lambda: (X := 1)",
+    "class f:\n  X = 1\n  X += 1\n  del X",
+    "class f:\n  def X(self): pass",
+    "print(X=1)",
+    "if __name__ == '__main__': X: int",
+    "def f(a: '(X := 1)'): pass",
+  )
+  expect changers(code).is_empty()
+}
+
+test "a definition that binds a name in passing changes it, and its own statements don't" {
+  expect changers("with a as X: Y = 1\nX += 1") == ["store.py:Y"]
+  expect changers("X, Y = 1, 2\ndef f():\n  global Y\n  Y = 3") == ["store.py:f"]
+}
+
+test "a star import in a definition changes the names that it gives" {
+  rest = "try: from local import *\nexcept ImportError: print('none')"
+  expect changers(rest, [("local.py", each("X = 1", "from a import *")), ("a.py", "X = 1")])
+    == ["store.py:__main__"]
+  expect changers(rest, [("local.py", each("Y = 1", "__all__ = []\nX = 1"))]).is_empty()
+  expect changers(rest).is_empty()
+}

@@ -9,7 +9,7 @@ import warnings
 from collections import Counter, defaultdict
 from dataclasses import dataclass, field, replace
 
-from stet import Exports, Import, Kind, Origin, Reference, Source, Span, StarImport, Statement, Unparsable
+from stet import Change, Exports, Import, Kind, Origin, Reference, Source, Span, StarImport, Statement, Unparsable
 
 # The parser warns of things like odd escapes, which aren't a tour's business.
 warnings.simplefilter("ignore")
@@ -71,10 +71,11 @@ def describe(node, following, lines, previous_end, tables, shared):
     if kind == Kind.variable and is_string(following) and following.lineno == last + 1:
         is_documented, last = True, following.end_lineno
 
-    sets, imports, references = uses_in(nodes_in(node, tables), own_reads_in(node, shared))
+    nodes, own_reads = nodes_in(node, tables), own_reads_in(node, shared)
+    sets, imports, references = uses_in(nodes, own_reads)
     presets = [] if is_main_guard(node) else [name for name, is_at_top in sets.items() if is_at_top]
-    works_out = worked_out_by(node)
-    return Statement(kind, Span(first, last), names, works_out, list(sets), presets, imports, references, is_documented)
+    span, works_out, changes = Span(first, last), worked_out_by(node), list(changes_in(nodes))
+    return Statement(kind, span, names, works_out, list(sets), presets, imports, references, changes, is_documented)
 
 
 # What a statement defines
@@ -563,11 +564,11 @@ def quoted_types(annotation):
         node = pending.pop()
         if is_text(node):
             try:
-                quoted = ast.parse(node.value, mode="eval").body
+                quoted = ast.parse(node.value, mode="eval")
             except (SyntaxError, ValueError, RecursionError, MemoryError):
                 continue  # An annotation may be any text, and this one names no type.
             yield quoted
-            pending.append(quoted)
+            pending.append(quoted.body)
         elif isinstance(node, ast.Subscript):
             generic = getattr(node.value, "id", None) or getattr(node.value, "attr", None)
             if generic == "Annotated" and isinstance(node.slice, ast.Tuple):
@@ -576,6 +577,48 @@ def quoted_types(annotation):
                 pending.append(node.slice)
         elif isinstance(node, (ast.Tuple, ast.List, ast.BinOp)):
             pending.extend(ast.iter_child_nodes(node))
+
+
+# What a statement changes
+
+
+def changes_in(nodes):
+    never_run = set()
+    for node, scope in nodes:
+        if isinstance(node, ast.Expression):  # It's a quoted annotation.
+            never_run.update(ast.walk(node))
+        elif isinstance(node, ast.AnnAssign) and not node.value:
+            never_run.add(node.target)
+        elif node not in never_run:
+            yield from changes_at(node, scope)
+
+
+def changes_at(node, scope):
+    if isinstance(node, ast.ImportFrom) and node.names[0].name == "*":
+        yield Change.star_import(import_of(node, node.names[0])[1])
+    for name in names_bound_at(node):
+        if binds_global(name, scope):
+            yield Change.binding(name)
+
+
+def names_bound_at(node):
+    """Returns the names that the node itself assigns or deletes, and not those that its children do."""
+    if isinstance(node, ast.Name):
+        return [] if isinstance(node.ctx, ast.Load) else [node.id]
+    if isinstance(node, (*SCOPES, ast.ExceptHandler, ast.MatchAs, ast.MatchStar)):
+        return [node.name] if node.name else []
+    if isinstance(node, ast.MatchMapping):
+        return [node.rest] if node.rest else []
+    return [name for name, _ in imports_in([node])] if isinstance(node, IMPORTS) else []
+
+
+def binds_global(name, scope):
+    """A comprehension's walrus binds its name in the scope around it."""
+    while scope and name not in scope.global_names:
+        if name in scope.local_names or name in scope.nonlocal_names:
+            return False
+        scope = scope.parent
+    return True
 
 
 # Lines and comments

@@ -28,6 +28,11 @@ pub type Origin =
 // `dues.owed.cache` has the name dues, and two attributes.
 pub data Reference { name: Text, attributes: List<Text>, origin: Origin }
 
+// Something that a statement does, which may change a definition.
+pub type Change =
+  | binding(Text)        // it assigns or deletes this global of its own file
+  | star_import(Import)  // it assigns whichever globals this gives
+
 // One top-level statement, with any comment that's directly above it.
 pub data Statement {
   kind: Kind,
@@ -39,6 +44,7 @@ pub data Statement {
   presets: List<Text>,            // those of them that it assigns when the file is imported
   imports: List<(Text, Import)>,  // those that a function imports, after `global x`
   references: List<Reference>,
+  changes: List<Change>,
   is_documented: Bool,
 }
 
