@@ -329,3 +329,68 @@ test "a stop names what changes it, which adds nothing else to the tour" with sc
       == "reach  start\n    2  store.py:connect\n    2  store.py:members\n"
   })
 }
+
+test "changers are in order of file and line, and rebinding an import isn't one" with scenarios {
+  admin = """
+    import store
+
+
+    def close():
+        store.db.close()
+        store.db = None
+        del store.db
+
+
+    def enroll(row):
+        store.db.session.add(row)
+    """
+  files = [
+    ("admin.py", admin),
+    ("copy_of.py", "from store import db\ndef forget():\n  global db\n  db = None"),
+    ("tests/fake.py", "import store\ndef fake(): store.db = 1"),
+  ]
+  expected = """
+    ### 1. `db`
+    - Needed by: `members`, `connect`
+    - Used by: `connect` (stop 2), `members` (stop 3)
+    - Changed by: `admin.py:close` (line 4), `connect` (stop 2), `store.py:__main__` (line 16)
+    ### 2. `connect`
+    - Needed by: `connect`
+    - Builds on: `db` (stop 1)
+    ### 3. `members`
+    - Needed by: `members`
+    - Builds on: `db` (stop 1)
+    """
+  scenarios.run(main, autostart: false, () => {
+    write_file("club/store.py", store + "\n\n\nif __name__ == '__main__':\n  db = open('trial.db')")
+    expect stops_of("members connect -x tests/", files) == expected
+  })
+}
+
+test "a class is changed by others, and not by its own methods or a parameter" with scenarios {
+  config = """
+    class Config:
+        debug = False
+        def reset(self): Config.debug = False
+    def is_loud(): return Config.debug
+    """
+  dev = """
+    import config as c
+
+
+    def develop(): c.Config.debug = True
+    def rename(Config): Config.debug = True
+    """
+  expected = """
+    ### 1. `Config`
+    - Needed by: `is_loud`
+    - Used by: `is_loud` (stop 2)
+    - Changed by: `dev.py:develop` (line 4)
+    ### 2. `is_loud`
+    - Needed by: `is_loud`
+    - Builds on: `Config` (stop 1)
+    """
+  scenarios.run(main, autostart: false, () => {
+    expect stops_of("is_loud", [("config.py", config), ("dev.py", dev)]) == expected
+  })
+}

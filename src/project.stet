@@ -84,7 +84,9 @@ fn Linker.new(take layout: Layout, take namespaces: Map<Text, Namespace>) -> Lin
 
 // What has been found for one reference so far.
 type Trace {
+  is_assignment: Bool = false,  // the last attribute is being replaced, and not read
   needs: List<Int> = [],
+  owners: List<Int> = [],  // those of the needs that define a name on the way
   outside: List<Text> = [],
   untraced: List<Text> = [],
   circles: List<Text> = [],  // names whose lookups led back to them
@@ -130,6 +132,11 @@ fn Linker.changed_by(self, file: Str, change: Change) -> List<Int> {
       defined.filter_map((name, index) => {
         if exporter.may_export(name) and @has_member(module, name) { some(index) } else { none }
       })
+    }
+    :attribute(target) | :item(target) => {
+      var trace = Trace { is_assignment: change is :attribute(_) }
+      @follow_reference(edit trace, file, target)
+      trace.owners
     }
   }
 }
@@ -207,6 +214,7 @@ fn Linker.follow_global(
 fn Linker.follow_bindings(self, edit trace: Trace, file: Str, name: Str, attributes: [Text]) {
   namespace = @namespaces[file]
   trace.needs.extend(namespace.definitions_of(name))
+  if namespace.defined.get(name) is some(index) { trace.owners.push(index) }
   for source in namespace.imports_of(name) { @follow_import(edit trace, file, source, attributes) }
 }
 
@@ -271,6 +279,12 @@ fn Linker.follow_in_module(self, edit trace: Trace, module: Str, path: [Text]) {
   place = @layout.file_of(module) else if module.is_empty() { "." } else { module }
   name = path.first() else {
     trace.untraced.push(place)
+    return
+  }
+
+  // `store.db = None` rebinds store's own global, and leaves alone whatever store imported as db.
+  if trace.is_assignment and path.size == 1 {
+    if @namespaces.get(place)?.defined.get(name) is some(index) { trace.owners.push(index) }
     return
   }
 

@@ -408,3 +408,84 @@ test "a star import in a definition changes the names that it gives" {
   expect changers(rest, [("local.py", each("Y = 1", "__all__ = []\nX = 1"))]).is_empty()
   expect changers(rest).is_empty()
 }
+
+// Each is an import, and what it lets another file call store.py's X. hub.py passes names on.
+const spellings: List<(Text, Text)> = [
+  ("from store import X", "X"),
+  ("from store import X as Y", "Y"),
+  ("from store import *", "X"),
+  ("from hub import X", "X"),
+  ("import hub", "hub.X"),
+  ("import star", "star.X"),
+  ("import store", "store.X"),
+  ("import store as s", "s.X"),
+  ("from . import store", "store.X"),
+  ("import club.store", "club.store.X"),
+  ("import hub", "hub.store.X"),
+]
+
+// Whether `f` in another file changes X, with the import above `f` or inside it.
+fn is_changed_by(statement: Str, code: Str) -> Bool {
+  is_inside = each(false, true) and not statement.ends_with("*")
+  text = if is_inside {
+    "def f():\n  {statement}\n  {code}"
+  } else {
+    "{statement}\ndef f():\n  {code}"
+  }
+
+  found = changers("", [
+    ("a.py", text),
+    ("hub.py", "import store\nfrom store import X"),
+    ("star.py", "from store import *"),
+  ])
+  expect found.all(address => address == "a.py:f")
+  found.size == 1
+}
+
+test "assigning or deleting a part of a name changes it, however it's imported" {
+  (statement, name) = each(spellings)
+  part = name + each("[k]", ".a", ".a.b[k].c[1:]")
+  expect is_changed_by(statement, each("{part} = 1", "del {part}"))
+}
+
+test "assigning a name changes it only through its own module" {
+  (statement, name) = each(spellings)
+  is_own_module = name.ends_with("store.X") or name == "s.X"
+  expect is_changed_by(statement, each("{name} = 1", "{name} += 1", "del {name}")) == is_own_module
+}
+
+test "a part can be assigned by any kind of target" {
+  code = each(
+    "a, *X.a = b",
+    "X[k] += 1",
+    "X.a: int = 1",
+    "for X[k] in a: pass",
+    "with a as X.a: pass",
+    "[0 for X[k] in a]",
+  )
+  expect changers("def f():\n  {code}") == ["store.py:f"]
+}
+
+test "a part that's only read, or is reached some other way, isn't a change" {
+  code = each(
+    "a[X[k]] = X.a",
+    "X.a: int",
+    "X.get(k).a = 1",
+    "X()[k] = 1",
+    "alias = X\n  alias[k] = 1",
+    "X = []\n  X[k] = 1",
+    "setattr(X, 'a', 1)",
+  )
+  expect changers("def f():\n  {code}").is_empty()
+  expect changers("", [("a.py", "from store import X\nfor X in a: X[k] = 1")]).is_empty()
+}
+
+test "a change is made to what defines the name, and not to what that relies on" {
+  project = project_of([
+    (
+      "a.py",
+      "X = []\nY = X\ndef load():\n  global Z\n  Z = X\ndef f(): Y[0] = Z[0] = load.cache = 1",
+    ),
+  ])
+  expect project.changers == [[], [3], [3], []]
+}

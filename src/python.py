@@ -74,7 +74,7 @@ def describe(node, following, lines, previous_end, tables, shared):
     nodes, own_reads = nodes_in(node, tables), own_reads_in(node, shared)
     sets, imports, references = uses_in(nodes, own_reads)
     presets = [] if is_main_guard(node) else [name for name, is_at_top in sets.items() if is_at_top]
-    span, works_out, changes = Span(first, last), worked_out_by(node), list(changes_in(nodes))
+    span, works_out, changes = Span(first, last), worked_out_by(node), list(changes_in(nodes, own_reads))
     return Statement(kind, span, names, works_out, list(sets), presets, imports, references, changes, is_documented)
 
 
@@ -582,7 +582,7 @@ def quoted_types(annotation):
 # What a statement changes
 
 
-def changes_in(nodes):
+def changes_in(nodes, own_reads):
     never_run = set()
     for node, scope in nodes:
         if isinstance(node, ast.Expression):  # It's a quoted annotation.
@@ -590,15 +590,30 @@ def changes_in(nodes):
         elif isinstance(node, ast.AnnAssign) and not node.value:
             never_run.add(node.target)
         elif node not in never_run:
-            yield from changes_at(node, scope)
+            yield from changes_at(node, scope, own_reads)
 
 
-def changes_at(node, scope):
+def changes_at(node, scope, own_reads):
     if isinstance(node, ast.ImportFrom) and node.names[0].name == "*":
         yield Change.star_import(import_of(node, node.names[0])[1])
     for name in names_bound_at(node):
         if binds_global(name, scope):
             yield Change.binding(name)
+    for case, target in targets_changed_at(node):
+        root, attributes = split_dotted(target)
+        if isinstance(root, ast.Name) and root not in own_reads:
+            yield from (case(Reference(root.id, attributes, origin)) for origin in origins_of(root.id, scope))
+
+
+def targets_changed_at(node):
+    """Yields a case of Change, and the expression that it's made through."""
+    if isinstance(node, (ast.Attribute, ast.Subscript)) and not isinstance(node.ctx, ast.Load):
+        case, target = Change.attribute, node
+        while isinstance(node, (ast.Attribute, ast.Subscript)):
+            if isinstance(node, ast.Subscript):
+                case, target = Change.item, node.value
+            node = node.value
+        yield case, target
 
 
 def names_bound_at(node):

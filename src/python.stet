@@ -32,6 +32,9 @@ pub data Reference { name: Text, attributes: List<Text>, origin: Origin }
 pub type Change =
   | binding(Text)        // it assigns or deletes this global of its own file
   | star_import(Import)  // it assigns whichever globals this gives
+  // it assigns or deletes the last attribute, which may be a module's global
+  | attribute(Reference)
+  | item(Reference)  // it assigns or deletes an item of this, or some part of one
 
 // One top-level statement, with any comment that's directly above it.
 pub data Statement {
