@@ -394,3 +394,52 @@ test "a class is changed by others, and not by its own methods or a parameter" w
     expect stops_of("is_loud", [("config.py", config), ("dev.py", dev)]) == expected
   })
 }
+
+test "a table is changed by functions, classes and top-level code" with scenarios {
+  web = """
+    # The handlers of each page.
+    ROUTES = dict()
+    ROUTES["home"] = []
+
+
+    def serve(page):
+        "Finds them."
+        return ROUTES.get(page)
+
+
+    def route(page, handler):
+        ROUTES[page].append(handler)
+
+
+    def scratch():
+        ROUTES = dict()
+        ROUTES["x"] = 1
+    """
+  admin = """
+    from web import ROUTES as table
+
+
+    class Panel:
+        def close(self, page):
+            del table[page]
+
+
+    def count():
+        return len(table.keys())
+
+
+    table.update(admin=[])
+    """
+  expected = """
+    ### 1. `ROUTES`
+    - Needed by: `serve`
+    - Used by: `serve` (stop 2)
+    - Changed by: `admin.py:Panel` (line 4), `admin.py:__main__` (line 13), `web.py:route` (line 11)
+    ### 2. `serve`
+    - Needed by: `serve`
+    - Builds on: `ROUTES` (stop 1)
+    """
+  scenarios.run(main, autostart: false, () => {
+    expect stops_of("serve", [("web.py", web), ("admin.py", admin)]) == expected
+  })
+}

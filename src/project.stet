@@ -82,11 +82,14 @@ fn Linker.new(take layout: Layout, take namespaces: Map<Text, Namespace>) -> Lin
   Linker { layout, namespaces, exporters }
 }
 
+// The definition of a name that a reference leads to. `db.session` means only an attribute of db's.
+type Owner { index: Int, is_attribute: Bool }
+
 // What has been found for one reference so far.
 type Trace {
   is_assignment: Bool = false,  // the last attribute is being replaced, and not read
   needs: List<Int> = [],
-  owners: List<Int> = [],  // those of the needs that define a name on the way
+  owners: List<Owner> = [],
   outside: List<Text> = [],
   untraced: List<Text> = [],
   circles: List<Text> = [],  // names whose lookups led back to them
@@ -133,10 +136,12 @@ fn Linker.changed_by(self, file: Str, change: Change) -> List<Int> {
         if exporter.may_export(name) and @has_member(module, name) { some(index) } else { none }
       })
     }
-    :attribute(target) | :item(target) => {
+    :attribute(target) | :item(target) | :method(target) => {
       var trace = Trace { is_assignment: change is :attribute(_) }
       @follow_reference(edit trace, file, target)
       trace.owners
+        .filter(owner => change is not :method(_) or not owner.is_attribute)
+        .map(owner => owner.index)
     }
   }
 }
@@ -214,7 +219,10 @@ fn Linker.follow_global(
 fn Linker.follow_bindings(self, edit trace: Trace, file: Str, name: Str, attributes: [Text]) {
   namespace = @namespaces[file]
   trace.needs.extend(namespace.definitions_of(name))
-  if namespace.defined.get(name) is some(index) { trace.owners.push(index) }
+  if namespace.defined.get(name) is some(index) {
+    trace.owners.push(Owner { index, is_attribute: not attributes.is_empty() })
+  }
+
   for source in namespace.imports_of(name) { @follow_import(edit trace, file, source, attributes) }
 }
 
@@ -284,7 +292,10 @@ fn Linker.follow_in_module(self, edit trace: Trace, module: Str, path: [Text]) {
 
   // `store.db = None` rebinds store's own global, and leaves alone whatever store imported as db.
   if trace.is_assignment and path.size == 1 {
-    if @namespaces.get(place)?.defined.get(name) is some(index) { trace.owners.push(index) }
+    if @namespaces.get(place)?.defined.get(name) is some(index) {
+      trace.owners.push(Owner { index, is_attribute: false })
+    }
+
     return
   }
 

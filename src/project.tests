@@ -489,3 +489,30 @@ test "a change is made to what defines the name, and not to what that relies on"
   ])
   expect project.changers == [[], [3], [3], []]
 }
+
+test "a method changes a name or its items, however it's imported, but not its attributes" {
+  (statement, name) = each(spellings)
+  part = each("", "[k]", "[k][0]", ".a", "[k].a", ".a[k]", ".get(k)", "()")
+  expect is_changed_by(statement, "{name}{part}.add(1)") == ["", "[k]", "[k][0]"].has(part)
+}
+
+test "only calls of the listed methods are changes" {
+  listed = each(
+    "append extend insert add update setdefault pop popitem remove discard clear sort reverse".words()
+      .list()
+  )
+  call = each("X.{listed}()", "print(X.{listed}(k).a)", "@X.{listed}\n  def g(): pass")
+  expect changers("def f():\n  {call}") == ["store.py:f"]
+  expect changers("def f(): X.get(k), X.popleft(), X.{listed}, {listed}(X)").is_empty()
+  expect changers("def f(a: 'X.{listed}()'): pass").is_empty()
+}
+
+test "a module's own function isn't a method of its globals" {
+  project = project_of([("a.py", "def add(): pass"), ("b.py", "import a\ndef f(): a.add()")])
+  expect project.changers == [[], []]
+}
+
+test "a name that only a run could resolve is changed at each of its definitions" {
+  main = "try: from a import X\nexcept ImportError: X = []\ndef f(): X.clear()"
+  expect project_of([("a.py", "X = []"), ("b.py", main)]).changers == [[2], [2], []]
+}

@@ -20,6 +20,7 @@ LOOPS = (ast.For, ast.AsyncFor, ast.While)
 IMPORTS = (ast.Import, ast.ImportFrom)
 COMPREHENSIONS = (ast.ListComp, ast.SetComp, ast.DictComp, ast.GeneratorExp)
 BUILTINS = {*dir(builtins), "exit", "quit", "help", "__file__", "__path__", "__builtins__", "__class__", "WindowsError"}
+CHANGING_METHODS = set("append extend insert add update setdefault pop popitem remove discard clear sort reverse".split())
 
 # A comment explains something if it begins with a word. Banners, reminders and orders to tools don't.
 PROSE = re.compile(r"#+[:\s]*[\"'`(]?\w")
@@ -614,6 +615,13 @@ def targets_changed_at(node):
                 case, target = Change.item, node.value
             node = node.value
         yield case, target
+
+    for called in [node.func] if isinstance(node, ast.Call) else getattr(node, "decorator_list", ()):
+        if isinstance(called, ast.Attribute) and called.attr in CHANGING_METHODS:
+            target = called.value
+            while isinstance(target, ast.Subscript):
+                target = target.value
+            yield Change.method, target
 
 
 def names_bound_at(node):

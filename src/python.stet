@@ -30,11 +30,11 @@ pub data Reference { name: Text, attributes: List<Text>, origin: Origin }
 
 // Something that a statement does, which may change a definition.
 pub type Change =
-  | binding(Text)        // it assigns or deletes this global of its own file
-  | star_import(Import)  // it assigns whichever globals this gives
-  // it assigns or deletes the last attribute, which may be a module's global
-  | attribute(Reference)
-  | item(Reference)  // it assigns or deletes an item of this, or some part of one
+  | binding(Text)         // it assigns or deletes this global of its own file
+  | star_import(Import)   // it assigns whichever globals this gives
+  | attribute(Reference)  // it assigns or deletes the last attribute, perhaps a module's global
+  | item(Reference)       // it assigns or deletes an item of this, or some part of one
+  | method(Reference)     // it calls `append` or the like on this, or on an item of it
 
 // One top-level statement, with any comment that's directly above it.
 pub data Statement {
