@@ -39,7 +39,7 @@ def expect(kind, holds, what):
 
 
 def uses_in(code, is_module=True):
-    """Yields ("reads", line, name, attributes) or ("binds" or "imports", line, name, None) for each use of a global."""
+    """Yields ("reads", line, name, attributes) or ("binds", "imports" or "deletes", line, name, None) for each global."""
     steps = [step for step in dis.get_instructions(code) if step.opname != "EXTENDED_ARG"]
     in_class = set()
     for at, step in enumerate(steps):
@@ -49,6 +49,8 @@ def uses_in(code, is_module=True):
         elif step.opname in ("STORE_NAME", "STORE_GLOBAL"):
             is_import = any(earlier.opname.startswith("IMPORT_") for earlier in steps[at - 1 : at])
             yield "imports" if is_import else "binds", line, name, None
+        elif step.opname == "DELETE_GLOBAL" or (step.opname == "DELETE_NAME" and is_module):
+            yield "deletes", line, name, None
         elif step.opname == "LOAD_GLOBAL" or (step.opname == "LOAD_NAME" and name not in in_class):
             attributes = []
             for later in steps[at + 1 : at + 9]:
@@ -109,8 +111,17 @@ def lines_of_import_blocks(text):
     }
 
 
+def check_changes(file, uses):
+    """Whatever stores or deletes a defined global must be listed at that global's stop."""
+    for action, line, name, _ in uses:
+        stop, users = defining.get((file, name)), showing.get((file, line))
+        if action != "reads" and stop and users and stop not in users:
+            expect("what binds a defined name", set(users) & set(stop.changers), f"{file}:{line} binds {name}")
+
+
 def check_file(file, text):
     uses = list(uses_in(compile(text, file, "exec", dont_inherit=True)))
+    check_changes(file, uses)
     imported = {name for action, _, name, _ in uses if action == "imports"}
     binders = {}
     for action, line, name, _ in uses:
@@ -164,3 +175,4 @@ for file, text in texts.items():
 print(*problems, dict(checked), sep="\n")
 assert not problems, f"{len(problems)} differences"
 assert checked["its own file's definition"] > 10_000 and checked["what Python imports"] > 1_000, "it compared too little"
+assert checked["what binds a defined name"] > 100, "it compared too few changes"

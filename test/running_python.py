@@ -4,6 +4,8 @@
 In a project, `made` stamps a value with the line that defines it, and `see` notes which line used it.
 In a tidy project no name has two meanings, so the tour must have just those references. In a crowded
 one a few names hide each other in every way, and the tour may have more, but mustn't miss any.
+
+Changes are checked in the same way. Beside each, `touch` or `rebind` notes what Python takes it to mean.
 """
 import builtins
 import importlib
@@ -12,6 +14,7 @@ import random
 import sys
 import textwrap
 import traceback
+import types
 from collections import Counter
 from pathlib import Path
 
@@ -103,6 +106,23 @@ DECOYS = [
     "@made\ndef {new}({root}=0):\n    [{root} for {root} in [0]]\n    see({root})",
     "@made\nclass {new}:\n    {root} = 0\n    see({root})",
     "{new} = made((lambda: ({root} := 0) + see({root}))())",
+]
+
+# A change is written but never run, so that it can be made to a value of any kind.
+CHANGES = [
+    "@made\ndef {new}():\n    see(touch({use}))\n    if 1 < 0:\n        {use}.field.part += 1",
+    "@made\ndef {new}():\n    see(touch({use}))\n    if 1 < 0:\n        del {use}[0].field",
+    "@made\nclass {new}:\n    see(touch({use}))\n    for {use}[0] in []:\n        pass",
+    "for {use}.field in [see(touch({use}))][:0]:\n    see(0)",
+]
+REBINDING = "@made\ndef {new}():\n    see({use}), rebind('{use}')\n    if 1 < 0:\n        {use} = 0"
+
+# In any form, one of these may take the place of the `x` in `see(x)`. The last two change nothing.
+CALLS = [
+    "touch({0}) if 1 else {0}.append(0)",
+    "touch({0}) if 1 else {0}[0][1].pop()",
+    "{0} if 1 else {0}.field.append(0)",
+    "{0} if 1 else {0}.get(0).append(0)",
 ]
 
 if sys.version_info >= (3, 12):
@@ -202,10 +222,14 @@ class Project:
         words.update(module=self.spelled(source, module), parent=self.spelled(parent, module))
         statement, use = statement.format(**words), use.format(**words)
 
-        forms = DEFINITIONS + WITH_VARIABLES + DECOYS + MURKY * self.is_crowded
+        forms = DEFINITIONS + WITH_VARIABLES + DECOYS + CHANGES + [REBINDING] * 4 * ("." in use)
+        forms += MURKY * self.is_crowded
         if source != module:
             forms += HANDED_ON + MURKY_IMPORTS * self.is_crowded
         form = rng.choice(forms + WITH_IMPORTS * (statement != "" and "*" not in statement))
+        if rng.random() < 0.4:
+            target = "{root}" if form in DECOYS else "{use}"
+            form = form.replace(f"see({target})", f"see({rng.choice(CALLS).format(target)})")
         if statement and "{statement}" not in form:
             self.add(module, statement)
             self.names[module] += [use] * ("." not in use)
@@ -229,7 +253,7 @@ class Project:
         return {self.file_of(module): "".join(f"{text}\n" for text in texts) for module, texts in self.statements.items()}
 
     def run(self):
-        """Drops the statements that fail until none does, and returns the (use, definition) places of that run."""
+        """Drops the statements that fail until none does, and returns what that run noted."""
         written = {}
         while True:
             for file, text in self.texts().items() - written.items():
@@ -252,7 +276,8 @@ class Project:
                 return self.statements[module].pop(at)
 
 
-seen, callables = set(), []
+# `seen` and `touched` have (use, definition) places, and `rebound` has each use with a (file, name).
+seen, touched, rebound, callables = set(), set(), set(), []
 
 
 def caller():
@@ -293,23 +318,37 @@ def see(value):
     return value
 
 
+def touch(value):
+    if hasattr(value, "place"):
+        touched.add((caller(), value.place))
+    return value
+
+
+def rebind(dotted):
+    path, _, name = dotted.rpartition(".")
+    owner = eval(path, sys._getframe(1).f_globals)
+    if isinstance(owner, types.ModuleType) and owner.__file__:
+        rebound.add((caller(), (str(Path(owner.__file__).relative_to(FOLDER)), name)))
+
+
 def run_modules(modules):
-    seen.clear()
-    callables.clear()
+    for notes in (seen, touched, rebound, callables):
+        notes.clear()
     for name in [name for name in sys.modules if name.split(".")[0] in modules]:
         del sys.modules[name]
     for module in reversed(modules):
         importlib.import_module(module)
     for function in callables:
         function()
-    return set(seen)
+    return set(seen), set(touched), set(rebound)
 
 
-builtins.made, builtins.see = made, see
+HELPERS = {helper.__name__: helper for helper in (made, see, touch, rebind)}
+vars(builtins).update(HELPERS)
 FOLDER.mkdir()
 sys.path.insert(0, str(FOLDER))
 projects = [Project(number) for number in range(FIRST, FIRST + PROJECTS)]
-followed = set().union(*(project.run() for project in projects))
+followed, touches, rebindings = (set().union(*notes) for notes in zip(*(project.run() for project in projects)))
 texts = {file: text for project in projects for file, text in project.texts().items()}
 tidy = {file for project in projects if not project.is_crowded for file in project.texts()}
 
@@ -326,11 +365,28 @@ for use, definition in sorted(followed):
         problems.append(f"{use[0]}:{use[1]} uses {need}, but the tour has only {user.needs} and {user.untraced}")
 for stop in (stop for stop in stops if stop.file in tidy):
     extra = [need for need in stop.needs if (stop, need) not in used] + stop.outside
-    extra += [name for name in stop.untraced if name not in ("made", "see")]
+    extra += [name for name in stop.untraced if name not in HELPERS]
     if extra:
         problems.append(f"{stop} doesn't use {extra}")
 
+# A loop or a `with` may give a name its value without defining it.
+named = [stop for stop in stops if stop.kind != "Top-level code"]
+defining = {(stop.file, name): stop for stop in named for name in stop.names}
+making = {(stop.file, n): stop for stop in named for n, line in zip(stop.lines, stop.excerpt) if "with made()" not in line}
+changes = [(use, making.get(place)) for use, place in touches] + [(use, defining.get(name)) for use, name in rebindings]
+changes = {(showing[use][0], stop) for use, stop in changes if stop and stop not in showing[use]}
+problems += [f"{changer} changes {stop}, unlisted" for changer, stop in changes if changer not in stop.changers]
+for stop in stops:
+    places = [(changer.file, changer.lines[0]) for changer in stop.changers]
+    if stop in stop.changers or places != sorted(set(places)):
+        problems.append(f"{stop} lists its changers as {stop.changers}")
+    if stop.file in tidy:
+        problems += [f"{changer} doesn't change {stop}" for changer in stop.changers if (changer, stop) not in changes]
+
 across = Counter(use[0] in tidy for use, definition in followed if use[0] != definition[0])
 print(*problems, f"across files: {across[True]} references in tidy projects, and {across[False]} in crowded", sep="\n")
+changes_across = Counter(stop.file in tidy for changer, stop in changes if changer.file != stop.file)
+print(f"and {changes_across[True]} changes in tidy projects, and {changes_across[False]} in crowded")
 assert not problems, f"{len(problems)} differences"
 assert min(across[True], across[False]) > 3 * PROJECTS, "it compared too little"
+assert min(changes_across[True], changes_across[False]) > PROJECTS, "it compared too few changes"

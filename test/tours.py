@@ -16,6 +16,7 @@ class Stop:
     outside: list
     untraced: list
     needs: list = field(default_factory=list)
+    changers: list = field(default_factory=list)
 
     def __repr__(self):
         return f"{self.file}:{self.names[0]}"
@@ -43,8 +44,13 @@ def whole_tour(folder, texts, exclusions=()):
     stops = [stop_of(*entry) for entry in entries]
     for stop, (prose, _) in zip(stops, entries):
         included = fact(prose, "Builds on") + fact(prose, "Looks ahead to")
-        stop.needs = [stops[int(number) - 1] for number in re.findall(r"\(stop (\d+)\)", included)]
+        stop.needs = mentioned(included, stops)
+        stop.changers = mentioned(fact(prose, "Changed by"), stops)
     return stops
+
+
+def mentioned(text, stops):
+    return [stops[int(number) - 1] for number in re.findall(r"\(stop (\d+)\)", text)]
 
 
 def entries_in(markdown):
