@@ -443,3 +443,63 @@ test "a table is changed by functions, classes and top-level code" with scenario
     expect stops_of("serve", [("web.py", web), ("admin.py", admin)]) == expected
   })
 }
+
+test "a main loop comes after the functions that it calls" with scenarios {
+  game = """
+    score = 0
+    def show(): print(score)
+    while True:
+        score += 1
+        show()
+    """
+  expected = """
+    ### 1. `score`
+    - Needed by: `game.py:__main__`
+    - Used by: `show` (stop 2), `__main__` (stop 3)
+    - Changed by: `__main__` (stop 3)
+    ### 2. `show`
+    - Needed by: `game.py:__main__`
+    - Builds on: `score` (stop 1)
+    - Used by: `__main__` (stop 3)
+    ### 3. `__main__`
+    - Needed by: `game.py:__main__`
+    - Builds on: `score` (stop 1), `show` (stop 2)
+    """
+  scenarios.run(main, autostart: false, () => {
+    expect stops_of("game.py:__main__", [("game.py", game)]) == expected
+  })
+}
+
+test "a loop that only works out a name defines it, and one that does more changes it"
+    with scenarios {
+  sums = """
+    # What's been paid.
+    PAID = 0
+    for fee in (10, 25):
+        PAID += fee
+
+    # What's still owed.
+    OWED = 0
+    for fee in (5, 15):
+        OWED += fee
+        print(fee)
+
+    def report(): return PAID, OWED
+    """
+  expected = """
+    ### 1. `PAID`
+    - Needed by: `report`
+    - Used by: `report` (stop 3)
+    ### 2. `OWED`
+    - Needed by: `report`
+    - Used by: `report` (stop 3)
+    - Changed by: `sums.py:__main__` (line 8)
+    ### 3. `report`
+    - Needed by: `report`
+    - Builds on: `PAID` (stop 1), `OWED` (stop 2)
+    """
+  scenarios.run(main, autostart: false, () => {
+    expect stops_of("report", [("sums.py", sums)]) == expected
+    expect run_command("tour club PAID").stdout.contains("Variable in `sums.py`, lines 1-4.")
+  })
+}
