@@ -516,3 +516,27 @@ test "a name that only a run could resolve is changed at each of its definitions
   main = "try: from a import X\nexcept ImportError: X = []\ndef f(): X.clear()"
   expect project_of([("a.py", "X = []"), ("b.py", main)]).changers == [[2], [2], []]
 }
+
+test "top-level code that assigns a defined name is listed, and adds nothing to what readers need" {
+  body = indented(each(bindings) + "\nshow()")
+  code = each(
+    "while True:\n{body}",
+    "for k in a:\n{body}",
+    "if __name__ == '__main__':\n{body}",
+    "with a as X: show()",
+    "with a as X: Y = show()",
+    "print(X := show())",
+  )
+  definition = each("X = 0", "def X(): pass", "class X: pass", "W, X = 0, 0")
+  game = "{definition}\ndef show(): print(X)"
+  reader = ("a.py", "import game\ndef report(): game.X")
+  before = project_of([reader, ("game.py", game)])
+  after = project_of([reader, ("game.py", "{game}\n{code}")])
+  expect after.needs()[..3] == before.needs()
+  expect after.changers[1] == [3]
+}
+
+test "a global that nothing defines leads to the top-level code that assigns it" {
+  code = each("while True:", "if __name__ == '__main__':")
+  expect relied_on("def f(): T\n{code}\n  T = 1\n  f()") == ["main.py:__main__"]
+}
