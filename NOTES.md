@@ -19,7 +19,7 @@ None.
 - A statement that only fills in a name of its own file, such as `FEES[3] = 25` or `app.register(views)`, is part of that name's definition. So is a loop that only fills in or assigns one such name, apart from its own variables.
 - The rest of a file's top-level code, including its other loops and its `if __name__ == "__main__"` block, is the definition `__main__`. Imports aren't definitions.
 - Decorators, base classes, defaults and annotations, even quoted ones, count as references. So does assigning a global, and so do `X += 1` and an import in a class's body.
-- A global leads to its definition, to any other code that assigns it when the file is imported, and to whatever is imported under its name. If no statement defines it, it also leads to the functions or main block that assign or import it.
+- A global leads to its definition, and to whatever is imported under its name. Other code that assigns it is only listed under "Changed by". If no statement defines it, it leads to the functions or top-level code that assign or import it.
 - A top-level block that reads what it has surely just bound, such as its loop variable or the `file` of `with open(...) as file`, doesn't rely on other code that uses that name.
 - A name leads to every star import that could give it. For a file's own code, a star import is hidden if, before the name is first used, the file always binds it again, or always star-imports a module whose plain `__all__` lists it. An `__all__` that's computed, or that other code in its file mentions, may give any name. One that's below an import from the project hides nothing and may give any public name too, since a circle of imports could get there first.
 - In a class's body, a name leads to the global too, unless the class has surely bound it by then.

@@ -18,7 +18,6 @@ pub data Definition {
   excerpts: List<Excerpt>,
   is_documented: Bool,
   sets: List<Text>,
-  presets: List<Text>,
   references: List<Reference>,
   changes: List<Change>,
 }
@@ -83,7 +82,6 @@ fn definition_of(
     excerpts: excerpts_of(lines, statements),
     is_documented: statements.any(statement => statement.kind == kind and statement.is_documented),
     sets: statements.flat_map(statement => statement.sets),
-    presets: statements.flat_map(statement => statement.presets),
     references: statements.flat_map(statement => statement.references),
     changes: statements.flat_map(statement => statement.changes),
   }

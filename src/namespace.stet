@@ -6,7 +6,6 @@ import ./python { Import, Source, StarImport }
 pub type Namespace {
   pub readonly defined: Map<Text, Int>,
   set_by: Map<Text, List<Int>>,
-  preset_by: Map<Text, List<Int>>,
   imports: Map<Text, List<Import>>,
   pub readonly star_imports: List<StarImport>,
   exports: List<Text>?,
@@ -23,14 +22,12 @@ pub fn Namespace.new(
   is_in_project: fn(Import) -> Bool,
 ) -> Namespace {
   var defined = Map<Text, Int>(), set_by = Map<Text, List<Int>>()
-  var preset_by = Map<Text, List<Int>>()
   for at, definition in definitions {
     if definition.kind is not :script {  // That one's name is only a label.
       for name in definition.names() { defined[name] = first_index + at }
     }
 
     for name in definition.sets { set_by.get_or_insert(name, []).push(first_index + at) }
-    for name in definition.presets { preset_by.get_or_insert(name, []).push(first_index + at) }
   }
 
   var imports = Map<Text, List<Import>>(), sure_lines = Map<Text, List<Size>>()
@@ -50,7 +47,6 @@ pub fn Namespace.new(
   Namespace {
     defined,
     set_by,
-    preset_by,
     imports,
     star_imports: source.star_imports,
     exports: source.exports?.names,
@@ -65,10 +61,9 @@ pub fn Namespace.binds(self, name: Str) -> Bool {
   @defined.has(name) or @imports.has(name) or @set_by.has(name)
 }
 
-// Code that assigns a name after its file is imported only counts if nothing defines it.
+// Other code that assigns a name only counts if nothing defines it.
 pub fn Namespace.definitions_of(self, name: Str) -> List<Int> {
-  index = @defined.get(name) else return @set_by.get(name) else []
-  [index] + (@preset_by.get(name) else [])
+  if @defined.get(name) is some(index) { [index] } else { @set_by.get(name) else [] }
 }
 
 pub fn Namespace.imports_of(self, name: Str) -> List<Import> { @imports.get(name) else [] }

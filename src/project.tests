@@ -180,9 +180,8 @@ test "a variable relies on the top-level code that works out its value" {
   expect project.needs() == [[], [0], [1]]
 }
 
-test "a name leads to a loop that assigns it, even if the loop does more" {
-  expect relied_on("T = 0\nfor k in 'ab':\n  T += 1\n  print(k)\ndef f(): T")
-    == ["main.py:T", "main.py:__main__"]
+test "a defined name doesn't lead to a loop that assigns it and does more" {
+  expect relied_on("T = 0\nfor k in 'ab':\n  T += 1\n  print(k)\ndef f(): T") == ["main.py:T"]
 }
 
 test "a loop that does all its work in its condition is top-level code" {

@@ -6,7 +6,7 @@ import re
 import symtable
 import sys
 import warnings
-from collections import Counter, defaultdict
+from collections import Counter
 from dataclasses import dataclass, field, replace
 
 from stet import Change, Exports, Import, Kind, Origin, Reference, Source, Span, StarImport, Statement, Unparsable
@@ -74,9 +74,8 @@ def describe(node, following, lines, previous_end, tables, shared):
 
     nodes, own_reads = nodes_in(node, tables), own_reads_in(node, shared)
     sets, imports, references = uses_in(nodes, own_reads)
-    presets = [] if is_main_guard(node) else [name for name, is_at_top in sets.items() if is_at_top]
     span, works_out, changes = Span(first, last), worked_out_by(node), list(changes_in(nodes, own_reads))
-    return Statement(kind, span, names, works_out, list(sets), presets, imports, references, changes, is_documented)
+    return Statement(kind, span, names, works_out, sets, imports, references, changes, is_documented)
 
 
 # What a statement defines
@@ -449,22 +448,19 @@ def split_dotted(node):
 
 
 def uses_in(nodes, own_reads):
-    """Returns the globals that a statement assigns, those that its functions import, and its references.
-
-    Each global maps to whether top-level code assigns it, and not just a function.
-    """
-    sets, imports, references = defaultdict(bool), [], {}
+    """Returns the globals that a statement assigns, those that its functions import, and its references."""
+    sets, imports, references = [], [], {}
     updated = set()  # `x += 1` reads x too.
     handed_on = []  # These imports may be used from another scope, as by `self.owed()`.
     for whole, scope in nodes:
         node, attributes = split_dotted(whole)
         if not isinstance(node, ast.Name):
             if isinstance(node, SCOPES) and (scope is None or node.name in scope.global_names):
-                sets[node.name] |= scope is None
+                sets.append(node.name)
             if isinstance(node, IMPORTS) and scope:
                 for name, source in imports_in([node]):
                     if name in scope.global_names:
-                        sets.setdefault(name, False)
+                        sets.append(name)
                         imports.append((name, source))
                     elif scope.is_class or name in scope.nonlocal_names:
                         handed_on.append(Reference(name, [], Origin.imported(source)))
@@ -474,7 +470,7 @@ def uses_in(nodes, own_reads):
 
         is_store = isinstance(node.ctx, ast.Store)
         if is_store and (scope is None or node.id in scope.global_names):
-            sets[node.id] |= scope is None
+            sets.append(node.id)
 
         # A function that assigns a global relies on it. A top-level assignment just defines it.
         is_use = not is_store or node in updated or (scope and node.id in scope.global_names)
@@ -487,7 +483,7 @@ def uses_in(nodes, own_reads):
 
     found = [reference for same_name in references.values() for reference in same_name]
     unused = [import_ for import_ in handed_on if not any(use.origin == import_.origin for use in found)]
-    return sets, imports, found + unused
+    return list(dict.fromkeys(sets)), imports, found + unused
 
 
 def parts_of(node, scope, tables):

@@ -44,7 +44,6 @@ pub data Statement {
   // what it assigns or fills in, as by `PRICES["tea"] = 2`, if that's all it does
   works_out: List<Text>,
   sets: List<Text>,               // the globals that it assigns, even in a loop or by `global x`
-  presets: List<Text>,            // those of them that it assigns when the file is imported
   imports: List<(Text, Import)>,  // those that a function imports, after `global x`
   references: List<Reference>,
   changes: List<Change>,

@@ -4,6 +4,7 @@
 In a project, `made` stamps a value with the line that defines it, and `see` notes which line used it.
 In a tidy project no name has two meanings, so the tour must have just those references. In a crowded
 one a few names hide each other in every way, and the tour may have more, but mustn't miss any.
+A value that other code gave to a defined name may be named under that name's "Changed by" instead.
 
 Changes are checked in the same way. Beside each, `touch` or `rebind` notes what Python takes it to mean.
 """
@@ -354,6 +355,17 @@ tidy = {file for project in projects if not project.is_crowded for file in proje
 
 stops = tours.whole_tour(FOLDER, texts)
 showing = tours.by_line(stops)
+
+# A loop or a `with` may give a name its value without defining it.
+named = [stop for stop in stops if stop.kind != "Top-level code"]
+defining = {(stop.file, name): stop for stop in named for name in stop.names}
+making = {
+    (stop.file, number): stop
+    for stop in named
+    for number, line in zip(stop.lines, stop.excerpt)
+    if not line.lstrip().startswith(("for ", "with "))
+}
+
 problems, used = [], set()
 for use, definition in sorted(followed):
     if use not in showing or definition not in showing:
@@ -361,7 +373,8 @@ for use, definition in sorted(followed):
         continue
     [user], [need] = showing[use], showing[definition]
     used.add((user, need))
-    if need is not user and need not in user.needs:
+    is_changer = definition not in making and any(need in stop.changers for stop in (user, *user.needs))
+    if need is not user and need not in user.needs and not is_changer:
         problems.append(f"{use[0]}:{use[1]} uses {need}, but the tour has only {user.needs} and {user.untraced}")
 for stop in (stop for stop in stops if stop.file in tidy):
     extra = [need for need in stop.needs if (stop, need) not in used] + stop.outside
@@ -369,10 +382,6 @@ for stop in (stop for stop in stops if stop.file in tidy):
     if extra:
         problems.append(f"{stop} doesn't use {extra}")
 
-# A loop or a `with` may give a name its value without defining it.
-named = [stop for stop in stops if stop.kind != "Top-level code"]
-defining = {(stop.file, name): stop for stop in named for name in stop.names}
-making = {(stop.file, n): stop for stop in named for n, line in zip(stop.lines, stop.excerpt) if "with made()" not in line}
 changes = [(use, making.get(place)) for use, place in touches] + [(use, defining.get(name)) for use, name in rebindings]
 changes = {(showing[use][0], stop) for use, stop in changes if stop and stop not in showing[use]}
 problems += [f"{changer} changes {stop}, unlisted" for changer, stop in changes if changer not in stop.changers]
