@@ -1,4 +1,5 @@
 // The map of a project: its definitions, and what each relies on.
+import ./changers { changers_of }
 import ./definitions { Definition, definitions_in }
 import ./layout { Layout }
 import ./namespace { Namespace }
@@ -47,18 +48,6 @@ pub fn Project.new(folder_name: Str, files: [File]) -> Project {
   })
 
   Project { definitions, links, changers: changers_of(changed) }
-}
-
-// `changed[changer]` lists the definitions that it changes, with repeats, and perhaps itself.
-fn changers_of(changed: [List<Int>]) -> List<List<Int>> {
-  var changers = List.filled(changed.size, List<Int>())
-  for changer, targets in changed {
-    for target in targets {
-      if target != changer and changers[target].last() != changer { changers[target].push(changer) }
-    }
-  }
-
-  changers
 }
 
 type Linker {
