@@ -15,32 +15,15 @@ pub fn changers_of(changed: [List<Int>]) -> List<List<Int>> {
 
   var changers = List.filled(changed.size, List<Int>())
   for changer, targets in changed {
-    invariant changers.size == changed.size
-    invariant every target in 0..changed.size {
-      are_changers(changed, target, changers[target])
-        and every other in changers[target] { other < changer }
-    }
-
     invariant every target in 0..changed.size {
       every other in 0..changer {
         if other != target and changed[other].has(target) { changers[target].has(other) }
       }
     }
 
-    for at, target in targets {
-      invariant changers.size == changed.size
+    for target in targets {
       invariant every d in 0..changed.size {
         are_changers(changed, d, changers[d]) and every other in changers[d] { other <= changer }
-      }
-
-      invariant every d in 0..changed.size {
-        every other in 0..changer {
-          if other != d and changed[other].has(d) { changers[d].has(other) }
-        }
-      }
-
-      invariant every d in 0..changed.size {
-        if d != changer and targets[..at].has(d) { changers[d].has(changer) }
       }
 
       if target != changer and changers[target].last() != changer { changers[target].push(changer) }
@@ -50,13 +33,14 @@ pub fn changers_of(changed: [List<Int>]) -> List<List<Int>> {
   changers
 }
 
+// Each of the listed changes the target, and comes after the one before it.
 spec fn are_changers(changed: [List<Int>], target: Int, listed: [Int]) -> Bool {
-  (every other in listed {
-    other != target and 0 <= other < changed.size and changed[other].has(target)
-  })
-    and every later in 0..listed.size {
-      every earlier in 0..later { listed[earlier] < listed[later] }
-    }
+  every at in 0..listed.size {
+    other = listed[at]
+    other != target
+      and changed.get(other)?.has(target) == true
+      and every earlier in listed[..at] { earlier < other }
+  }
 }
 
 expect changers_of([[1, 0, 1], [], [1, 0]]) == [[2], [0, 2], []]
