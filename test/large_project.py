@@ -53,7 +53,11 @@ def listed(label, entry):
 def check(starts, wanted):
     options = ["--stops", str(wanted), "--lines", str(BUDGET)]
     command = [os.environ["PROGRAM"], "tour", "project", *(f"f{d}" for d in starts), *options]
-    text = subprocess.run(command, check=True, stdout=subprocess.PIPE, text=True).stdout
+    text, unpatched = (
+        subprocess.run(command + more, check=True, stdout=subprocess.PIPE, text=True).stdout
+        for more in ([], ["--exclude", "patches.py"])
+    )
+    assert re.sub(r"^- Changed by: .*\n", "", text, flags=re.M) == unpatched, "changers affect the rest of the tour"
     sections = text.split("\n## ")
 
     stops = numbers(r"^### \d+\. `f(\d+)`", text)
@@ -92,6 +96,7 @@ def check(starts, wanted):
             assert listed("Builds on", entry) == [d for d in included if position[d] < position[stop]]
             assert listed("Looks ahead to", entry) == [d for d in included if position[d] > position[stop]]
             assert listed("Used by", entry) == users[stop]
+            assert numbers(r"`patches.py:p(\d+)` \(line", entry) == patches[stop]
             assert listed("Needed by", entry) == [start for start, reach in zip(starts, reaches) if stop in reach]
             for need in needs[stop]:
                 if position.get(need, -1) > position[stop]:
@@ -105,6 +110,16 @@ for first in range(0, COUNT, PER_FILE):
     Path(f"project/club/m{first // PER_FILE}.py").write_text("\n".join(["import club", *lines]))
 
 features = rng.sample(range(COUNT), 40)
+
+# No feature needs these. Each changes the first feature's start, and one more definition.
+patches, lines = [[] for _ in range(COUNT)], ["import club"]
+for patch in range(COUNT):
+    lines.append(f"def p{patch}():")
+    for d in {features[0], rng.randrange(COUNT)}:
+        patches[d].append(patch)
+        lines.append(f"    club.m{d // PER_FILE}.f{d}" + rng.choice([" = None", ".calls += 1", "[0].clear()"]))
+Path("project/patches.py").write_text("\n".join(lines))
+
 check(features, wanted=200)
 check(features, wanted=COUNT)
 check(features[:2], wanted=30)
