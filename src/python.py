@@ -19,6 +19,7 @@ SCOPES = (*FUNCTIONS, ast.ClassDef)
 LOOPS = (ast.For, ast.AsyncFor, ast.While)
 IMPORTS = (ast.Import, ast.ImportFrom)
 COMPREHENSIONS = (ast.ListComp, ast.SetComp, ast.DictComp, ast.GeneratorExp)
+CHILDLESS = (ast.Name, ast.Constant, ast.expr_context, ast.operator, ast.cmpop)
 BUILTINS = {*dir(builtins), "exit", "quit", "help", "__file__", "__path__", "__builtins__", "__class__", "WindowsError"}
 CHANGING_METHODS = set("append extend insert add update setdefault pop popitem remove discard clear sort reverse".split())
 
@@ -433,7 +434,7 @@ def nodes_in(statement, tables):
             root, _ = split_dotted(node)
             if not isinstance(root, ast.Name):
                 pending.append((root, scope))
-        elif not isinstance(node, (ast.Name, ast.Constant)):
+        elif not isinstance(node, CHILDLESS):
             pending.extend(reversed(list(parts_of(node, scope, tables))))
     return nodes
 
@@ -578,10 +579,15 @@ def quoted_types(annotation):
 
 # What a statement changes
 
+# These common nodes change nothing themselves, though their children may. Passing over them saves time.
+INERT = {ast.Constant, ast.Load, ast.Assign, ast.Expr, ast.If, ast.Return, ast.Compare, ast.arg}
+
 
 def changes_in(nodes, own_reads):
     never_run = set()
     for node, scope in nodes:
+        if type(node) in INERT or isinstance(getattr(node, "ctx", None), ast.Load):
+            continue
         if isinstance(node, ast.Expression):  # It's a quoted annotation.
             never_run.update(ast.walk(node))
         elif isinstance(node, ast.AnnAssign) and not node.value:
