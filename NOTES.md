@@ -1,7 +1,8 @@
 # Notes
 
 ## Open questions about the spec
-None.
+- **Is a main loop inside `try`, `with` or a plain `if` part of the variables that it assigns?** Here it is, like any such block that assigns names. So after `score = 0`, a `try:` around `while True: score += 1; show()` is in the excerpt of `score`, and still forms a cycle with a `show` that reads it. Taking it out needs a rule to tell it from a block that loads a setting.
+- **Does a reader of an imported name rely on code that rebinds it?** Here it does. After `from state import score`, no statement of that file defines `score`, so a loop there that adds to it still forms a cycle with the functions that read it. The loop doesn't change `state.py:score`, so "Changed by" has nowhere to list it.
 
 ## Rules that must always hold
 1. I never read the same definition twice.

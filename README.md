@@ -29,11 +29,16 @@ Build it with `stet release -o out/handover`, which needs Python 3.11 or later a
 | `-l`, `--lines N` | The line budget of a session, 120 by default |
 | `-x`, `--exclude PATTERN` | Skip what matches this gitignore pattern. It can be repeated |
 
+A stop's last fact names the other definitions that change it, in any file, even if no feature needs them. It's there for state that's kept in globals, and doesn't affect which stops are chosen or their order.
+
+    - Changed by: `connect` (stop 2), `tools/reset.py:wipe` (line 4)
+
 It exits with 0 if all went well, 1 if the output lacks files that couldn't be read or parsed, and 2 if there's no usable output.
 
-References come from Python's `ast` and `symtable`, so the project is parsed and never run. What only happens at run time, such as `getattr` with a computed name, a plugin that registers itself or a method of an object that's passed in, isn't seen. Nor does a variable lead to the functions that change it after it's defined. Files are parsed by the Python that the program was built with, so one with newer syntax is reported and skipped.
+References come from Python's `ast` and `symtable`, so the project is parsed and never run. What only happens at run time, such as `getattr` with a computed name, a plugin that registers itself or a method of an object that's passed in, isn't seen. Files are parsed by the Python that the program was built with, so one with newer syntax is reported and skipped.
 
 ## Limits
+- "Changed by" sees a name, its items or its attributes being assigned or deleted, and the methods that change a list, a dict or a set, such as `append`, which NOTES.md lists. A change made through another variable, a parameter or any other method isn't seen, and nor is a call on an attribute, such as `db.session.add(row)`.
 - A class is read whole, so a method is never a stop of its own.
 - A cycle may take the tour past `--stops`.
 - A feature's start is ranked like the rest, so a short tour may leave it out. The tour then says so.
@@ -59,16 +64,20 @@ The proofs start from the map of references, each definition's length and each f
 - Each stop's number is its place in the tour. Given a stop's references, the list of omissions has exactly those that aren't stops.
 - The function that words a question gives one exactly when its definition was found to be undocumented.
 
+**Proved of "Changed by":** given what each definition was found to change, a definition's list has exactly the others that change it, once each, in the order of the map. Finding the changes, and putting the map in order of file and line, are only tested.
+
 The compiler checks that the program changes no file and starts no other program. At run time it may only read paths that its command line names, and Python runs in a sandbox, with no access to your files or the network.
 
 **Only tested:**
 
 | What | How |
 |-|-|
-| Reading Python and following imports | Examples, and two comparisons with Python itself. test/bytecode.py checks a tour of the standard library against its bytecode and against real imports. test/running_python.py runs 300 generated projects, and checks that their tours miss no reference that Python followed, and add none where each name has one meaning |
+| Reading Python and following imports | Examples, and two comparisons with Python itself. test/bytecode.py checks a tour of the standard library against its bytecode and against real imports. test/running_python.py runs 300 generated projects, and checks that their tours miss no reference that Python followed, and add none where each name has one meaning. Code that assigns a defined name has to be under "Changed by" instead |
+| Finding what changes a stop | Examples that cross each kind of change with each form of import. test/running_python.py checks that no change is missed, and that none is added where each name has one meaning. test/bytecode.py checks that whatever assigns or deletes a defined global in its own file is listed |
+| That "Changed by" alters nothing else | test/large_project.py compares tours with and without 10,000 changers. The planner is never given the lists |
 | Excerpts and their lengths | Examples, every excerpt of the standard library, and the sessions of test/large_project.py |
 | Ties in the ranking | A plain model, on generated maps |
-| Writing the Markdown, including each stop's omissions and questions | Examples, and test/large_project.py, which checks the rules on the printed tours of 10,000 definitions |
+| Writing the Markdown, including each stop's omissions, changers and questions | Examples, and test/large_project.py, which checks the rules on the printed tours of 10,000 definitions |
 | Finding files and features, guessing at sys.path, deciding what's documented, and `starts` | Examples |
 
 The tests use the `python3` that's first on the PATH, and have passed with 3.11, 3.12 and 3.13. Only 3.12 or later tests type parameters, and the way that those versions treat comprehensions.
