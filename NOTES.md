@@ -1,8 +1,8 @@
 # Notes
 
 ## Open questions about the spec
-- **Is a main loop inside `try`, `with` or a plain `if` part of the variables that it assigns?** Here it is, like any such block that assigns names. So after `score = 0`, a `try:` around `while True: score += 1; show()` is in the excerpt of `score`, and still forms a cycle with a `show` that reads it. Taking it out needs a rule to tell it from a block that loads a setting.
-- **Does a reader of an imported name rely on code that rebinds it?** Here it does. After `from state import score`, no statement of that file defines `score`, so a loop there that adds to it still forms a cycle with the functions that read it. The loop doesn't change `state.py:score`, so "Changed by" has nowhere to list it.
+- **Is a class in its own view?** Here it's only if one of its pieces names it. So `self.board.draw()` in `Game` doesn't also lead to `Game.draw`, but `other.score()` in `Game.beats(self, other)` is listed as untraced.
+- **Does a lookup pass through a base that's read whole?** Here it doesn't, since the ticket says "split bases". If `Game` extends a class inside an `if`, which extends a split `Scene`, then `self.draw()` in `Game` doesn't lead to `Scene.draw`. `Scene`'s stop lists it as left out.
 
 ## Rules that must always hold
 1. I never read the same definition twice.
@@ -14,13 +14,18 @@
 7. Making a tour never runs or changes my project.
 8. A stop names every definition that changes it in one of the three ways below, and no other.
 9. Being listed under "Changed by" never adds a stop, moves one or makes a cycle.
+10. Splitting loses and repeats nothing: each non-blank line of a split class is in exactly one of its pieces.
+11. If a class is a stop, each of its methods is a stop or is named there as left out.
+
+Rules 1 to 9 hold with and without `--methods`.
 
 ## Other rules
 - Top-level statements that define the same name are one definition. So is a whole `if`, `try` or `with` block that defines names.
 - A statement that only fills in a name of its own file, such as `FEES[3] = 25` or `app.register(views)`, is part of that name's definition. So is a loop that only fills in or assigns one such name, apart from its own variables.
+- A top-level `try`, `with` or `if` block counts as a loop if it holds a `while` loop at any depth, and defines no function or class.
 - The rest of a file's top-level code, including its other loops and its `if __name__ == "__main__"` block, is the definition `__main__`. Imports aren't definitions.
 - Decorators, base classes, defaults and annotations, even quoted ones, count as references. So does assigning a global, and so do `X += 1` and an import in a class's body.
-- A global leads to its definition, and to whatever is imported under its name. Other code that assigns it is only listed under "Changed by". If no statement defines it, it leads to the functions or top-level code that assign or import it.
+- A global leads to its definition, and to whatever is imported under its name. Other code that assigns it is only listed under "Changed by". If no statement defines it, it leads to the functions or top-level code that assign or import it. So a reader of an imported name relies on code of its own file that rebinds it.
 - A top-level block that reads what it has surely just bound, such as its loop variable or the `file` of `with open(...) as file`, doesn't rely on other code that uses that name.
 - A name leads to every star import that could give it. For a file's own code, a star import is hidden if, before the name is first used, the file always binds it again, or always star-imports a module whose plain `__all__` lists it. An `__all__` that's computed, or that other code in its file mentions, may give any name. One that's below an import from the project hides nothing and may give any public name too, since a circle of imports could get there first.
 - In a class's body, a name leads to the global too, unless the class has surely bound it by then.
@@ -41,3 +46,18 @@
 - Links aren't followed. A `.py` file that's a link, or that the bundled Python can't parse, is reported and skipped.
 - `starts` leaves out variables that neither use nor are used by any definition.
 - In excerpts and names, control characters are shown as U+FFFD, apart from an excerpt's tabs.
+
+With `--methods`:
+- A top-level class is split, unless it's inside a block or another statement defines its name too. An import of that name, or a loop that assigns it, doesn't count as one.
+- The functions of one name directly in its body are a method, with their decorators and the comments directly above them. A comment that's indented deeper than the `def` isn't one of those. The class keeps its other lines, in excerpts with no blank line at either end, and the statements that fill it in.
+- A class as a start includes its own methods. An inherited method is named by the class that has it.
+- "Methods left out" lists a class's own methods that aren't stops, by line, whether or not a feature needs them.
+- Each piece refers to what its own lines name, and a method also to its class. To look up a name in a class is to take its method of that name, or else the first in its split bases, depth first and left to right. Only these lead to a method:
+  1. `self.x`, `cls.x` and `Game.x` look up `x` in that class, and `super().x` in its bases. A method's bare name leads to it in the class's body, once it may be bound.
+  2. Calling a class looks up `__init__`. `cls()`, `Box[int]()` and `@Game` are calls too.
+  3. Any other `.x` is looked up in every class in view, unless it's a module's member or comes by a dotted name from another package or a builtin. A definition has in view the classes that it names, and those named by the variables that it names. A class's pieces share their views. If that finds nothing, but some split class has a method `x`, then `.x` is listed as untraced.
+  4. A method refers to the `__init__` that's looked up in its class, unless that one relies on it without this rule.
+- An attribute counts whether it's read, assigned or deleted. `Base[T]` is the base `Base`, and `super(Game, self)` is `super()`.
+- `self` and `cls` stand for the nearest class around the function that binds them. One that isn't a first parameter, as in `for cls in SCREENS`, is like any other variable unless that class itself has the method.
+- Names are looked up in a class that's read whole too. Its own methods lead nowhere new, and those of its split bases are references.
+- Assigning to `Game.draw` changes `Game`, and not the method. `self` and `cls` are parameters, so nothing is changed through them.
