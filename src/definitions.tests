@@ -78,3 +78,34 @@ test "a statement that does more than fill in one name is top-level code" {
   expect definitions("T = 1\nU = 2\n{statement}").map(definition => definition.name)
     == ["T", "U", "__main__"]
 }
+
+// Each is a block with a `while` loop, whose body is STEP.
+const guarded_loops: List<Text> = [
+  "try:\n  while a: STEP\nexcept KeyboardInterrupt: pass",
+  "try: pass\nexcept* OSError:\n  while a: STEP",
+  "with a:\n  while a: STEP",
+  "if a: pass\nelse:\n  while a: STEP",
+  "if a:\n  for k in a:\n    with k:\n      while a: STEP",
+]
+
+test "a block that holds a while loop is divided as that loop would be" {
+  (step, expected) = each(
+    ("T += 1; show()", "T __main__"),
+    ("U = 1", "T __main__"),
+    ("T += 1", "T"),
+    ("v = 1; T[v] = 2", "T"),
+  )
+  block = each(guarded_loops + ["while a: STEP"]).replace("STEP", step)
+  expect definitions("T = 0\n{block}").flat_map(found => found.names()).join(" ") == expected
+}
+
+test "any other block still defines its names" {
+  block = each(
+    "if a:\n  for k in a: T = show()",
+    "if a:\n  while a: T = show()\n  def f(): pass",
+    "with a:\n  while a:\n    T = show()\n    class C: pass",
+    "if a:\n  T = 1\n  def f():\n    while a: pass",
+    "match a:\n  case 1:\n    while a: T = 1; show()",
+  )
+  expect definitions("T = 0\n{block}").size == 1
+}

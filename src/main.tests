@@ -445,13 +445,20 @@ test "a table is changed by functions, classes and top-level code" with scenario
 }
 
 test "a main loop comes after the functions that it calls" with scenarios {
-  game = """
-    score = 0
-    def show(): print(score)
+  plain = """
     while True:
         score += 1
         show()
     """
+  guarded = """
+    try:
+        while True:
+            score += 1
+            show()
+    except KeyboardInterrupt:
+        print("Bye")
+    """
+  game = "score = 0\ndef show(): print(score)\n" + each(plain, guarded)
   expected = """
     ### 1. `score`
     - Needed by: `game.py:__main__`

@@ -17,6 +17,7 @@ warnings.simplefilter("ignore")
 FUNCTIONS = (ast.FunctionDef, ast.AsyncFunctionDef)
 SCOPES = (*FUNCTIONS, ast.ClassDef)
 LOOPS = (ast.For, ast.AsyncFor, ast.While)
+GUARDS = (ast.Try, ast.TryStar, ast.With, ast.AsyncWith, ast.If)
 IMPORTS = (ast.Import, ast.ImportFrom)
 COMPREHENSIONS = (ast.ListComp, ast.SetComp, ast.DictComp, ast.GeneratorExp)
 CHILDLESS = (ast.Name, ast.Constant, ast.expr_context, ast.operator, ast.cmpop)
@@ -136,9 +137,15 @@ def is_main_guard(node):
     )
 
 
+def is_guarded_loop(node):
+    """A main loop is often inside a block, as in `try: while True: ... except KeyboardInterrupt`."""
+    inside = {type(part) for part in nested_statements([node])} if isinstance(node, GUARDS) else set()
+    return ast.While in inside and inside.isdisjoint(SCOPES)
+
+
 def definition_in(node):
     """Returns the statement's kind and the names that it defines, with functions and classes first."""
-    if isinstance(node, LOOPS) or is_main_guard(node):
+    if isinstance(node, LOOPS) or is_guarded_loop(node) or is_main_guard(node):
         return Kind.script, []
 
     ordered = sorted(leaves(node), key=lambda leaf: not isinstance(leaf, SCOPES))
