@@ -1,6 +1,7 @@
 // Gathers a file's statements into definitions, which are what a tour stops at.
 import graph
-import ./python { Change, Kind, Reference, Source, Statement }
+import ./python { Change, Kind, Reference, Source, Span, Statement }
+import ./remainder { remainder_of }
 
 // The name of the definition that holds a file's top-level code.
 const script_name = "__main__"
@@ -39,12 +40,25 @@ pub fn definitions_in(file: Str, source: Source) -> List<Definition> {
     }
   }
 
-  var gathered = Map<Size, List<Statement>>()
+  var gathered = Map<Size, List<Statement>>(), spans = Map<Size, List<Span>>()
   for at, statement in source.statements {
-    gathered.get_or_insert(sets.find(at), []).push(statement)
+    set = sets.find(at)
+    gathered.get_or_insert(set, []).push(statement)
+    spans.get_or_insert(set, []).append(own_spans(source, at))
   }
 
-  gathered.map((_, statements) => definition_of(file, source.lines, statements, defined))
+  gathered.map((set, statements) => {
+    definition_of(file, statements, excerpts_of(source.lines, spans[set]), defined)
+  })
+}
+
+// A statement's lines, without those of any methods that were split from it.
+fn own_spans(source: Source, at: Size) -> List<Span> {
+  statement = source.statements[at]
+  if statement.kind is not :class { return [statement.span] }
+  later = source.statements[at + 1..]
+  methods = later[..later.find_where(next => next.kind is not :method) else later.size]
+  remainder_of(source.lines, statement.span, methods.map(method => method.span))
 }
 
 // The names whose definition this statement is part of.
@@ -60,15 +74,15 @@ fn owners_of(statement: Statement, defined: Set<Text>) -> List<Text> {
 
 // Which kind names a definition that has several, as after `load = None` and then `def load()`.
 table precedence(kind: Kind) -> Int {
-  :class or :function => 0
-  :variable           => 1
-  :script             => 2
+  :class or :function or :method => 0
+  :variable                      => 1
+  :script                        => 2
 }
 
 fn definition_of(
   file: Str,
-  lines: [Text],
   statements: [Statement],
+  take excerpts: List<Excerpt>,
   defined: Set<Text>,
 ) -> Definition {
   by_precedence = statements.sorted_by(statement => precedence(statement.kind))
@@ -79,7 +93,7 @@ fn definition_of(
     name: names[0],
     other_names: names[1..],
     kind,
-    excerpts: excerpts_of(lines, statements),
+    excerpts,
     is_documented: statements.any(statement => statement.kind == kind and statement.is_documented),
     sets: statements.flat_map(statement => statement.sets),
     references: statements.flat_map(statement => statement.references),
@@ -87,11 +101,10 @@ fn definition_of(
   }
 }
 
-// Statements share an excerpt if they share a line, or have only blank lines between them.
-fn excerpts_of(lines: [Text], statements: [Statement]) -> List<Excerpt> {
+// Spans share an excerpt if they share a line, or have only blank lines between them.
+fn excerpts_of(lines: [Text], spans: [Span]) -> List<Excerpt> {
   var excerpts = List<Excerpt>()
-  for statement in statements {
-    span = statement.span
+  for span in spans {
     if edit excerpts.last() is some(previous) {
       end = previous.last_line()
       if span.first <= end or lines[end..span.first - 1].all(line => line.is_blank()) {

@@ -1,10 +1,12 @@
 import ./python { Python }
 
-fn definitions(text: Str) -> List<Definition> { definitions_in("a.py", Python.parse(text)) }
+fn definitions(text: Str, splits_classes: Bool = false) -> List<Definition> {
+  definitions_in("a.py", Python.parse(text, splits_classes))
+}
 
 // Describes each definition as in "function f 1-2,5-6".
-fn outline(text: Str) -> List<Text> {
-  definitions(text).map(definition => {
+fn outline(text: Str, splits_classes: Bool = false) -> List<Text> {
+  definitions(text, splits_classes).map(definition => {
     spans = definition.excerpts.map(excerpt => "{excerpt.first_line}-{excerpt.last_line()}")
     "{definition.kind.name} {definition.names().join(",")} {spans.join(",")}"
   })
@@ -108,4 +110,88 @@ test "any other block still defines its names" {
     "match a:\n  case 1:\n    while a: T = 1; show()",
   )
   expect definitions("T = 0\n{block}").size == 1
+}
+
+fn pieces(text: Str) -> List<Text> { outline(text, splits_classes: true) }
+
+test "a split class keeps what its methods don't take, and the statements that fill it in" {
+  text = """
+    # A boat.
+    @cached
+    class Boat:
+
+        # The price.
+        @property
+        def fee(self): pass
+
+        seats = 4
+
+        oars = 8
+        @fee.setter
+        def fee(self, amount): pass
+
+        # ---- Booking ----
+
+        async def book(self):
+            def inner(): pass
+        if DEBUG:
+            def dump(self): pass
+        class Meta:
+            def order(self): pass
+        def sink(self): pass
+
+    def f(): pass
+    Boat.oars = 2
+    """
+  expect pieces(text) == [
+    "class Boat 1-3,9-11,15-15,19-22,26-26",
+    "method Boat.fee 5-7,12-13",
+    "method Boat.book 17-18",
+    "method Boat.sink 23-23",
+    "function f 25-25",
+  ]
+  expect outline(text) == ["class Boat 1-23,26-26", "function f 25-25"]
+}
+
+test "a class that's in a block, or whose name is defined again, stays whole" {
+  class = "class A:\n  def f(self): pass"
+  text = each(
+    "if a:\n {class}",
+    "try:\n {class}\nfinally: pass",
+    "for k in a:\n {class}",
+    "def g():\n {class}",
+    "A = None\n{class}",
+    "{class}\nA = wrap(A)",
+    "{class}\nif a: A, B = a",
+    "{class}\n{class}",
+  )
+  expect pieces(text) == outline(text)
+}
+
+test "other bindings of its name don't keep a class whole" {
+  other = each("from a import A", "def g():\n  global A\n  A = 1", "for k in a: A = k(A)")
+  expect pieces("class A:\n  def f(self): pass\n{other}").has("method A.f 2-2")
+}
+
+// Describes the method that's below these lines.
+fn method_below(above: Str) -> Text {
+  method = definitions("{above}\n  def f(self): pass", splits_classes: true).last() else return ""
+  "{method.excerpts[0].first_line}{if method.is_documented { " documented" } else { "" }}"
+}
+
+test method_below {
+  "class A:\n  # Draws it,\n  # all of it."                    => "2 documented"
+  "class A:\n# Draws it."                                      => "2 documented"
+  "class A:\n  # TODO: explain"                                => "2"
+  "class A:\n  # Far above.\n"                                 => "4"
+  "# A game.\nclass A:  # A game.\n  'A game.'"                => "4"
+  "class A:\n  def g(self):\n    pass\n    # This is about g." => "5"
+  "class A:\n  a = '''\n  # text'''"                           => "4"
+  "class A(a='''\n  # text'''):"                               => "3"
+}
+
+test "a docstring documents only its own piece" {
+  text = "class A:\n  def f(self): pass\n  def g(self): pass\n  def f(self): 'Draws it.'"
+  expect definitions(text, splits_classes: true).map(piece => piece.is_documented)
+    == [false, true, false]
 }

@@ -127,6 +127,7 @@ fn Document.session(self, number: Int, session: Session) -> List<Text> {
 table title(kind: Kind) -> Str {
   :function => "Function"
   :class    => "Class"
+  :method   => "Method"
   :variable => "Variable"
   :script   => "Top-level code"
 }

@@ -31,7 +31,7 @@ pub fn load(path: Path, exclusions: [Text]) -> Loaded {
       continue
     }
 
-    source = some(Python.parse(folder.read(name))) catch e {
+    source = some(Python.parse(folder.read(name), splits_classes: false)) catch e {
       reason = match e {
         Unparsable(refusal) => refusal.reason
         io.Error(error) => "{error.reason}"

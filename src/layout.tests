@@ -16,7 +16,7 @@ const club: List<Text> = [
 ]
 
 fn located(files: [Text], importer: Str, statement: Str) -> Text {
-  (_, source) = Python.parse(statement).imports[0]
+  (_, source) = Python.parse(statement, splits_classes: false).imports[0]
   Layout("project", files).locate(importer, source) else "outside"
 }
 
@@ -48,7 +48,7 @@ test "the project's own folder may be the package" {
 }
 
 test "a project that's a package keeps its name, even if the standard library has it too" {
-  (_, source) = Python.parse("from calendar.events import add").imports[0]
+  (_, source) = Python.parse("from calendar.events import add", splits_classes: false).imports[0]
   expect Layout("calendar", ["__init__.py", "events.py"]).locate("__init__.py", source) == "events"
   expect Layout("calendar", ["app.py", "events.py"]).locate("app.py", source) is none
 }

@@ -6,7 +6,7 @@ import re
 import symtable
 import sys
 import warnings
-from collections import Counter
+from collections import Counter, namedtuple
 from dataclasses import dataclass, field, replace
 
 from stet import Change, Exports, Import, Kind, Origin, Reference, Source, Span, StarImport, Statement, Unparsable
@@ -29,8 +29,11 @@ PROSE = re.compile(r"#+[:\s]*[\"'`(]?\w")
 NOT_PROSE = re.compile(r"#+\s*(todo\b|fixme\b|xxx\b|noqa\b|nosec\b|(type|pylint|pyright|mypy|fmt|ruff|pragma):)", re.I)
 FILE_HEADER = re.compile(r"#!|#.*coding[:=]")
 
+# A top-level statement, or a piece of a split class. `previous_end` is the last line of the code above it.
+Piece = namedtuple("Piece", "node kind names previous_end nodes")
 
-def parse(contents):
+
+def parse(contents, splits_classes):
     try:
         text = importlib.util.decode_source(contents)
         tree = ast.parse(text)
@@ -44,40 +47,67 @@ def parse(contents):
 
     # splitlines() would also split at a form feed, which the parser doesn't count as a line's end.
     lines = text.split("\n")
-    statements = list(statements_of(tree, lines, tables))
+    statements = list(statements_of(tree, lines, tables, splits_classes))
     imports = imports_in(tree.body)
     exports = exports_of(tree, statements, imports)
     return Source(lines, statements, imports, star_imports_in(tree), sure_bindings_in(tree), exports)
 
 
-def statements_of(tree, lines, tables):
+def statements_of(tree, lines, tables, splits_classes):
     previous_end = 0
     shared = {name for node in nested_statements(tree.body) if isinstance(node, ast.Global) for name in node.names}
+    split = classes_to_split(tree) if splits_classes else set()
     for node, following in zip(tree.body, [*tree.body[1:], None]):
         if not is_filler(node) and not only_imports(node):
-            yield describe(node, following, lines, previous_end, tables, shared)
+            whole = Piece(node, *definition_in(node), previous_end, nodes_in(node, tables))
+            for piece in pieces_of(whole) if node in split else [whole]:
+                yield describe(piece, following, lines, shared)
         previous_end = node.end_lineno
 
 
-def describe(node, following, lines, previous_end, tables, shared):
-    kind, names = definition_in(node)
+def describe(piece, following, lines, shared):
+    node, kind, names, previous_end, nodes = piece
     start = first_code_line(node, lines)
     first, last = start, node.end_lineno
-    while first - 1 > previous_end and is_comment_line(lines, first - 1):
+    while first - 1 > previous_end and is_comment_line(lines, first - 1, node.col_offset if kind == Kind.method else 0):
         first -= 1
 
     is_documented = (
-        any(is_prose(line) for line in lines[first - 1 : start - 1])
+        any(is_prose(line.lstrip()) for line in lines[first - 1 : start - 1])
         or any(isinstance(leaf, SCOPES) and ast.get_docstring(leaf) for leaf in leaves(node))
         or (kind == Kind.variable and is_prose(text_after(node, lines)))
     )
     if kind == Kind.variable and is_string(following) and following.lineno == last + 1:
         is_documented, last = True, following.end_lineno
 
-    nodes, own_reads = nodes_in(node, tables), own_reads_in(node, shared)
+    own_reads = own_reads_in(node, shared)
     sets, imports, references = uses_in(nodes, own_reads)
     span, works_out, changes = Span(first, last), worked_out_by(node), list(changes_in(nodes, own_reads))
     return Statement(kind, span, names, works_out, sets, imports, references, changes, is_documented)
+
+
+# Splitting classes
+
+
+def classes_to_split(tree):
+    counts = Counter(name for node in tree.body for name in definition_in(node)[1])
+    return {node for node in tree.body if isinstance(node, ast.ClassDef) and counts[node.name] == 1}
+
+
+def pieces_of(whole):
+    """Shares out a class's nodes between the class and its methods."""
+    body, header = whole.node.body, outer_parts(whole.node)
+    header_end = max([whole.node.lineno, *(part.end_lineno for part in header)])
+    rest, owners = whole._replace(nodes=[]), {}
+    for child, previous_end in zip(body, [header_end, *(child.end_lineno for child in body)]):
+        is_method = isinstance(child, FUNCTIONS)
+        owners[child] = Piece(child, Kind.method, [f"{whole.node.name}.{child.name}"], previous_end, []) if is_method else rest
+
+    piece = rest
+    for node, scope in whole.nodes:
+        piece = owners.get(node, piece)
+        piece.nodes.append((node, scope))
+    return [rest, *(piece for piece in owners.values() if piece is not rest)]
 
 
 # What a statement defines
@@ -667,9 +697,10 @@ def first_code_line(node, lines):
     return number
 
 
-def is_comment_line(lines, number):
+def is_comment_line(lines, number, indent):
+    """One that's indented any further is about the block above it."""
     line = lines[number - 1]
-    return line.startswith("#") and not (number <= 2 and FILE_HEADER.match(line))
+    return line[: indent + 1].lstrip().startswith("#") and not (number <= 2 and FILE_HEADER.match(line))
 
 
 def is_prose(comment):

@@ -2,7 +2,7 @@
 // bytes that it's given, and never imports or runs them.
 
 // `script` is top-level code that's there to be run, and not to define a name.
-pub type Kind = function | class | variable | script
+pub type Kind = function | class | method | variable | script
 
 // Lines are counted from 1, and both ends are included.
 pub data Span { first: Size, last: Size } where 1 <= first <= last
@@ -36,7 +36,9 @@ pub type Change =
   | item(Reference)       // it assigns or deletes an item of this, or some part of one
   | method(Reference)     // it calls `append` or the like on this, or on an item of it
 
-// One top-level statement, with any comment that's directly above it.
+// One top-level statement, with any comment that's directly above it. A split class is followed by
+// its methods, which define names such as Game.draw. Its span covers them, but nothing else of its
+// does.
 pub data Statement {
   kind: Kind,
   span: Span,
@@ -68,5 +70,5 @@ pub data Source {
 pub data Unparsable { reason: Text }
 
 pub port Python {
-  parse(contents: [u8]) readonly -> Source fails Unparsable
+  parse(contents: [u8], splits_classes: Bool) readonly -> Source fails Unparsable
 }

@@ -1,4 +1,6 @@
-fn statements(text: Str) -> List<Statement> { Python.parse(text).statements }
+fn parsed(contents: [u8]) -> Source { Python.parse(contents, splits_classes: false) }
+
+fn statements(text: Str) -> List<Statement> { parsed(text).statements }
 
 // Describes each statement as in "function f 1-2".
 fn outline(text: Str) -> List<Text> {
@@ -78,16 +80,16 @@ test is_documented {
 }
 
 test "lines are decoded and counted as Python does it" {
-  source = Python.parse(concat(["# coding: latin-1\r\n", [12], "\rFEE = '", [0xa3], "'\r\n"]))
+  source = parsed(concat(["# coding: latin-1\r\n", [12], "\rFEE = '", [0xa3], "'\r\n"]))
   expect source.statements.map(s => source.lines[s.span.first - 1]) == ["FEE = '£'"]
 }
 
 test "a file that Python refuses gives a reason" {
-  expect Python.parse("\ndef f(:") fails Unparsable { reason: "line 2: invalid syntax" }
-  expect Python.parse(concat(["\n\nA = '", [0xff], "'"])) fails Unparsable { .. }
-  expect Python.parse(concat(["A = 1", [0]])) fails Unparsable { .. }
-  expect Python.parse("# coding: hex\nA = 1") fails Unparsable { .. }
-  expect Python.parse("A = " + "-".repeat(100_000) + "1") fails Unparsable { .. }
+  expect parsed("\ndef f(:") fails Unparsable { reason: "line 2: invalid syntax" }
+  expect parsed(concat(["\n\nA = '", [0xff], "'"])) fails Unparsable { .. }
+  expect parsed(concat(["A = 1", [0]])) fails Unparsable { .. }
+  expect parsed("# coding: hex\nA = 1") fails Unparsable { .. }
+  expect parsed("A = " + "-".repeat(100_000) + "1") fails Unparsable { .. }
 }
 
 fn Import.spelled(self) -> Text {
@@ -162,21 +164,21 @@ test "top-level imports are listed by the name that they bind" {
     def f():
         import hidden
     """
-  imports = Python.parse(text).imports
+  imports = parsed(text).imports
   expect imports.map(((name, source)) => "{name}={source.spelled()}")
     == ["os=os", "dues=club:dues", "b=.:a"]
   expect imports.map(((_, source)) => source.is_standard_library) == [true, false, false]
-  expect Python.parse(text).star_imports
+  expect parsed(text).star_imports
       .map(star => (star.source.spelled(), star.line, star.is_conditional))
     == [(".c.d", 5, true)]
 }
 
 test "a binding is sure if nothing can skip it" {
   text = "import a\nb = c = 1\nd: int\nif a: e = 1\ndef f(): pass"
-  expect Python.parse(text).sure_bindings == [("a", 1), ("b", 2), ("c", 2), ("f", 5)]
+  expect parsed(text).sure_bindings == [("a", 1), ("b", 2), ("c", 2), ("f", 5)]
 }
 
-fn exports(text: Str) -> Text { Python.parse(text).exports?.names.join(" ") else "unknown" }
+fn exports(text: Str) -> Text { parsed(text).exports?.names.join(" ") else "unknown" }
 
 test exports {
   "__all__ = ['a', '_b']"                => "a _b"

@@ -21,7 +21,7 @@ pub fn question_about(definition: Definition, users: [Text], is_in_cycle: Bool) 
 
 fn opening(kind: Kind, name: Str) -> Text {
   match kind {
-    :function => "What is {name} for, and what does it take for granted when it's called?"
+    :function | :method => "What is {name} for, and what does it take for granted when it's called?"
     :class => "What does {name} stand for, and what must always be true of its instances?"
     :variable => "Where does the value of {name} come from, and when should it change?"
     :script => "Who runs this file, when, and what has to be set up first?"
