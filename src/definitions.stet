@@ -28,6 +28,12 @@ pub fn Definition.address(self) -> Text { "{@file}:{@name}" }
 
 pub fn Definition.names(self) -> List<Text> { [@name] + @other_names }
 
+// Returns Game and draw for the method Game.draw, and none for any other definition.
+pub fn Definition.class_and_name(self) -> (Str, Str)? {
+  (class, name) = @name.cut('.')
+  (class, try name)
+}
+
 pub fn Definition.line_count(self) -> Size { @excerpts.sum(excerpt => excerpt.lines.size) }
 
 // Each statement goes into one definition, along with all the others that share a name with it.

@@ -155,6 +155,7 @@ fn Document.stop(self, stop: Int) -> List<Text> {
     + labeled("From other packages", links.outside.map(name => code(name)))
     + labeled("Couldn't be traced", links.untraced.map(name => code(name)))
     + labeled("Used by", @mentions(@users.get(stop) else []))
+    + labeled("Methods left out", @mentions(@tour.omitted(@loaded.project.methods[stop])))
     + labeled("Changed by", @mentions(@loaded.project.changers[stop]))
 
   heading: List<Text> = [

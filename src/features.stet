@@ -1,47 +1,60 @@
 // Finds the definitions that the features on the command line start from.
 import ./definitions { Definition }
+import ./project { Project }
 
 pub data Feature { label: Text, starts: List<Int> }
 
-pub type FeatureError = unknown(Text) | ambiguous(Text, List<Text>) | method(Text, Text)
+pub type FeatureError =
+  | unknown(Text)
+  | ambiguous(Text, List<Text>)
+  | method(Text, Text)
+  | unsplit(Text, Text)  // the method's class stays whole even with --methods
 
 pub fn FeatureError.message(self) -> Text {
   match self {
     :unknown(start) => "found no definitions for {start}. `handover starts` lists some"
     :ambiguous(start, addresses) => "{start} could be any of {addresses.join(", ")}"
-    :method(start, class) => "{start} is part of a class, which is read whole. Choose {class}"
+    :method(start, class) =>
+      "{start} is part of a class, which is read whole. Choose {class}, or add --methods"
+    :unsplit(start, class) => "{start} is part of a class, which is read whole. Choose {class}"
   }
 }
 
 // Each argument is START or LABEL=START, and those with the same label make one feature.
-pub fn choose(definitions: [Definition], arguments: [Text]) -> List<Feature> {
+pub fn choose(project: Project, arguments: [Text], splits_classes: Bool) -> List<Feature> {
   var starts_by_label = Map<Text, Set<Int>>()
   for argument in arguments {
     (label, rest) = argument.cut('=')
     start = rest else argument
     starts_by_label.get_or_insert(if label.is_empty() { start } else { label }, Set())
-      .extend(find_starts(definitions, start))
+      .extend(find_starts(project, start, splits_classes))
   }
 
   starts_by_label.map((label, starts) => Feature { label, starts: starts.keys() })
 }
 
-fn find_starts(definitions: [Definition], start: Str) -> List<Int> {
+fn find_starts(project: Project, start: Str, splits_classes: Bool) -> List<Int> {
+  definitions = project.definitions
   in_file = indexes_where(definitions, definition => definition.file == start)
   if not in_file.is_empty() { return in_file }
 
   named = indexes_where(definitions, definition => is_named(definition, start))
-  if named.size == 1 { return named }
+  if named.size == 1 { return named + project.methods[named[0]] }
   if named.size > 1 {
     fail FeatureError.ambiguous(start, named.map(index => definitions[index].address()))
   }
 
   (owner, _) = start.cut_last('.')
-  if definitions.any(definition => definition.kind is :class and is_named(definition, owner)) {
-    fail FeatureError.method(start, owner)
+  classes = indexes_where(
+    definitions,
+    definition => definition.kind is :class and is_named(definition, owner),
+  )
+  if not classes.any(class => project.methods[class].is_empty()) {
+    fail FeatureError.unknown(start)
   }
 
-  fail FeatureError.unknown(start)
+  if splits_classes { fail FeatureError.unsplit(start, owner) }
+  fail FeatureError.method(start, owner)
 }
 
 // The start is NAME or FILE:NAME.

@@ -1,14 +1,20 @@
 import ./samples { project_of }
 
 // Describes each feature as in "label: a.py:f".
-fn chosen(arguments: Str) -> List<Text> {
-  definitions = project_of([
-    ("a.py", "def main(): pass\nLOW, HIGH = 1, 9"),
-    ("web/b.py", "def main(): pass\nclass Member:\n  def pay(self): pass"),
-  ]).definitions
+fn chosen(arguments: Str, splits_classes: Bool = false) -> List<Text> {
+  project = project_of(
+    [
+      ("a.py", "def main(): pass\nLOW, HIGH = 1, 9"),
+      ("web/b.py", "def main(): pass\nclass Member:\n  def pay(self): pass"),
+      ("c.py", "class Boat:\n  def book(self): pass\nclass Eight(Boat):\n  def row(self): pass"),
+      ("d.py", "class Boat:\n  def book(self): pass\nif a:\n class Trace:\n  def dump(self): pass"),
+    ],
+    splits_classes,
+  )
 
-  choose(definitions, arguments.words().map(word => Text(word))).map(feature => {
-    "{feature.label}: {feature.starts.map(index => definitions[index].address()).join(" ")}"
+  choose(project, arguments.words().map(word => Text(word)), splits_classes).map(feature => {
+    starts = feature.starts.map(index => project.definitions[index].address())
+    "{feature.label}: {starts.join(" ")}"
   })
 }
 
@@ -31,4 +37,21 @@ test "a start that isn't exactly one thing is refused" {
   expect chosen("Member.pay") fails :method("Member.pay", "Member")
   expect chosen("a.py:Member") fails :unknown("a.py:Member")
   expect chosen("dues=") fails :unknown("")
+}
+
+test "a method is a start, and a class or a file includes its own methods" {
+  expect chosen("Member.pay c.py:Boat.book Eight web/b.py", splits_classes: true) == [
+    "Member.pay: web/b.py:Member.pay",
+    "c.py:Boat.book: c.py:Boat.book",
+    "Eight: c.py:Eight c.py:Eight.row",
+    "web/b.py: web/b.py:main web/b.py:Member web/b.py:Member.pay",
+  ]
+}
+
+test "a method that isn't exactly one piece is refused" {
+  expect chosen("Boat.book", splits_classes: true) fails :ambiguous("Boat.book", [
+    "c.py:Boat.book", "d.py:Boat.book",
+  ])
+  expect chosen(each("pay", "Member.gone", "Eight.book"), splits_classes: true) fails :unknown(_)
+  expect chosen("Trace.dump", splits_classes: true) fails :unsplit("Trace.dump", "Trace")
 }

@@ -13,7 +13,7 @@ pub data Loaded { folder_name: Text, project: Project, skipped: List<Skipped> }
 const usual_exclusions: List<Text> = [".*", "__pycache__/", "node_modules/", "site-packages/"]
 
 // `exclusions` are lines of a gitignore file. It fails only if the folder itself can't be read.
-pub fn load(path: Path, exclusions: [Text]) -> Loaded {
+pub fn load(path: Path, exclusions: [Text], splits_classes: Bool) -> Loaded {
   folder = io.Folder.open_to_read(path)
   (_, folder_name) = io.real_path(path).cut_last('/')
   rules = glob.parse_gitignore((usual_exclusions + exclusions).join("\n"))
@@ -31,7 +31,7 @@ pub fn load(path: Path, exclusions: [Text]) -> Loaded {
       continue
     }
 
-    source = some(Python.parse(folder.read(name), splits_classes: false)) catch e {
+    source = some(Python.parse(folder.read(name), splits_classes)) catch e {
       reason = match e {
         Unparsable(refusal) => refusal.reason
         io.Error(error) => "{error.reason}"

@@ -1,5 +1,5 @@
-// handover starts PROJECT
-// handover tour PROJECT FEATURE... [--stops N] [--lines N]
+// handover starts PROJECT [--methods]
+// handover tour PROJECT FEATURE... [--stops N] [--lines N] [--methods]
 //
 // Exits with 0 if all went well, 1 if the output lacks files that couldn't be read, and 2 if
 // there's no usable output.
@@ -15,6 +15,7 @@ import ./tour
 // Arranges a Python project's most important definitions into short reading sessions.
 data Options {
   exclude: List<Text>,  // skip what matches this gitignore pattern, such as tests/
+  methods: Bool,        // read classes method by method
   command: Command,
 }
 
@@ -32,14 +33,17 @@ data Sizes {
 }
 
 Sizes is cli.Cli { stops as "-s --stops N", lines as "-l --lines N" }
-Options is cli.Cli { exclude as "-x --exclude PATTERN", command as "COMMAND" }
+
+Options is cli.Cli {
+  exclude as "-x --exclude PATTERN", methods as "-m --methods", command as "COMMAND"
+}
 
 type Problem { message: Text }
 
 fn warn(message: Str) { Log.line("handover: {system.unquoted_line(message)}") }
 
-fn load(project: cli.File, exclusions: [Text]) -> Loaded {
-  loaded = folder.load(project.path(), exclusions)
+fn load(project: cli.File, options: Options) -> Loaded {
+  loaded = folder.load(project.path(), options.exclude, options.methods)
   for skipped in loaded.skipped { warn("skipped {skipped.name}: {skipped.reason}") }
   if loaded.project.definitions.is_empty() {
     fail Problem { message: "found no Python definitions in {project.text()}" }
@@ -48,9 +52,9 @@ fn load(project: cli.File, exclusions: [Text]) -> Loaded {
   loaded
 }
 
-fn tour_of(loaded: Loaded, arguments: [Text], sizes: Sizes) -> Text {
+fn tour_of(loaded: Loaded, arguments: [Text], sizes: Sizes, splits_classes: Bool) -> Text {
   project = loaded.project
-  chosen = features.choose(project.definitions, arguments)
+  chosen = features.choose(project, arguments, splits_classes)
   limits = tour.Limits { stops: sizes.stops, session_lines: sizes.lines }
   line_counts = project.definitions.map(definition => definition.line_count())
   document.write(loaded, chosen, limits, tour.plan(project.needs(), line_counts, chosen, limits))
@@ -58,12 +62,12 @@ fn tour_of(loaded: Loaded, arguments: [Text], sizes: Sizes) -> Text {
 
 fn run(options: Options) -> u8 {
   loaded = match options.command {
-    :starts(project) | :tour(project, _, _) => load(project, options.exclude)
+    :starts(project) | :tour(project, _, _) => load(project, options)
   }
 
   output = match options.command {
     :starts(_) => starts.report(loaded.project)
-    :tour(_, arguments, sizes) => tour_of(loaded, arguments, sizes)
+    :tour(_, arguments, sizes) => tour_of(loaded, arguments, sizes, options.methods)
   }
 
   io.write_stdout(output)

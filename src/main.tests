@@ -221,8 +221,9 @@ test "a feature that could be two things, or is a method, says what to choose" w
   with_club(() => {
     write_file("club/b.py", "def main(): pass\nclass Member:\n  def pay(self): pass")
     expect run_command("tour club main") == refusal("main could be any of app.py:main, b.py:main")
-    expect run_command("tour club Member.pay")
-      == refusal("Member.pay is part of a class, which is read whole. Choose Member")
+    expect run_command("tour club Member.pay") == refusal(
+      "Member.pay is part of a class, which is read whole. Choose Member, or add --methods"
+    )
   })
 }
 
@@ -508,5 +509,32 @@ test "a loop that only works out a name defines it, and one that does more chang
   scenarios.run(main, autostart: false, () => {
     expect stops_of("report", [("sums.py", sums)]) == expected
     expect run_command("tour club PAID").stdout.contains("Variable in `sums.py`, lines 1-4.")
+  })
+}
+
+test "a class names its methods that aren't stops, and a method is a stop like any other"
+    with scenarios {
+  boats = """
+    class Boat:
+        count = 0
+        def sink(self): Boat.count -= 1
+        def launch(self): Boat.count += 1
+        def book(self): pass
+    """
+  expected = """
+    ### 1. `Boat`
+    - Needed by: `Boat.launch`, `Boat.book`
+    - Used by: `Boat.launch` (stop 2)
+    - Methods left out: `boats.py:Boat.sink` (line 3), `boats.py:Boat.book` (line 5)
+    - Changed by: `boats.py:Boat.sink` (line 3), `Boat.launch` (stop 2)
+    ### 2. `Boat.launch`
+    - Needed by: `Boat.launch`
+    - Builds on: `Boat` (stop 1)
+    """
+  scenarios.run(main, autostart: false, () => {
+    expect stops_of("Boat.launch Boat.book -m -s 2", [("boats.py", boats)]) == expected
+    text = run_command("tour club Boat.book --methods").stdout
+    expect text.contains("Method in `boats.py`, line 5.")
+    expect text.contains("What is `Boat.book` for, and what does it take for granted")
   })
 }

@@ -1,5 +1,6 @@
 // The map of a project: its definitions, and what each relies on.
 import ./changers { changers_of }
+import ./classes { Classes }
 import ./definitions { Definition, definitions_in }
 import ./layout { Layout }
 import ./namespace { Namespace }
@@ -21,7 +22,8 @@ pub data Project {
   definitions: List<Definition>,
   links: List<Links>,
   changers: List<List<Int>>,  // for each, the others that change it. That isn't a need
-} where definitions.size == links.size == changers.size
+  methods: List<List<Int>>,   // for each, those that were split from it
+} where definitions.size == links.size == changers.size == methods.size
 
 pub fn Project.needs(self) -> List<List<Int>> { @links.map(links => links.needs) }
 
@@ -41,13 +43,19 @@ pub fn Project.new(folder_name: Str, files: [File]) -> Project {
   }
 
   linker = Linker(layout, namespaces)
+  classes = Classes(definitions)
   var links = List<Links>()
-  for index, definition in definitions { links.push(linker.links_of(index, definition)) }
+  for index, definition in definitions { links.push(linker.links_of(classes, index, definition)) }
   changed = definitions.map(definition => {
     definition.changes.flat_map(change => linker.changed_by(definition.file, change))
   })
 
-  Project { definitions, links, changers: changers_of(changed) }
+  Project {
+    definitions,
+    links,
+    changers: changers_of(changed),
+    methods: classes.methods(definitions.size),
+  }
 }
 
 type Linker {
@@ -96,7 +104,7 @@ fn Trace.dead_ends(self) -> [Text] {
   }
 }
 
-fn Linker.links_of(self, index: Int, definition: Definition) -> Links {
+fn Linker.links_of(self, classes: Classes, index: Int, definition: Definition) -> Links {
   var needs = Set<Int>(), outside = Set<Text>(), untraced = Set<Text>()
   for reference in definition.references {
     var trace = Trace {}
@@ -106,6 +114,7 @@ fn Linker.links_of(self, index: Int, definition: Definition) -> Links {
     untraced.extend(trace.dead_ends())
   }
 
+  needs.add(classes.home_of(index))
   Links {
     needs: needs.keys().filter(need => need != index),
     outside: outside.keys().sorted(),

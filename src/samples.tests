@@ -3,8 +3,8 @@ import ./project { File, Project }
 import ./python { Python }
 
 // Each file is a name and its text.
-pub fn project_of(files: [(Str, Str)]) -> Project {
+pub fn project_of(files: [(Str, Str)], splits_classes: Bool = false) -> Project {
   Project("club", files.map(((name, text)) => {
-    File { name, source: some(Python.parse(text, splits_classes: false)) catch _ { none } }
+    File { name, source: some(Python.parse(text, splits_classes)) catch _ { none } }
   }))
 }
