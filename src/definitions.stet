@@ -1,6 +1,6 @@
 // Gathers a file's statements into definitions, which are what a tour stops at.
 import graph
-import ./python { Change, Kind, Reference, Source, Span, Statement }
+import ./python { Change, Class, Kind, Reference, Source, Span, Statement }
 import ./remainder { remainder_of }
 
 // The name of the definition that holds a file's top-level code.
@@ -21,18 +21,13 @@ pub data Definition {
   sets: List<Text>,
   references: List<Reference>,
   changes: List<Change>,
+  classes: List<Class>,
 }
 
 // No two definitions in a project have the same address.
 pub fn Definition.address(self) -> Text { "{@file}:{@name}" }
 
 pub fn Definition.names(self) -> List<Text> { [@name] + @other_names }
-
-// Returns Game and draw for the method Game.draw, and none for any other definition.
-pub fn Definition.class_and_name(self) -> (Str, Str)? {
-  (class, name) = @name.cut('.')
-  (class, try name)
-}
 
 pub fn Definition.line_count(self) -> Size { @excerpts.sum(excerpt => excerpt.lines.size) }
 
@@ -104,6 +99,7 @@ fn definition_of(
     sets: statements.flat_map(statement => statement.sets),
     references: statements.flat_map(statement => statement.references),
     changes: statements.flat_map(statement => statement.changes),
+    classes: statements.flat_map(statement => statement.classes),
   }
 }
 

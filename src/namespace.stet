@@ -40,6 +40,7 @@ pub fn Namespace.new(
   var first_uses = Map<Text, Size>()
   for statement in source.statements {
     for reference in statement.references {
+      if reference.origin.is_member() { continue }
       _ = first_uses.get_or_insert(reference.name, statement.span.first)
     }
   }

@@ -1,6 +1,6 @@
 // The map of a project: its definitions, and what each relies on.
 import ./changers { changers_of }
-import ./classes { Classes }
+import ./classes { Classes, Owner, pieces_among }
 import ./definitions { Definition, definitions_in }
 import ./layout { Layout }
 import ./namespace { Namespace }
@@ -43,7 +43,7 @@ pub fn Project.new(folder_name: Str, files: [File]) -> Project {
   }
 
   linker = Linker(layout, namespaces)
-  classes = Classes(definitions)
+  classes = Classes(definitions, (file, base) => linker.trace_of(file, base).owners)
   var links = List<Links>()
   for index, definition in definitions { links.push(linker.links_of(classes, index, definition)) }
   changed = definitions.map(definition => {
@@ -79,9 +79,6 @@ fn Linker.new(take layout: Layout, take namespaces: Map<Text, Namespace>) -> Lin
   Linker { layout, namespaces, exporters }
 }
 
-// The definition of a name that a reference leads to. `db.session` means only an attribute of db's.
-type Owner { index: Int, is_attribute: Bool }
-
 // What has been found for one reference so far.
 type Trace {
   is_assignment: Bool = false,  // the last attribute is being replaced, and not read
@@ -107,9 +104,9 @@ fn Trace.dead_ends(self) -> [Text] {
 fn Linker.links_of(self, classes: Classes, index: Int, definition: Definition) -> Links {
   var needs = Set<Int>(), outside = Set<Text>(), untraced = Set<Text>()
   for reference in definition.references {
-    var trace = Trace {}
-    @follow_reference(edit trace, definition.file, reference)
+    trace = @trace_of(definition.file, reference)
     needs.extend(trace.needs)
+    needs.extend(pieces_among(classes.methods_named(definition.file, reference, trace.owners)))
     outside.extend(trace.outside)
     untraced.extend(trace.dead_ends())
   }
@@ -138,10 +135,16 @@ fn Linker.changed_by(self, file: Str, change: Change) -> List<Int> {
       var trace = Trace { is_assignment: change is :attribute(_) }
       @follow_reference(edit trace, file, target)
       trace.owners
-        .filter(owner => change is not :method(_) or not owner.is_attribute)
+        .filter(owner => change is not :method(_) or owner.attributes.is_empty())
         .map(owner => owner.index)
     }
   }
+}
+
+fn Linker.trace_of(self, file: Str, reference: Reference) -> Trace {
+  var trace = Trace {}
+  if not reference.origin.is_member() { @follow_reference(edit trace, file, reference) }
+  trace
 }
 
 fn Linker.follow_reference(self, edit trace: Trace, file: Str, reference: Reference) {
@@ -218,7 +221,7 @@ fn Linker.follow_bindings(self, edit trace: Trace, file: Str, name: Str, attribu
   namespace = @namespaces[file]
   trace.needs.extend(namespace.definitions_of(name))
   if namespace.defined.get(name) is some(index) {
-    trace.owners.push(Owner { index, is_attribute: not attributes.is_empty() })
+    trace.owners.push(Owner { index, name, attributes })
   }
 
   for source in namespace.imports_of(name) { @follow_import(edit trace, file, source, attributes) }
@@ -291,7 +294,7 @@ fn Linker.follow_in_module(self, edit trace: Trace, module: Str, path: [Text]) {
   // `store.db = None` rebinds store's own global, and leaves alone whatever store imported as db.
   if trace.is_assignment and path.size == 1 {
     if @namespaces.get(place)?.defined.get(name) is some(index) {
-      trace.owners.push(Owner { index, is_attribute: false })
+      trace.owners.push(Owner { index, name, attributes: [] })
     }
 
     return

@@ -9,7 +9,7 @@ import warnings
 from collections import Counter, namedtuple
 from dataclasses import dataclass, field, replace
 
-from stet import Change, Exports, Import, Kind, Origin, Reference, Source, Span, StarImport, Statement, Unparsable
+from stet import Change, Class, Exports, Import, Kind, Origin, Reference, Source, Span, StarImport, Statement, Unparsable
 
 # The parser warns of things like odd escapes, which aren't a tour's business.
 warnings.simplefilter("ignore")
@@ -21,6 +21,7 @@ GUARDS = (ast.Try, ast.TryStar, ast.With, ast.AsyncWith, ast.If)
 IMPORTS = (ast.Import, ast.ImportFrom)
 COMPREHENSIONS = (ast.ListComp, ast.SetComp, ast.DictComp, ast.GeneratorExp)
 CHILDLESS = (ast.Name, ast.Constant, ast.expr_context, ast.operator, ast.cmpop)
+MEMBERS = (Origin.in_class, Origin.in_bases)
 BUILTINS = {*dir(builtins), "exit", "quit", "help", "__file__", "__path__", "__builtins__", "__class__", "WindowsError"}
 CHANGING_METHODS = set("append extend insert add update setdefault pop popitem remove discard clear sort reverse".split())
 
@@ -30,7 +31,7 @@ NOT_PROSE = re.compile(r"#+\s*(todo\b|fixme\b|xxx\b|noqa\b|nosec\b|(type|pylint|
 FILE_HEADER = re.compile(r"#!|#.*coding[:=]")
 
 # A top-level statement, or a piece of a split class. `previous_end` is the last line of the code above it.
-Piece = namedtuple("Piece", "node kind names previous_end nodes")
+Piece = namedtuple("Piece", "node kind names previous_end nodes is_split", defaults=[False])
 
 
 def parse(contents, splits_classes):
@@ -61,12 +62,12 @@ def statements_of(tree, lines, tables, splits_classes):
         if not is_filler(node) and not only_imports(node):
             whole = Piece(node, *definition_in(node), previous_end, nodes_in(node, tables))
             for piece in pieces_of(whole) if node in split else [whole]:
-                yield describe(piece, following, lines, shared)
+                yield describe(piece, following, lines, shared, splits_classes)
         previous_end = node.end_lineno
 
 
-def describe(piece, following, lines, shared):
-    node, kind, names, previous_end, nodes = piece
+def describe(piece, following, lines, shared, splits_classes):
+    node, kind, names, previous_end, nodes, _ = piece
     start = first_code_line(node, lines)
     first, last = start, node.end_lineno
     while first - 1 > previous_end and is_comment_line(lines, first - 1, node.col_offset if kind == Kind.method else 0):
@@ -81,9 +82,10 @@ def describe(piece, following, lines, shared):
         is_documented, last = True, following.end_lineno
 
     own_reads = own_reads_in(node, shared)
-    sets, imports, references = uses_in(nodes, own_reads)
+    sets, imports, references = uses_in(nodes, own_reads, splits_classes)
     span, works_out, changes = Span(first, last), worked_out_by(node), list(changes_in(nodes, own_reads))
-    return Statement(kind, span, names, works_out, sets, imports, references, changes, is_documented)
+    classes = list(classes_in(piece)) if splits_classes else []
+    return Statement(kind, span, names, works_out, sets, imports, references, changes, classes, is_documented)
 
 
 # Splitting classes
@@ -98,7 +100,7 @@ def pieces_of(whole):
     """Shares out a class's nodes between the class and its methods."""
     body, header = whole.node.body, outer_parts(whole.node)
     header_end = max([whole.node.lineno, *(part.end_lineno for part in header)])
-    rest, owners = whole._replace(nodes=[]), {}
+    rest, owners = whole._replace(nodes=[], is_split=True), {}
     for child, previous_end in zip(body, [header_end, *(child.end_lineno for child in body)]):
         is_method = isinstance(child, FUNCTIONS)
         owners[child] = Piece(child, Kind.method, [f"{whole.node.name}.{child.name}"], previous_end, []) if is_method else rest
@@ -293,7 +295,7 @@ def exports_of(tree, statements, imports):
     """Any code that so much as reads `__all__` may add to it."""
     names = [name for name, _ in imports]
     for statement in statements:
-        names += [*statement.sets, *(reference.name for reference in statement.references)]
+        names += [*statement.sets, *(use.name for use in statement.references if not isinstance(use.origin, MEMBERS))]
     if names.count("__all__") != 1:
         return None
 
@@ -333,6 +335,8 @@ class Scope:
     is_class: bool = False
     sees_class: bool = False  # A method's type parameters and annotations do.
     private_prefix: str = ""  # Inside `class A`, the symbol table spells __x as _A__x.
+    node: ast.AST | None = None  # The function, class or lambda.
+    methods: frozenset = frozenset()  # The names of the functions directly in a class's body.
 
     # In a class, these are its own names that have no value yet, and those that may have none.
     not_yet_bound: set = field(default_factory=set)
@@ -349,7 +353,9 @@ def scope_of(node, parent, tables):
         local_names -= comprehension_variables(node.body) - given
     global_names = {as_written(symbol, prefix) for symbol in symbols if symbol.is_declared_global()}
     nonlocal_names = {as_written(symbol, prefix) for symbol in symbols if symbol.is_nonlocal()}
-    return Scope(parent, local_names, global_names, nonlocal_names, imports_in(node.body), is_class, private_prefix=prefix)
+    names = local_names, global_names, nonlocal_names
+    methods = frozenset(methods_of(node) if is_class else ())
+    return Scope(parent, *names, imports_in(node.body), is_class, private_prefix=prefix, node=node, methods=methods)
 
 
 def comprehension_variables(body):
@@ -382,23 +388,29 @@ def as_written(symbol, private_prefix):
 
 def origins_of(name, innermost):
     """Returns where the name's value may come from, which is nowhere for a local variable."""
+    for scope in scopes_searched(name, innermost):
+        imported = [Origin.imported(source) for bound, source in scope.imports if bound == name]
+
+        # A class falls back on the global, even if a function around it has that name too.
+        if name in scope.not_yet_bound:
+            return [*imported, global_origin(name)]
+        if name in scope.maybe_unbound:
+            return [*imported, Origin.global_or_own]
+        if imported or name in scope.local_names:
+            return imported
+    return [global_origin(name)]
+
+
+def scopes_searched(name, innermost):
+    """Yields the scopes in which Python looks for the name before it tries the module's."""
     scope = innermost
     while scope:
         # A class's names can't be seen from its methods.
         if scope is innermost or not scope.is_class or (innermost.sees_class and scope is innermost.parent):
             if name in scope.global_names:
-                break
-            imported = [Origin.imported(source) for bound, source in scope.imports if bound == name]
-
-            # A class falls back on the global, even if a function around it has that name too.
-            if name in scope.not_yet_bound:
-                return [*imported, global_origin(name)]
-            if name in scope.maybe_unbound:
-                return [*imported, Origin.global_or_own]
-            if imported or name in scope.local_names:
-                return imported
+                return
+            yield scope
         scope = scope.parent
-    return [global_origin(name)]
 
 
 def global_origin(name):
@@ -485,13 +497,22 @@ def split_dotted(node):
     return node, attributes
 
 
-def uses_in(nodes, own_reads):
+def uses_in(nodes, own_reads, splits_classes):
     """Returns the globals that a statement assigns, those that its functions import, and its references."""
     sets, imports, references = [], [], {}
     updated = set()  # `x += 1` reads x too.
     handed_on = []  # These imports may be used from another scope, as by `self.owed()`.
+    called = {without_index(callee) for node, _ in nodes for callee in called_by(node)} if splits_classes else ()
+
+    def note(reference):
+        same_name = references.setdefault((reference.name, *reference.attributes), [])
+        if reference not in same_name:
+            same_name.append(reference)
+
     for whole, scope in nodes:
         node, attributes = split_dotted(whole)
+        if splits_classes and (member := member_at(node, attributes, scope, whole in called)):
+            note(member)
         if not isinstance(node, ast.Name):
             if isinstance(node, SCOPES) and (scope is None or node.name in scope.global_names):
                 sets.append(node.name)
@@ -501,7 +522,7 @@ def uses_in(nodes, own_reads):
                         sets.append(name)
                         imports.append((name, source))
                     elif scope.is_class or name in scope.nonlocal_names:
-                        handed_on.append(Reference(name, [], Origin.imported(source)))
+                        handed_on.append(Reference(name, [], Origin.imported(source), False))
             if isinstance(node, ast.AugAssign):
                 updated.add(node.target)
             continue
@@ -513,15 +534,23 @@ def uses_in(nodes, own_reads):
         # A function that assigns a global relies on it. A top-level assignment just defines it.
         is_use = not is_store or node in updated or (scope and node.id in scope.global_names)
         if is_use and node not in own_reads:
-            key = (node.id, *attributes)
             for origin in origins_of(node.id, scope):
-                reference = Reference(node.id, attributes, origin)
-                if reference not in references.setdefault(key, []):
-                    references[key].append(reference)
+                note(Reference(node.id, attributes, origin, whole in called))
 
     found = [reference for same_name in references.values() for reference in same_name]
     unused = [import_ for import_ in handed_on if not any(use.origin == import_.origin for use in found)]
     return list(dict.fromkeys(sets)), imports, found + unused
+
+
+def references_to(expression, scope):
+    """Returns none unless it's a dotted name."""
+    root, attributes = split_dotted(expression)
+    origins = origins_of(root.id, scope) if isinstance(root, ast.Name) else []
+    return [Reference(root.id, attributes, origin, False) for origin in origins]
+
+
+def called_by(node):
+    return [node.func] if isinstance(node, ast.Call) else getattr(node, "decorator_list", ())
 
 
 def parts_of(node, scope, tables):
@@ -543,7 +572,7 @@ def parts_of(node, scope, tables):
     if isinstance(node, ast.Lambda):
         # symtable can't tell two lambdas or comprehensions on one line apart, so their names come from the tree.
         parameters = {child.arg for child in ast.iter_child_nodes(node.args) if isinstance(child, ast.arg)}
-        yield node.body, Scope(scope, parameters | set(walrus_targets(node.body)))
+        yield node.body, Scope(scope, parameters | set(walrus_targets(node.body)), node=node)
     elif isinstance(node, ast.ClassDef):
         yield from class_parts(node, scope_of(node, scope, tables))
     elif isinstance(node, FUNCTIONS):
@@ -614,6 +643,56 @@ def quoted_types(annotation):
             pending.extend(ast.iter_child_nodes(node))
 
 
+# What may lead to a method
+
+
+def classes_in(piece):
+    for node, scope in piece.nodes:
+        if isinstance(node, ast.ClassDef):
+            bases = [reference for base in node.bases for reference in references_to(without_index(base), scope)]
+            yield Class(node.name, node.lineno, scope is None, piece.is_split and node is piece.node, bases, methods_of(node))
+
+
+def methods_of(class_):
+    return [child.name for child in class_.body if isinstance(child, FUNCTIONS)]
+
+
+def without_index(node):
+    """`Box[int]` stands for the class Box."""
+    return node.value if isinstance(node, ast.Subscript) else node
+
+
+def member_at(root, attributes, scope, is_called):
+    """Returns the reference that a node and its attributes make to a member, unless they begin at a global."""
+    path, origin = attributes, None
+    if isinstance(root, ast.Name):
+        binder = next((outer for outer in scopes_searched(root.id, scope) if root.id in outer.local_names), None)
+        class_ = class_around(binder)
+        if class_ and binder is class_:
+            if root.id in class_.methods and root.id not in class_.not_yet_bound:
+                path, origin = [root.id, *attributes], Origin.in_class(class_.node.lineno)
+        elif class_ and root.id in ("self", "cls"):
+            # The `cls` of `for cls in SCREENS` may be any class, unlike that of `cls = type(self)`.
+            if root.id == first_parameter(binder.node) or class_.methods.intersection(attributes[:1]):
+                origin = Origin.in_class(class_.node.lineno)
+                if root.id == "cls" and is_called and not attributes:
+                    path = ["__init__"]
+    elif isinstance(root, ast.Call) and getattr(root.func, "id", None) == "super" and class_around(scope):
+        origin = Origin.in_bases(class_around(scope).node.lineno)
+    return Reference(path[0], path[1:], origin, False) if path and origin else None
+
+
+def class_around(scope):
+    while scope and not scope.is_class:
+        scope = scope.parent
+    return scope
+
+
+def first_parameter(function):
+    parameters = [*function.args.posonlyargs, *function.args.args] if function else []
+    return parameters[0].arg if parameters else None
+
+
 # What a statement changes
 
 # These common nodes change nothing themselves, though their children may. Passing over them saves time.
@@ -640,9 +719,8 @@ def changes_at(node, scope, own_reads):
         if binds_global(name, scope):
             yield Change.binding(name)
     for case, target in targets_changed_at(node):
-        root, attributes = split_dotted(target)
-        if isinstance(root, ast.Name) and root not in own_reads:
-            yield from (case(Reference(root.id, attributes, origin)) for origin in origins_of(root.id, scope))
+        if split_dotted(target)[0] not in own_reads:
+            yield from map(case, references_to(target, scope))
 
 
 def targets_changed_at(node):
@@ -655,7 +733,7 @@ def targets_changed_at(node):
             node = node.value
         yield case, target
 
-    for called in [node.func] if isinstance(node, ast.Call) else getattr(node, "decorator_list", ()):
+    for called in called_by(node):
         if isinstance(called, ast.Attribute) and called.attr in CHANGING_METHODS:
             target = called.value
             while isinstance(target, ast.Subscript):

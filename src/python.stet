@@ -24,9 +24,24 @@ pub type Origin =
   | global_or_builtin  // Python has this name too, so the file needn't define it
   | global_or_own      // the class may have bound this name itself by then
   | imported(Import)   // by an import inside the function or class
+  | in_class(Size)     // it's looked up in the class on this line, as `self.draw` is
+  | in_bases(Size)     // or in that class's bases, as `super().draw` is
+
+// A member's name has nothing to do with a global of that name.
+pub fn Origin.is_member(self) -> Bool { self is :in_class(_) | :in_bases(_) }
 
 // `dues.owed.cache` has the name dues, and two attributes.
-pub data Reference { name: Text, attributes: List<Text>, origin: Origin }
+pub data Reference { name: Text, attributes: List<Text>, origin: Origin, is_called: Bool }
+
+// A class statement at any depth, whether or not it's split. No two in a file have the same line.
+pub data Class {
+  name: Text,
+  line: Size,
+  is_global: Bool,
+  is_split: Bool,
+  bases: List<Reference>,
+  methods: List<Text>,
+}
 
 // Something that a statement does, which may change a definition.
 pub type Change =
@@ -49,6 +64,7 @@ pub data Statement {
   imports: List<(Text, Import)>,  // those that a function imports, after `global x`
   references: List<Reference>,
   changes: List<Change>,
+  classes: List<Class>,
   is_documented: Bool,
 }
 
@@ -70,5 +86,6 @@ pub data Source {
 pub data Unparsable { reason: Text }
 
 pub port Python {
+  // Classes, members and calls only lead to methods, so they're only reported if it splits classes.
   parse(contents: [u8], splits_classes: Bool) readonly -> Source fails Unparsable
 }

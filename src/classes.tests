@@ -1,0 +1,136 @@
+import ./samples { project_of }
+
+// The methods that a definition of main.py refers to, and then the attributes that are untraced.
+fn led_to(name: Str, main: Str, others: [(Str, Str)] = []) -> Text {
+  project = project_of([("main.py", main)] + others, splits_classes: true)
+  at = project.definitions.find_where(definition => definition.address() == "main.py:{name}")
+  links = project.links[at else panic("the sample has no such definition")]
+  methods = links.needs
+    .filter(need => project.definitions[need].kind is :method)
+    .map(need => project.definitions[need].address().replace("main.py:", ""))
+  (methods + links.untraced.filter(untraced => untraced.starts_with("."))).join(" ")
+}
+
+const game = "class Game:\n  def draw(self): pass\n"
+
+test "self and cls look a name up in their own class" {
+  method = each(
+    "def f(self): self.draw()",
+    "def f(cls, /): return cls.draw.cache",
+    "def f(self): self.draw = 1",
+    "def f(self): del self.draw",
+    "def f(self): return [lambda: self.draw() for _ in a]",
+    "def f(cls):\n    self = new(cls)\n    self.draw()",
+    "def f(self):\n    class Inner:\n      def g(inner): self.draw()",
+  )
+  other = "class Other:\n  def draw(self): pass\n"
+  expect led_to("Game.f", "{other}{game}  a = Other\n  {method}") == "Game.draw"
+}
+
+test "a field, or another class's self, leads to no method" {
+  expect led_to("A.f", "{game}class A:\n  def f(self): return Game, self.draw") == ""
+  inner = "    class Inner:\n      def g(self): self.draw()"
+  expect led_to("Game.f", "{game}  def f(self):\n{inner}") == ""
+}
+
+test "a class's name leads to its method, or to __init__ if it's called, however it's imported" {
+  (statement, name) = each(
+    ("from a import Game", "Game"),
+    ("from a import Game as G", "G"),
+    ("from hub import *", "Game"),
+    ("import a", "a.Game"),
+    ("import club.hub", "club.hub.a.Game"),
+  )
+  (code, expected) = each(
+    ("{name}.draw(g)", "a.py:Game.draw"),
+    ("{name}()", "a.py:Game.__init__"),
+    ("{name}, {name}[int]()", "a.py:Game.__init__"),
+    ("@{name}\n  def g(): pass", "a.py:Game.__init__"),
+    ("isinstance(g, {name}), {name}.make()", ""),
+  )
+  is_inside = each(false, true) and not statement.ends_with("*")
+  head = if is_inside { "def f():\n  {statement}" } else { "{statement}\ndef f():" }
+  others: List<(Str, Str)> = [
+    ("a.py", "{game}  def __init__(self): pass"),
+    ("hub.py", "import a\nfrom a import Game"),
+  ]
+  expect led_to("f", "{head}\n  {code}", others) == expected
+}
+
+test "cls() calls the class" {
+  expect led_to("A.f", "class A:\n  def __init__(self): self.f()\n  def f(cls): cls()")
+    == "A.__init__"
+}
+
+test "a bare name leads to a method only in the class's body, once it's bound" {
+  expect led_to("Game", "{game}  paint = draw") == "Game.draw"
+  expect led_to("Game.f", "{game}  @draw.error\n  def f(self): pass") == "Game.draw"
+  expect led_to("Game.f", "{game}  def f(self, how=draw): pass") == "Game.draw"
+  expect led_to("Game.f", "{game}  def f(self): draw()") == ""
+  expect led_to("Game", "{game}  a = [draw for _ in b]") == ""
+  expect led_to("A", "class A:\n  paint = draw\n  def draw(self): pass") == ""
+}
+
+const family = """
+  class Top:
+    def run(self): pass
+  class Left(Top): pass
+  class Right(Top):
+    def run(self): pass
+  if a:
+    class Whole(Right): pass
+
+  """
+
+// What `self.run` and `super().run` lead to, in a class that has these bases and no `run`.
+fn inherited(bases: Str) -> Text {
+  receiver = each("self", "super()", "super(A, self)", "A")
+  led_to("A.f", "{family}class A({bases}):\n  def f(self): {receiver}.run()")
+}
+
+test inherited {
+  "Left, Right"      => "Top.run"
+  "Right, Left"      => "Right.run"
+  "dict, Right[int]" => "Right.run"
+  "Whole, Left"      => "Top.run"
+  "metaclass=Top"    => ""
+}
+
+test "an override hides its base's method from all but super(), and isn't followed from the base" {
+  expect led_to("f", "{family}def f(): Right.run") == "Right.run"
+  expect led_to("f", "{family}def f(): Top.run") == "Top.run"
+  expect led_to("A.run", "{family}class A(Left):\n  def run(self): super().run()") == "Top.run"
+}
+
+test "a class that's read whole inherits from its split bases" {
+  expect led_to("f", "{family}def f(): Whole.run") == "Right.run"
+  class = "\n  class A(Left):\n    def g(self): self.run()"
+  (name, block) = each(("A", "if a:"), ("f", "def f():"))
+  expect led_to(name, "{family}{block}{class}") == "Top.run"
+  expect led_to(name, "{family}{block}{class}\n    def run(self): pass") == ""
+}
+
+test "a base that only a run could resolve is searched under each meaning" {
+  main = "try: from a import Game\nexcept ImportError: from b import Game\n"
+    + "class Game(Game):\n  def draw(self): pass\n  def f(self): super().draw()"
+  expect led_to("Game.f", main, [("a.py", game), ("b.py", game)]) == "a.py:Game.draw b.py:Game.draw"
+}
+
+test "a lookup ends even if bases go in a circle, or through many diamonds" {
+  expect led_to("f", "class A(B): pass\nclass B(A): pass\ndef f(): A.run") == ""
+  var text = "class C0: pass\n"
+  for n in 1..100 {
+    text.add("class D{n}(C{n - 1}): pass\nclass C{n}(D{n}, C{n - 1}): pass\n")
+  }
+
+  expect led_to("f", "{text}def f(): C99.run") == ""
+}
+
+test "a member isn't a use of the global of that name" {
+  main =
+    "from a import *\nclass A:\n  def g(self): self.Game, self.__all__\n{game}def f(): Game.draw"
+  expect led_to("f", main, [("a.py", game)]) == "Game.draw"
+  expect led_to("f", "from b import *\ndef f(): Game()", [
+    ("b.py", "__all__ = []\nclass Game:\n  def __init__(self): self.__all__"),
+  ]) == ""
+}
