@@ -26,6 +26,7 @@ pub type Classes {
   by_line: Map<(Text, Size), ClassId> = Map(),       // with the file
   by_name: Map<(Int, Text), List<ClassId>> = Map(),  // the global ones, with their definition
   homes: Map<Int, Int> = Map(),                      // for each method, its class's definition
+  pub readonly method_names: Set<Text> = Set(),      // of all the split classes
 }
 
 // `owners_of` traces a reference that's made in a file.
@@ -65,6 +66,7 @@ fn Classes.add(edit self, class: Class, file: Str, home: Int, by_address: Map<Te
       piece = by_address["{file}:{class.name}.{name}"]
       methods[name] = :piece(piece)
       @homes[piece] = home
+      @method_names.add(name)
     } else {
       methods[name] = :in_whole_class
     }

@@ -134,3 +134,88 @@ test "a member isn't a use of the global of that name" {
     ("b.py", "__all__ = []\nclass Game:\n  def __init__(self): self.__all__"),
   ]) == ""
 }
+
+test "any other attribute is looked up in the classes in view, or else is untraced" {
+  object = each(
+    "local",
+    "local.a[0].b",
+    "make()",
+    "make.cache",
+    "'text'",
+    "STATE",
+    "assigned_later",
+    "unknown",
+    "a.STATE",
+    "a.gone",
+    "Other.field",
+    "self",
+    "super()",
+  )
+  (annotation, expected) =
+    each(("Game", "Game.draw"), ("'list[Game]'", "Game.draw"), ("int", ".draw"))
+  main = "import a\n{game}class Other: pass\nSTATE = 1\n"
+    + "def make():\n  global assigned_later\n  assigned_later = Game()\n"
+    + "def f(self, local: {annotation}): {object}.draw(), {object}.no_such_method()"
+  expect led_to("f", main, [("a.py", "STATE = 1")]) == expected
+}
+
+test "a module's member, or another package's, isn't guessed at" {
+  code = each("a.draw()", "a.draw.x", "pygame.draw", "pygame.a.draw()", "screen.draw()", "str.draw")
+  main = "import a, pygame\nfrom pygame import screen\n{game}def f(): {each("Game", "1")}, {code}"
+  expect led_to("f", main, [("a.py", each("def draw(): pass", "", "from pygame import draw"))])
+    == ""
+}
+
+const scenes = """
+  class Game:
+    def draw(self): pass
+  class Menu:
+    def draw(self): pass
+  class Demo(Game): pass
+  if a:
+    class Whole:
+      def draw(self): pass
+  SCENES = [Game(), Menu()]
+  FIRST = SCENES[0]
+  def make(): return Game()
+
+  """
+
+fn guessed(code: Str) -> Text { led_to("f", "{scenes}def f(it): {code}") }
+
+test guessed {
+  "Game().draw()"       => "Game.draw"
+  "Demo().draw()"       => "Game.draw"
+  "Game, Demo, it.draw" => "Game.draw"
+  "Game.draw, it.draw"  => "Game.draw"
+  "SCENES, it.draw()"   => "Game.draw Menu.draw"
+  "Menu, Game.draw(it)" => "Game.draw"
+  "Whole().draw()"      => ""
+  "FIRST.draw()"        => ".draw"
+  "make().draw()"       => ".draw"
+}
+
+test "a block's own variable is guessed at" {
+  expect led_to("__main__", "{scenes}if __name__ == '__main__':\n  it = Menu()\n  it.draw()")
+    == "Menu.draw"
+}
+
+test "a class's pieces share their views" {
+  piece =
+    each("  def g(self): self.it = Menu()", "  it: Menu", "A.it = Menu()", "  def g(self): MENU")
+  object = each("self.it", "super().it", "other")
+  main = "{scenes}MENU = Menu()\nclass A:\n  def f(self, other): {object}.draw()\n{piece}"
+  expect led_to("A.f", main) == "Menu.draw"
+}
+
+test "a class has in view neither itself nor what its base names" {
+  expect led_to("Game.f", "{game}  def f(self): self.it.draw()") == ".draw"
+  expect led_to("Game.f", "{game}  def f(self, it: 'Game'): it.draw()") == "Game.draw"
+  expect led_to("B.f", "{game}class A: it = Game()\nclass B(A):\n  def f(self): self.it.draw()")
+    == ".draw"
+}
+
+test "a loop's cls isn't the class around it" {
+  expect led_to("A.f", "{scenes}class A:\n  def f(self):\n    for cls in SCENES: cls.draw()")
+    == "Game.draw Menu.draw"
+}

@@ -5,6 +5,7 @@ import ./definitions { Definition, definitions_in }
 import ./layout { Layout }
 import ./namespace { Namespace }
 import ./python { Change, Import, Reference, Source, StarImport }
+import ./views { Views }
 
 // The source is none if the file couldn't be read.
 pub data File { name: Text, source: Source? }
@@ -44,8 +45,7 @@ pub fn Project.new(folder_name: Str, files: [File]) -> Project {
 
   linker = Linker(layout, namespaces)
   classes = Classes(definitions, (file, base) => linker.trace_of(file, base).owners)
-  var links = List<Links>()
-  for index, definition in definitions { links.push(linker.links_of(classes, index, definition)) }
+  links = linker.link_all(definitions, classes)
   changed = definitions.map(definition => {
     definition.changes.flat_map(change => linker.changed_by(definition.file, change))
   })
@@ -84,6 +84,7 @@ type Trace {
   is_assignment: Bool = false,  // the last attribute is being replaced, and not read
   needs: List<Int> = [],
   owners: List<Owner> = [],
+  unowned: List<Text> = [],  // the attributes of a value that has no definition
   outside: List<Text> = [],
   untraced: List<Text> = [],
   circles: List<Text> = [],  // names whose lookups led back to them
@@ -101,7 +102,42 @@ fn Trace.dead_ends(self) -> [Text] {
   }
 }
 
-fn Linker.links_of(self, classes: Classes, index: Int, definition: Definition) -> Links {
+// The attributes that aren't known to belong to a module, a class or another package.
+fn Trace.other_attributes(self, classes: Classes) -> List<Text> {
+  if not @outside.is_empty() { return [] }
+  @unowned + @owners.flat_map(owner => {
+    is_of_class = not owner.attributes.is_empty() and not classes.named_by(owner).is_empty()
+    copy owner.attributes[if is_of_class { 1 } else { 0 }..]
+  })
+}
+
+fn Linker.link_all(self, definitions: [Definition], classes: Classes) -> List<Links> {
+  var all = List<Links>(), views = Views(definitions, classes)
+  for index, definition in definitions {
+    all.push(@links_of(classes, edit views, index, definition))
+  }
+
+  for index, edit links in all {
+    for (name, methods) in views.guesses(index) {
+      if methods.is_empty() { links.untraced.push(".{name}") }
+      links.needs.append(pieces_among(methods).filter(method => method != index))
+    }
+
+    links.needs = Set.of(links.needs).keys()
+    links.untraced.sort()
+  }
+
+  all
+}
+
+// This leaves its guesses with `views`, since they depend on what other definitions name.
+fn Linker.links_of(
+  self,
+  classes: Classes,
+  edit views: Views,
+  index: Int,
+  definition: Definition,
+) -> Links {
   var needs = Set<Int>(), outside = Set<Text>(), untraced = Set<Text>()
   for reference in definition.references {
     trace = @trace_of(definition.file, reference)
@@ -109,13 +145,15 @@ fn Linker.links_of(self, classes: Classes, index: Int, definition: Definition) -
     needs.extend(pieces_among(classes.methods_named(definition.file, reference, trace.owners)))
     outside.extend(trace.outside)
     untraced.extend(trace.dead_ends())
+    for owner in trace.owners { views.note_owner(index, owner) }
+    for name in trace.other_attributes(classes) { views.note_attribute(index, name) }
   }
 
   needs.add(classes.home_of(index))
   Links {
     needs: needs.keys().filter(need => need != index),
     outside: outside.keys().sorted(),
-    untraced: untraced.keys().sorted(),
+    untraced: untraced.keys(),
   }
 }
 
@@ -142,8 +180,13 @@ fn Linker.changed_by(self, file: Str, change: Change) -> List<Int> {
 }
 
 fn Linker.trace_of(self, file: Str, reference: Reference) -> Trace {
+  if reference.origin is :in_unknown {
+    return Trace { unowned: [reference.name] + reference.attributes }
+  }
+
+  if reference.origin.is_member() { return Trace { unowned: reference.attributes } }
   var trace = Trace {}
-  if not reference.origin.is_member() { @follow_reference(edit trace, file, reference) }
+  @follow_reference(edit trace, file, reference)
   trace
 }
 
@@ -156,6 +199,9 @@ fn Linker.follow_reference(self, edit trace: Trace, file: Str, reference: Refere
   has_default = reference.origin is not :global
   lookup = @follow_name(edit trace, homes, reference.name, reference.attributes, has_default)
   if lookup is :missing and not has_default { trace.untraced.push(reference.name) }
+  if lookup is :missing and reference.origin is not :global_or_builtin {
+    trace.unowned.extend(reference.attributes)
+  }
 }
 
 type Lookup = found | missing | circular
@@ -222,6 +268,8 @@ fn Linker.follow_bindings(self, edit trace: Trace, file: Str, name: Str, attribu
   trace.needs.extend(namespace.definitions_of(name))
   if namespace.defined.get(name) is some(index) {
     trace.owners.push(Owner { index, name, attributes })
+  } else if namespace.imports_of(name).is_empty() {
+    trace.unowned.extend(attributes)
   }
 
   for source in namespace.imports_of(name) { @follow_import(edit trace, file, source, attributes) }
@@ -303,7 +351,10 @@ fn Linker.follow_in_module(self, edit trace: Trace, module: Str, path: [Text]) {
   match @follow_name(edit trace, @homes_from_outside(module, name), name, path[1..]) {
     :found => {}
     :circular => trace.circles.push("{place}:{name}")
-    :missing => trace.untraced.push("{place}:{name}")
+    :missing => {
+      trace.untraced.push("{place}:{name}")
+      trace.unowned.extend(path[1..])
+    }
   }
 }
 

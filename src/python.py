@@ -21,7 +21,6 @@ GUARDS = (ast.Try, ast.TryStar, ast.With, ast.AsyncWith, ast.If)
 IMPORTS = (ast.Import, ast.ImportFrom)
 COMPREHENSIONS = (ast.ListComp, ast.SetComp, ast.DictComp, ast.GeneratorExp)
 CHILDLESS = (ast.Name, ast.Constant, ast.expr_context, ast.operator, ast.cmpop)
-MEMBERS = (Origin.in_class, Origin.in_bases)
 BUILTINS = {*dir(builtins), "exit", "quit", "help", "__file__", "__path__", "__builtins__", "__class__", "WindowsError"}
 CHANGING_METHODS = set("append extend insert add update setdefault pop popitem remove discard clear sort reverse".split())
 
@@ -295,7 +294,7 @@ def exports_of(tree, statements, imports):
     """Any code that so much as reads `__all__` may add to it."""
     names = [name for name, _ in imports]
     for statement in statements:
-        names += [*statement.sets, *(use.name for use in statement.references if not isinstance(use.origin, MEMBERS))]
+        names += [*statement.sets, *(use.name for use in statement.references if not is_member(use.origin))]
     if names.count("__all__") != 1:
         return None
 
@@ -511,8 +510,8 @@ def uses_in(nodes, own_reads, splits_classes):
 
     for whole, scope in nodes:
         node, attributes = split_dotted(whole)
-        if splits_classes and (member := member_at(node, attributes, scope, whole in called)):
-            note(member)
+        if splits_classes and (reference := member_at(node, attributes, scope, whole in called, own_reads)):
+            note(reference)
         if not isinstance(node, ast.Name):
             if isinstance(node, SCOPES) and (scope is None or node.name in scope.global_names):
                 sets.append(node.name)
@@ -662,24 +661,39 @@ def without_index(node):
     return node.value if isinstance(node, ast.Subscript) else node
 
 
-def member_at(root, attributes, scope, is_called):
+def member_at(root, attributes, scope, is_called, own_reads):
     """Returns the reference that a node and its attributes make to a member, unless they begin at a global."""
-    path, origin = attributes, None
     if isinstance(root, ast.Name):
         binder = next((outer for outer in scopes_searched(root.id, scope) if root.id in outer.local_names), None)
         class_ = class_around(binder)
-        if class_ and binder is class_:
-            if root.id in class_.methods and root.id not in class_.not_yet_bound:
-                path, origin = [root.id, *attributes], Origin.in_class(class_.node.lineno)
-        elif class_ and root.id in ("self", "cls"):
-            # The `cls` of `for cls in SCREENS` may be any class, unlike that of `cls = type(self)`.
-            if root.id == first_parameter(binder.node) or class_.methods.intersection(attributes[:1]):
-                origin = Origin.in_class(class_.node.lineno)
-                if root.id == "cls" and is_called and not attributes:
-                    path = ["__init__"]
-    elif isinstance(root, ast.Call) and getattr(root.func, "id", None) == "super" and class_around(scope):
-        origin = Origin.in_bases(class_around(scope).node.lineno)
-    return Reference(path[0], path[1:], origin, False) if path and origin else None
+        if class_ and (path := path_in_class(root.id, attributes, is_called, binder, class_)):
+            return member(path, Origin.in_class(class_.node.lineno))
+        if not attributes or (root not in own_reads and origins_of(root.id, scope)):
+            return None
+    elif isinstance(root, ast.Call) and getattr(root.func, "id", None) == "super" and (class_ := class_around(scope)):
+        return member(attributes, Origin.in_bases(class_.node.lineno))
+    return member(attributes, Origin.in_unknown)
+
+
+def path_in_class(name, attributes, is_called, binder, class_):
+    """Returns the part of a dotted name that begins at one of the class's members, if any does."""
+    if binder is class_:
+        return [name, *attributes] if name in class_.methods and name not in class_.not_yet_bound else []
+    if name not in ("self", "cls"):
+        return []
+    if name == first_parameter(binder.node):
+        return ["__init__"] if name == "cls" and is_called and not attributes else attributes
+
+    # The `cls` of `for cls in SCREENS` may be any class, unlike that of `cls = type(self)`.
+    return attributes if class_.methods.intersection(attributes[:1]) else []
+
+
+def member(path, origin):
+    return Reference(path[0], path[1:], origin, False) if path else None
+
+
+def is_member(origin):
+    return origin == Origin.in_unknown or isinstance(origin, (Origin.in_class, Origin.in_bases))
 
 
 def class_around(scope):

@@ -26,9 +26,10 @@ pub type Origin =
   | imported(Import)   // by an import inside the function or class
   | in_class(Size)     // it's looked up in the class on this line, as `self.draw` is
   | in_bases(Size)     // or in that class's bases, as `super().draw` is
+  | in_unknown         // it's an attribute of a local variable or an expression
 
 // A member's name has nothing to do with a global of that name.
-pub fn Origin.is_member(self) -> Bool { self is :in_class(_) | :in_bases(_) }
+pub fn Origin.is_member(self) -> Bool { self is :in_class(_) | :in_bases(_) | :in_unknown }
 
 // `dues.owed.cache` has the name dues, and two attributes.
 pub data Reference { name: Text, attributes: List<Text>, origin: Origin, is_called: Bool }

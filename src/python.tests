@@ -106,7 +106,7 @@ fn references(text: Str) -> Text {
       match reference.origin {
         :global => some(reference.name + attributes)
         :global_or_builtin => none
-        :in_class(_) | :in_bases(_) => panic("no class was split")
+        :in_class(_) | :in_bases(_) | :in_unknown => panic("no class was split")
         :global_or_own => some("{reference.name}{attributes}?")
         :imported(source) => some("({source.spelled()}){attributes}")
       }
