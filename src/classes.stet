@@ -94,6 +94,18 @@ pub fn Classes.methods(self, count: Size) -> List<List<Int>> {
   methods
 }
 
+// Each `__init__`, with the methods of the classes in which it's the one that's looked up.
+pub fn Classes.initializers(self) -> Map<Int, List<Int>> {
+  var methods = Map<Int, List<Int>>()
+  for number, outline in @outlines {
+    for initializer in pieces_among(@look_up([ClassId { number }], "__init__")) {
+      methods.get_or_insert(initializer, []).append(pieces_among(outline.methods.values()))
+    }
+  }
+
+  methods
+}
+
 // The methods that a reference leads to because it says which class it means, or calls one.
 pub fn Classes.methods_named(
   self,

@@ -215,6 +215,41 @@ test "a class has in view neither itself nor what its base names" {
     == ".draw"
 }
 
+test "a method refers to the __init__ that its class has or inherits" {
+  base = "class Base:\n  def __init__(self): pass\n"
+  class = "{base}class A(Base):\n  def f(self): pass\n"
+  expect led_to("A.f", class) == "Base.__init__"
+  expect led_to("A", class) == ""
+  expect led_to("A.f", "{class}  def __init__(self): pass") == "A.__init__"
+  expect led_to("A.__init__", "{class}  def __init__(self): pass") == ""
+}
+
+test "a window whose __init__ wires up its buttons isn't a cycle" {
+  window = """
+    class Window:
+      def __init__(self): Button(self.click), wire(self)
+      def click(self): self.save()
+      def save(self): pass
+      def close(self): pass
+      def show(self): self.save()
+    def wire(window: Window): window.close
+    """
+  expect project_of([("a.py", window)], splits_classes: true).needs()
+    == [[], [2, 6, 0], [3, 0], [0], [0], [3, 0, 1], [0, 4]]
+}
+
+test "what __init__ relies on is judged without the references to any __init__ that this adds" {
+  pair = """
+    class A:
+      def __init__(self): B.f
+      def f(self): pass
+    class B:
+      def __init__(self): A.f
+      def f(self): pass
+    """
+  expect led_to("A.f", pair) == "A.__init__" and led_to("B.f", pair) == "B.__init__"
+}
+
 test "a loop's cls isn't the class around it" {
   expect led_to("A.f", "{scenes}class A:\n  def f(self):\n    for cls in SCENES: cls.draw()")
     == "Game.draw Menu.draw"

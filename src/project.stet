@@ -2,6 +2,7 @@
 import ./changers { changers_of }
 import ./classes { Classes, Owner, pieces_among }
 import ./definitions { Definition, definitions_in }
+import ./initializers { followers_of }
 import ./layout { Layout }
 import ./namespace { Namespace }
 import ./python { Change, Import, Reference, Source, StarImport }
@@ -45,7 +46,8 @@ pub fn Project.new(folder_name: Str, files: [File]) -> Project {
 
   linker = Linker(layout, namespaces)
   classes = Classes(definitions, (file, base) => linker.trace_of(file, base).owners)
-  links = linker.link_all(definitions, classes)
+  var links = linker.link_all(definitions, classes)
+  add_initializers(edit links, classes)
   changed = definitions.map(definition => {
     definition.changes.flat_map(change => linker.changed_by(definition.file, change))
   })
@@ -55,6 +57,16 @@ pub fn Project.new(folder_name: Str, files: [File]) -> Project {
     links,
     changers: changers_of(changed),
     methods: classes.methods(definitions.size),
+  }
+}
+
+// Each is decided on the map as it was before any was added.
+fn add_initializers(edit links: List<Links>, classes: Classes) {
+  needs = links.map(found => found.needs)
+  for initializer, methods in classes.initializers() {
+    for method in followers_of(needs, initializer, methods) {
+      links[method].needs.push_unique(initializer)
+    }
   }
 }
 
