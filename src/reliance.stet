@@ -45,12 +45,15 @@ pub fn mark_reached(needs: [List<Int>], edit is_marked: List<Bool>, starts: [Int
   while pending.pop() is some(user) {
     invariant is_marked.size == needs.size
 
-    // Marks are only added, and only to what the starts rely on.
+    // The search stays within what the starts rely on.
     invariant every next in pending { is_reached(needs, starts, next) }
+
+    // No mark is removed.
     invariant every d in 0..needs.size {
       if (old is_marked)[d] { is_marked[d] }
     }
 
+    // A new mark is on something that the starts rely on.
     invariant every d in 0..needs.size {
       if is_marked[d] { (old is_marked)[d] or is_reached(needs, starts, d) }
     }

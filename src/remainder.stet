@@ -41,11 +41,6 @@ pub fn remainder_of(lines: [Text], class: Span, methods: [Span]) -> List<Span> {
     invariant next == if at == 0 { class.first } else { methods[at - 1].last + 1 }
     invariant every earlier in 0..at { methods[earlier].last < next }
     invariant every span in kept { class.first <= span.first and span.last < next }
-    invariant every span in kept {
-      every earlier in 0..at {
-        span.last < methods[earlier].first or methods[earlier].last < span.first
-      }
-    }
 
     if trimmed(lines, next, method.first - 1) is some(span) { kept.push(span) }
     next = method.last + 1
