@@ -254,3 +254,18 @@ test "a loop's cls isn't the class around it" {
   expect led_to("A.f", "{scenes}class A:\n  def f(self):\n    for cls in SCENES: cls.draw()")
     == "Game.draw Menu.draw"
 }
+
+test "a global that only a method assigns leads to that method, as it would to a function" {
+  main = "class A:\n  def connect(self):\n    global db\n    db = 1\ndef f(): db\n"
+  expect led_to("f", main) == "A.connect"
+  expect led_to("f", "{main}db = None") == ""
+}
+
+test "replacing a method changes its class, and nothing changes the method" {
+  main =
+    "{game}  def reset(cls): cls.draw = 1\ndef f(): Game.draw = 1\nif a:\n  from a import *\n  f()"
+  project = project_of([("a.py", game), ("main.py", main)], splits_classes: true)
+
+  // The star import may rebind Game, so `f` may change either file's.
+  expect project.changers == [[5], [], [5, 6], [], [], [], []]
+}

@@ -23,7 +23,7 @@ pub fn Namespace.new(
 ) -> Namespace {
   var defined = Map<Text, Int>(), set_by = Map<Text, List<Int>>()
   for at, definition in definitions {
-    if definition.kind is not :script {  // That one's name is only a label.
+    if definition.kind is not (:script | :method) {  // Their names aren't globals.
       for name in definition.names() { defined[name] = first_index + at }
     }
 

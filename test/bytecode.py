@@ -2,7 +2,8 @@
 """Tours Python's standard library, and compares each stop with what Python itself makes of that code.
 
 The program finds references with ast and symtable. This finds them in the compiled bytecode, and
-follows imports by really importing, so the two share no mistakes.
+follows imports by really importing, so the two share no mistakes. It checks the tour with --methods in the
+same way, and then compares the two tours.
 """
 import ast
 import builtins
@@ -119,8 +120,7 @@ def check_changes(file, uses):
             expect("what binds a defined name", set(users) & set(stop.changers), f"{file}:{line} binds {name}")
 
 
-def check_file(file, text):
-    uses = list(uses_in(compile(text, file, "exec", dont_inherit=True)))
+def check_file(file, text, uses):
     check_changes(file, uses)
     imported = {name for action, _, name, _ in uses if action == "imports"}
     binders = {}
@@ -154,6 +154,35 @@ def check_file(file, text):
             expect("what Python imports", is_found or is_untraced, f"{place}, which is {target}")
 
 
+def check_pieces(whole, split):
+    """Between them, a definition's pieces have each of its lines once, and all of its facts."""
+    pieces_of, home_of = {repr(stop): [] for stop in whole}, {}
+    for piece in split:
+        home_of[piece] = f"{piece.file}:{piece.names[0].split('.')[0]}"
+        pieces_of[home_of[piece]].append(piece)
+
+    def written(stops):
+        return sorted(number for stop in stops for number, line in zip(stop.lines, stop.excerpt) if line.strip())
+
+    for stop in whole:
+        pieces = pieces_of[repr(stop)]
+        expect("the pieces' lines", written(pieces) == written([stop]), stop)
+
+        # A need of a method is new, unless that method assigns a global which nothing defines.
+        needs = [need for piece in pieces for need in piece.needs if need not in pieces]
+        kept = {home_of[need] for need in needs if need.kind != "Method"}
+        setters = {home_of[need] for need in needs if any(line.lstrip().startswith("global ") for line in need.excerpt)}
+        expect("the pieces' needs", kept <= set(map(repr, stop.needs)) <= kept | setters, stop)
+
+        changers = {home_of[changer] for piece in pieces for changer in piece.changers}
+        expect("the pieces' changers", changers - {repr(stop)} == set(map(repr, stop.changers)), stop)
+        named = {name for piece in pieces for name in piece.outside}
+        named |= {name for piece in pieces for name in piece.untraced if not name.startswith(".")}
+        expect("what else the pieces name", named == {*stop.outside, *stop.untraced}, stop)
+        for method in (piece for piece in pieces if piece.kind == "Method"):
+            expect("a method's class", repr(stop) in map(repr, method.needs), method)
+
+
 texts = {}
 for path in sorted(LIBRARY.rglob("*.py")):
     name = path.relative_to(LIBRARY)
@@ -161,18 +190,23 @@ for path in sorted(LIBRARY.rglob("*.py")):
         with tokenize.open(path) as opened:
             texts[str(name)] = opened.read()
 
-stops = tours.whole_tour(LIBRARY, texts, [f"{folder}/" for folder in EXCLUDED])
-showing = tours.by_line(stops)
-defining = {(stop.file, name): stop for stop in stops for name in stop.names}
-expect("one stop for each name", len(defining) == sum(len(stop.names) for stop in stops), "a name has two")
-
 shown = {file: re.sub(r"[\x00-\x08\x0b-\x1f\x7f-\x9f]", "\ufffd", text).split("\n") for file, text in texts.items()}
-for stop in stops:
-    expect("an excerpt", stop.excerpt == [shown[stop.file][number - 1] for number in stop.lines], stop)
-for file, text in texts.items():
-    check_file(file, text)
+uses_by_file = {file: list(uses_in(compile(text, file, "exec", dont_inherit=True))) for file, text in texts.items()}
+exclusions = [f"{folder}/" for folder in EXCLUDED]
+whole, split = (tours.whole_tour(LIBRARY, texts, exclusions, options) for options in ([], ["--methods"]))
+
+for stops in (whole, split):
+    showing = tours.by_line(stops)
+    defining = {(stop.file, name): stop for stop in stops for name in stop.names}
+    expect("one stop for each name", len(defining) == sum(len(stop.names) for stop in stops), "a name has two")
+    for stop in stops:
+        expect("an excerpt", stop.excerpt == [shown[stop.file][number - 1] for number in stop.lines], stop)
+    for file, text in texts.items():
+        check_file(file, text, uses_by_file[file])
+check_pieces(whole, split)
 
 print(*problems, dict(checked), sep="\n")
 assert not problems, f"{len(problems)} differences"
-assert checked["its own file's definition"] > 10_000 and checked["what Python imports"] > 1_000, "it compared too little"
-assert checked["what binds a defined name"] > 100, "it compared too few changes"
+assert checked["its own file's definition"] > 20_000 and checked["what Python imports"] > 2_000, "it compared too little"
+assert checked["what binds a defined name"] > 200, "it compared too few changes"
+assert checked["a method's class"] > 5_000, "it compared too few methods"

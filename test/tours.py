@@ -33,10 +33,10 @@ def has_definitions(text):
     )
 
 
-def whole_tour(folder, texts, exclusions=()):
+def whole_tour(folder, texts, exclusions=(), more_options=()):
     """Returns the stops. `texts` has each file's text, by its name below the folder."""
     features = [f"all={name}" for name, text in texts.items() if has_definitions(text)]
-    options = [f"--exclude={pattern}" for pattern in exclusions] + ["--stops", "1000000"]
+    options = [f"--exclude={pattern}" for pattern in exclusions] + ["--stops", "1000000", *more_options]
     command = [os.environ["PROGRAM"], "tour", folder, *features, *options]
     markdown = subprocess.run(command, check=True, stdout=subprocess.PIPE).stdout.decode()
 
