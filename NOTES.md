@@ -3,6 +3,7 @@
 ## Open questions about the spec
 - **Is a class in its own view?** Here it's only if one of its pieces names it. So `self.board.draw()` in `Game` doesn't also lead to `Game.draw`, but `other.score()` in `Game.beats(self, other)` is listed as untraced.
 - **Does a lookup pass through a base that's read whole?** Here it doesn't, since the ticket says "split bases". If `Game` extends a class inside an `if`, which extends a split `Scene`, then `self.draw()` in `Game` doesn't lead to `Scene.draw`. `Scene`'s stop lists it as left out.
+- **May a global lead to a method?** The ticket lists the only ways to reach a method, but a global that nothing defines has always led to the code that assigns it. Here it leads to a method that does, as after `global db` in `Bot.connect`. Otherwise a reader of `db` would lose a dependency, against rules 2 and 5.
 
 ## Rules that must always hold
 1. I never read the same definition twice.
@@ -52,7 +53,7 @@ With `--methods`:
 - The functions of one name directly in its body are a method, with their decorators and the comments directly above them. A comment that's indented deeper than the `def` isn't one of those. The class keeps its other lines, in excerpts with no blank line at either end, and the statements that fill it in.
 - A class as a start includes its own methods. An inherited method is named by the class that has it.
 - "Methods left out" lists a class's own methods that aren't stops, by line, whether or not a feature needs them.
-- Each piece refers to what its own lines name, and a method also to its class. To look up a name in a class is to take its method of that name, or else the first in its split bases, depth first and left to right. Only these lead to a method:
+- Each piece refers to what its own lines name, and a method also to its class. To look up a name in a class is to take its method of that name, or else the first in its split bases, depth first and left to right. Apart from a global that nothing defines, only these lead to a method:
   1. `self.x`, `cls.x` and `Game.x` look up `x` in that class, and `super().x` in its bases. A method's bare name leads to it in the class's body, once it may be bound.
   2. Calling a class looks up `__init__`. `cls()`, `Box[int]()` and `@Game` are calls too.
   3. Any other `.x` is looked up in every class in view, unless it's a module's member or comes by a dotted name from another package or a builtin. A definition has in view the classes that it names, and those named by the variables that it names. A class's pieces share their views. If that finds nothing, but some split class has a method `x`, then `.x` is listed as untraced.

@@ -20,6 +20,7 @@ Build it with `stet release -o out/handover`, which needs Python 3.11 or later a
 |-|-|
 | `book` | the one top-level function, class or variable with that name |
 | `club/boats.py:book` | the one in that file. A file's top-level code is named `__main__` |
+| `Game.draw`, `game.py:Game.draw` | that method, with `--methods`. A class or a file then includes its methods |
 | `club/boats.py` | everything in the file |
 | `booking=book` | the same, with a label. Repeat a label to give one feature several starts |
 
@@ -28,10 +29,15 @@ Build it with `stet release -o out/handover`, which needs Python 3.11 or later a
 | `-s`, `--stops N` | How many definitions to include, 30 by default. A cycle is never cut, so there may be more |
 | `-l`, `--lines N` | The line budget of a session, 120 by default |
 | `-x`, `--exclude PATTERN` | Skip what matches this gitignore pattern. It can be repeated |
+| `-m`, `--methods` | Read classes method by method, in `tour` or `starts` |
 
 A stop's last fact names the other definitions that change it, in any file, even if no feature needs them. It's there for state that's kept in globals, and doesn't affect which stops are chosen or their order.
 
     - Changed by: `connect` (stop 2), `tools/reset.py:wipe` (line 4)
+
+With `--methods`, each method of a top-level class is a definition of its own, named like `Game.draw`, and the class keeps its other lines. A method relies on its class, and on its `__init__` unless that relies on the method. `self.draw`, `cls.draw`, `super().draw` and `Game.draw` lead to the method that the class has or inherits, and `Game()` leads to `__init__`. NOTES.md has the exact rules. A class's stop names each of its methods that isn't a stop:
+
+    - Methods left out: `game.py:Game.save` (line 30)
 
 It exits with 0 if all went well, 1 if the output lacks files that couldn't be read or parsed, and 2 if there's no usable output.
 
@@ -39,7 +45,10 @@ References come from Python's `ast` and `symtable`, so the project is parsed and
 
 ## Limits
 - "Changed by" sees a name, its items or its attributes being assigned or deleted, and the methods that change a list, a dict or a set, such as `append`, which NOTES.md lists. A change made through another variable, a parameter or any other method isn't seen, and nor is a call on an attribute, such as `db.session.add(row)`.
-- A class is read whole, so a method is never a stop of its own.
+- Without `--methods`, a class is read whole. Even with it, so is one that's inside a block, or whose name another statement also defines. A lookup doesn't search such a base, or pass through it.
+- With `--methods`, a call such as `self.board.draw()` is a guess. It leads to `draw` in every class that's named by the definition, by another piece of its class, or by a variable that those name. So it may lead to a method that's never called, or miss the one that is. If it finds none, though some split class has a `draw`, the stop lists `.draw` under "Couldn't be traced".
+- Overrides aren't followed, so `self.run()` in a base doesn't lead to a subclass's `run`. Nor are special methods other than `__init__`, such as `__enter__` or `__post_init__`, unless the code spells out their names.
+- A reader of an imported name relies on code in its file that rebinds it. After `from state import score`, a main loop that adds to `score` forms a cycle with the functions that it calls to show it.
 - A cycle may take the tour past `--stops`.
 - A feature's start is ranked like the rest, so a short tour may leave it out. The tour then says so.
 - A line of the budget is a line of an excerpt, blank lines and comments included.
@@ -66,6 +75,11 @@ The proofs start from the map of references, each definition's length and each f
 
 **Proved of "Changed by":** given what each definition was found to change, a definition's list has exactly the others that change it, once each, in the order of the map. Finding the changes, and putting the map in order of file and line, are only tested.
 
+**Proved of `--methods`:**
+- Given where a class and its methods were found to begin and end, the class keeps each of its other non-blank lines once, and none of theirs, in runs with no blank line at either end. That the methods are inside the class and don't overlap is checked on every run. Finding those lines, and copying them into excerpts, are only tested.
+- Given a class's methods, the list of those left out has exactly the ones that aren't stops. Finding its methods is only tested.
+- Given an `__init__`, its methods and the map so far, those that are picked to refer to it are exactly the ones that it doesn't rely on. Looking it up, and adding those references, are only tested.
+
 The compiler checks that the program changes no file and starts no other program. At run time it may only read paths that its command line names, and Python runs in a sandbox, with no access to your files or the network.
 
 **Only tested:**
@@ -75,6 +89,8 @@ The compiler checks that the program changes no file and starts no other program
 | Reading Python and following imports | Examples, and two comparisons with Python itself. test/bytecode.py checks a tour of the standard library against its bytecode and against real imports. test/running_python.py runs 300 generated projects, and checks that their tours miss no reference that Python followed, and add none where each name has one meaning. Code that assigns a defined name has to be under "Changed by" instead |
 | Finding what changes a stop | Examples that cross each kind of change with each form of import. test/running_python.py checks that no change is missed, and that none is added where each name has one meaning. test/bytecode.py checks that whatever assigns or deletes a defined global in its own file is listed |
 | That "Changed by" alters nothing else | test/large_project.py compares tours with and without 10,000 changers. The planner is never given the lists |
+| Splitting classes | Examples. test/bytecode.py repeats its checks with `--methods`, and requires each class's pieces to have its lines once each, and all of its references and changers |
+| What leads to a method | Examples, and test/large_classes.py, which compares 9,700 generated definitions with a plain model, and checks the order, the budget and the omissions on their printed tours |
 | Excerpts and their lengths | Examples, every excerpt of the standard library, and the sessions of test/large_project.py |
 | Ties in the ranking | A plain model, on generated maps |
 | Writing the Markdown, including each stop's omissions, changers and questions | Examples, and test/large_project.py, which checks the rules on the printed tours of 10,000 definitions |

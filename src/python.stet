@@ -53,8 +53,8 @@ pub type Change =
   | method(Reference)     // it calls `append` or the like on this, or on an item of it
 
 // One top-level statement, with any comment that's directly above it. A split class is followed by
-// its methods, which define names such as Game.draw. Its span covers them, but nothing else of its
-// does.
+// its methods, which define names such as Game.draw. Its span includes their lines, but its other
+// fields leave them out.
 pub data Statement {
   kind: Kind,
   span: Span,
