@@ -1,9 +1,7 @@
 # Notes
 
 ## Open questions about the spec
-- **Is a class in its own view?** Here it's only if one of its pieces names it. So `self.board.draw()` in `Game` doesn't also lead to `Game.draw`, but `other.score()` in `Game.beats(self, other)` is listed as untraced.
-- **Does a lookup pass through a base that's read whole?** Here it doesn't, since the ticket says "split bases". If `Game` extends a class inside an `if`, which extends a split `Scene`, then `self.draw()` in `Game` doesn't lead to `Scene.draw`. `Scene`'s stop lists it as left out.
-- **May a global lead to a method?** The ticket lists the only ways to reach a method, but a global that nothing defines has always led to the code that assigns it. Here it leads to a method that does, as after `global db` in `Bot.connect`. Otherwise a reader of `db` would lose a dependency, against rules 2 and 5.
+- **Is a start that several features share shown under each of them?** Here it's only under the first. The ticket shows "each feature's starts", but rule 1 and SPEC.md say that no definition appears twice. So with `booking=book paying=book`, `paying` gets no heading for `book`. "Features" still says that it starts there, and it's under the entry's "Needed by".
 
 ## Rules that must always hold
 1. I never read the same definition twice.
@@ -17,8 +15,10 @@
 9. Being listed under "Changed by" never adds a stop, moves one or makes a cycle.
 10. Splitting loses and repeats nothing: each non-blank line of a split class is in exactly one of its pieces.
 11. If a class is a stop, each of its methods is a stop or is named there as left out.
+12. With `--show-starts`, the code of every start of every feature is somewhere in the tour.
+13. Apart from the section that `--show-starts` adds, the tour is exactly what it is without that option.
 
-Rules 1 to 9 hold with and without `--methods`.
+Rules 1 to 9, 12 and 13 hold with and without `--methods`. A start that's shown but isn't a stop counts for rule 1, and is left out as far as rules 2 to 6 go.
 
 ## Other rules
 - Top-level statements that define the same name are one definition. So is a whole `if`, `try` or `with` block that defines names.
@@ -53,12 +53,17 @@ With `--methods`:
 - The functions of one name directly in its body are a method, with their decorators and the comments directly above them. A comment that's indented deeper than the `def` isn't one of those. The class keeps its other lines, in excerpts with no blank line at either end, and the statements that fill it in.
 - A class as a start includes its own methods. An inherited method is named by the class that has it.
 - "Methods left out" lists a class's own methods that aren't stops, by line, whether or not a feature needs them.
-- Each piece refers to what its own lines name, and a method also to its class. To look up a name in a class is to take its method of that name, or else the first in its split bases, depth first and left to right. Apart from a global that nothing defines, only these lead to a method:
+- Each piece refers to what its own lines name, and a method also to its class. To look up a name in a class is to take its method of that name, or else the first in its split bases, depth first and left to right. It doesn't pass through a base that's read whole. A global that nothing defines leads to a method that assigns it. Otherwise only these lead to a method:
   1. `self.x`, `cls.x` and `Game.x` look up `x` in that class, and `super().x` in its bases. A method's bare name leads to it in the class's body, once it may be bound.
   2. Calling a class looks up `__init__`. `cls()`, `Box[int]()` and `@Game` are calls too.
-  3. Any other `.x` is looked up in every class in view, unless it's a module's member or comes by a dotted name from another package or a builtin. A definition has in view the classes that it names, and those named by the variables that it names. A class's pieces share their views. If that finds nothing, but some split class has a method `x`, then `.x` is listed as untraced.
+  3. Any other `.x` is looked up in every class in view, unless it's a module's member or comes by a dotted name from another package or a builtin. A definition has in view the classes that it names, and those named by the variables that it names. A class's pieces share their views, and it's in its own view only if one of them names it. If that finds nothing, but some split class has a method `x`, then `.x` is listed as untraced.
   4. A method refers to the `__init__` that's looked up in its class, unless that one relies on it without this rule.
 - An attribute counts whether it's read, assigned or deleted. `Base[T]` is the base `Base`, and `super(Game, self)` is `super()`.
 - `self` and `cls` stand for the nearest class around the function that binds them. One that isn't a first parameter, as in `for cls in SCREENS`, is like any other variable unless that class itself has the method.
 - Names are looked up in a class that's read whole too. Its own methods lead nowhere new, and those of its split bases are references.
 - Assigning to `Game.draw` changes `Game`, and not the method. `self` and `cls` are parameters, so nothing is changed through them.
+
+With `--show-starts`, which only `tour` takes:
+- "Where the features start" comes between the last session and the questions, unless every start is a stop. It shows the starts that aren't stops, feature by feature, in the order that "Features" names them, even if one relies on a later one.
+- Each is headed by its feature's label and its definition's name. Its place, facts and excerpts are those of a stop that followed the last one. Only real stops count for "Builds on" and "Used by". Whatever else it refers to, even another start that's shown, is under "Relies on, but left out".
+- A start that's shown has no number, session or question, counts toward neither `--stops` nor `--lines`, and is still listed under "Left out".
