@@ -128,3 +128,20 @@ pub fn Tour.omitted(self, needs: [Int]) -> List<Int> {
 
   needs.filter(need => not @numbers.has(need))
 }
+
+// A start that isn't a stop, and the index of the first feature that starts there.
+pub data OmittedStart { feature: Int, definition: Int }
+
+// These go feature by feature. By rule 1, a start that several features share is listed once.
+pub fn Tour.omitted_starts(self, features: [Feature]) -> List<OmittedStart> {
+  var listed = List<OmittedStart>(), seen = Set<Int>()
+  for index, feature in features {
+    for start in feature.starts {
+      if not @numbers.has(start) and seen.add(start) {
+        listed.push(OmittedStart { feature: index, definition: start })
+      }
+    }
+  }
+
+  listed
+}

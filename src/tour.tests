@@ -113,3 +113,22 @@ test "every project of four definitions has a plan" {
     }
   }
 }
+
+test "the omitted starts are in the features' order, each where it's first named" (
+  references: List<(Index, Index)>,
+  starts: List<List<Index>>,
+  wanted: Small,
+) {
+  var needs = List.filled(size, List<Int>())
+  for (user, need) in references { needs[user].push(need) }
+  features = starts.map(each => Feature { label: "", starts: each.map(start => Int(start)) })
+  limits = Limits { stops: wanted, session_lines: 1 }
+  tour = plan(needs, List.filled(size, Size(1)), features, limits)
+
+  listed = tour.omitted_starts(features)
+  named = Set.of(features.flat_map(feature => feature.starts)).keys()
+  expect listed.map(start => start.definition) == named.filter(start => not tour.stops().has(start))
+  for start in listed {
+    expect features.find_where(feature => feature.starts.has(start.definition)) == start.feature
+  }
+}
