@@ -9,9 +9,19 @@ import ./ranking { Group }
 import ./sessions { Session }
 import ./tour { Limits, Tour }
 
-pub fn write(loaded: Loaded, features: [Feature], limits: Limits, tour: Tour) -> Text {
-  var features_of = Map<Int, List<Int>>(), users = Map<Int, List<Int>>()
+pub fn write(
+  loaded: Loaded,
+  features: [Feature],
+  limits: Limits,
+  tour: Tour,
+  shows_starts: Bool,
+) -> Text {
+  var features_of = Map<Int, [Int]>(), users = Map<Int, List<Int>>()
   for group in tour.selection.chosen {
+    for member in group.members { features_of[member] = group.features }
+  }
+
+  for group in tour.selection.left_out {
     for member in group.members { features_of[member] = group.features }
   }
 
@@ -22,6 +32,7 @@ pub fn write(loaded: Loaded, features: [Feature], limits: Limits, tour: Tour) ->
   document = Document { loaded, features, budget: limits.session_lines, tour, features_of, users }
   var blocks = document.introduction()
   for at, session in tour.sessions { blocks.append(document.session(at + 1, session)) }
+  if shows_starts { blocks.append(document.omitted_starts()) }
   blocks.append(document.questions())
   blocks.append(document.left_out())
   blocks.append(document.skipped())
@@ -34,8 +45,8 @@ type Document {
   features: [Feature],
   budget: Int,
   tour: read Tour,
-  features_of: Map<Int, List<Int>>,  // for each stop, the features that need it
-  users: Map<Int, List<Int>>,        // for each definition, the stops that refer to it
+  features_of: Map<Int, [Int]>,  // for each needed definition, the features that need it
+  users: Map<Int, List<Int>>,    // for each definition, the stops that refer to it
 }
 
 fn Document.definition(self, index: Int) -> read Definition { @loaded.project.definitions[index] }
@@ -142,28 +153,47 @@ fn place(definition: Definition) -> Text {
 }
 
 fn Document.stop(self, stop: Int) -> List<Text> {
-  definition = @definition(stop)
-  links = @loaded.project.links[stop]
   number = @number(stop)
+  ["### {number}. {code(@definition(stop).name)}"] + @description(stop, number)
+}
+
+// A definition's place, facts and excerpts, as they're written for the stop with this number.
+fn Document.description(self, index: Int, number: Int) -> List<Text> {
+  definition = @definition(index)
+  links = @loaded.project.links[index]
   included =
     links.needs.filter(need => @tour.number_of(need) is not none).sorted_by(need => @number(need))
   facts = labeled("Also defines", definition.other_names.map(name => code(name)))
-    + labeled("Needed by", @features_of[stop].map(feature => code(@features[feature].label)))
+    + labeled("Needed by", @features_of[index].map(feature => code(@features[feature].label)))
     + labeled("Builds on", @mentions(included.filter(need => @number(need) < number)))
     + labeled("Looks ahead to", @mentions(included.filter(need => @number(need) > number)))
     + labeled("Relies on, but left out", @mentions(@tour.omitted(links.needs)))
     + labeled("From other packages", links.outside.map(name => code(name)))
     + labeled("Couldn't be traced", links.untraced.map(name => code(name)))
-    + labeled("Used by", @mentions(@users.get(stop) else []))
-    + labeled("Methods left out", @mentions(@tour.omitted(@loaded.project.methods[stop])))
-    + labeled("Changed by", @mentions(@loaded.project.changers[stop]))
+    + labeled("Used by", @mentions(@users.get(index) else []))
+    + labeled("Methods left out", @mentions(@tour.omitted(@loaded.project.methods[index])))
+    + labeled("Changed by", @mentions(@loaded.project.changers[index]))
 
-  heading: List<Text> = [
-    "### {number}. {code(definition.name)}",
-    "{title(definition.kind)} in {place(definition)}.",
-    bullets(facts),
+  prose: List<Text> = ["{title(definition.kind)} in {place(definition)}.", bullets(facts)]
+  prose + definition.excerpts.map(excerpt => python_block(excerpt.lines))
+}
+
+fn Document.omitted_starts(self) -> List<Text> {
+  starts = @tour.omitted_starts(@features)
+  if starts.is_empty() { return [] }
+
+  after_last = @tour.stops().size + 1
+  var blocks: List<Text> = [
+    "## Where the features start",
+    "These starts aren't stops. Read them after the last session.",
   ]
-  heading + definition.excerpts.map(excerpt => python_block(excerpt.lines))
+  for start in starts {
+    label = code(@features[start.feature].label)
+    blocks.push("### {label} starts at {code(@definition(start.definition).name)}")
+    blocks.append(@description(start.definition, after_last))
+  }
+
+  blocks
 }
 
 fn Document.questions(self) -> List<Text> {

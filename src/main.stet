@@ -1,5 +1,5 @@
 // handover starts PROJECT [--methods]
-// handover tour PROJECT FEATURE... [--stops N] [--lines N] [--methods]
+// handover tour PROJECT FEATURE... [--stops N] [--lines N] [--methods] [--show-starts]
 //
 // Exits with 0 if all went well, 1 if the output lacks files that couldn't be read, and 2 if
 // there's no usable output.
@@ -22,17 +22,20 @@ data Options {
 type Command =
   | starts(project: cli.File)  // list the places where features may start
   // print a tour of features, each NAME, FILE:NAME or FILE, after an optional LABEL=
-  | tour(project: cli.File, features: FeatureArguments, Sizes)
+  | tour(project: cli.File, features: FeatureArguments, TourOptions)
 
 type FeatureArguments = List<Text> where it.size > 0
 type Count = Int where 1 <= it
 
-data Sizes {
+data TourOptions {
   stops: Count = 30,   // how many definitions to include
   lines: Count = 120,  // the line budget of a session
+  show_starts: Bool,   // also show the features' starts that aren't stops
 }
 
-Sizes is cli.Cli { stops as "-s --stops N", lines as "-l --lines N" }
+TourOptions is cli.Cli {
+  stops as "-s --stops N", lines as "-l --lines N", show_starts as "--show-starts"
+}
 
 Options is cli.Cli {
   exclude as "-x --exclude PATTERN", methods as "-m --methods", command as "COMMAND"
@@ -52,12 +55,13 @@ fn load(project: cli.File, options: Options) -> Loaded {
   loaded
 }
 
-fn tour_of(loaded: Loaded, arguments: [Text], sizes: Sizes, splits_classes: Bool) -> Text {
+fn tour_of(loaded: Loaded, arguments: [Text], options: TourOptions, splits_classes: Bool) -> Text {
   project = loaded.project
   chosen = features.choose(project, arguments, splits_classes)
-  limits = tour.Limits { stops: sizes.stops, session_lines: sizes.lines }
+  limits = tour.Limits { stops: options.stops, session_lines: options.lines }
   line_counts = project.definitions.map(definition => definition.line_count())
-  document.write(loaded, chosen, limits, tour.plan(project.needs(), line_counts, chosen, limits))
+  planned = tour.plan(project.needs(), line_counts, chosen, limits)
+  document.write(loaded, chosen, limits, planned, options.show_starts)
 }
 
 fn run(options: Options) -> u8 {
@@ -67,7 +71,7 @@ fn run(options: Options) -> u8 {
 
   output = match options.command {
     :starts(_) => starts.report(loaded.project)
-    :tour(_, arguments, sizes) => tour_of(loaded, arguments, sizes, options.methods)
+    :tour(_, arguments, tour_options) => tour_of(loaded, arguments, tour_options, options.methods)
   }
 
   io.write_stdout(output)

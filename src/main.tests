@@ -874,3 +874,155 @@ test "starts lists methods, and follows them through bases and variables" with s
     },
   )
 }
+
+const roll = """
+  # Everyone who has joined, by name.
+  MEMBERS = \{}
+
+
+  def find(name):
+      '''Looks a member up.'''
+      return MEMBERS[name]
+  """
+
+const bookings = """
+  from members import find
+
+  FEE = 5
+
+
+  def book(name, boat):
+      find(name)["owes"] += FEE
+      return boat
+  """
+
+const reminders = """
+  import smtplib
+
+  from members import find
+
+
+  def remind(name):
+      '''Mails a member what they owe.'''
+      smtplib.SMTP().send_message(find(name))
+  """
+
+fn with_bookings(scene: fn()) {
+  scenarios.run(
+    main,
+    autostart: false,
+    files: [("club/members.py", roll), ("club/boats.py", bookings), ("club/dues.py", reminders)],
+    scene,
+  )
+}
+
+test "the starts that aren't stops are shown between the sessions and the questions"
+    with scenarios {
+  expected = """
+    # A reading tour of `club`
+
+    This tour has 2 stops in 1 session, with a budget of 120 lines for each session. Read it in order: a stop comes after the stops that it relies on, unless they form a cycle.
+
+    ## Features
+
+    - `remind` needs 3 definitions, and the tour has 2. Starts outside the tour at: `dues.py:remind` (line 6).
+    - `booking` needs 4 definitions, and the tour has 2. Starts outside the tour at: `boats.py:book` (line 6).
+
+    ## Contents
+
+    - Session 1 (5 lines): `MEMBERS`, `find`
+
+    ## Session 1 (5 lines)
+
+    ### 1. `MEMBERS`
+
+    Variable in `members.py`, lines 1-2.
+
+    - Needed by: `remind`, `booking`
+    - Used by: `find` (stop 2)
+
+    ```python
+    # Everyone who has joined, by name.
+    MEMBERS = \{}
+    ```
+
+    ### 2. `find`
+
+    Function in `members.py`, lines 5-7.
+
+    - Needed by: `remind`, `booking`
+    - Builds on: `MEMBERS` (stop 1)
+
+    ```python
+    def find(name):
+        '''Looks a member up.'''
+        return MEMBERS[name]
+    ```
+
+    ## Where the features start
+
+    These starts aren't stops. Read them after the last session.
+
+    ### `remind` starts at `remind`
+
+    Function in `dues.py`, lines 6-8.
+
+    - Needed by: `remind`
+    - Builds on: `find` (stop 2)
+    - From other packages: `smtplib.SMTP`
+
+    ```python
+    def remind(name):
+        '''Mails a member what they owe.'''
+        smtplib.SMTP().send_message(find(name))
+    ```
+
+    ### `booking` starts at `book`
+
+    Function in `boats.py`, lines 6-8.
+
+    - Needed by: `booking`
+    - Builds on: `find` (stop 2)
+    - Relies on, but left out: `boats.py:FEE` (line 3)
+
+    ```python
+    def book(name, boat):
+        find(name)["owes"] += FEE
+        return boat
+    ```
+
+    ## Questions for the authors
+
+    There are none, since every stop is documented.
+
+    ## Left out
+
+    The features need these too. The most important come first.
+
+    - `boats.py:book` (line 6), needed by 1 feature
+    - `dues.py:remind` (line 6), needed by 1 feature
+    - `boats.py:FEE` (line 3), needed by 1 feature
+    """
+  with_bookings(() => {
+    expect run_command("tour club remind booking=book -s 2 --show-starts")
+      == CommandResult { stdout: expected + "\n" }
+  })
+}
+
+test "if every start is a stop, there's no section for them" with scenarios {
+  with_bookings(() => {
+    plain = run_command("tour club remind booking=book").stdout
+    expect plain.contains("Starts at: `remind` (stop 5).\n")
+      and plain.contains("Starts at: `book` (stop 4).\n")
+    expect run_command("tour club remind booking=book --show-starts")
+      == CommandResult { stdout: plain }
+  })
+}
+
+test "starts refuses --show-starts" with scenarios {
+  with_bookings(() => {
+    result = run_command(each("starts club --show-starts", "--show-starts starts club"))
+    expect result is CommandResult { exit_code: 2, stdout: "", .. }
+    expect result.stderr.contains("--show-starts")
+  })
+}
