@@ -189,10 +189,26 @@ def check(starts, wanted):
                 assert later in session and stop in reached_from(later), f"{stop} precedes {later}"
     assert "```python\n\n" not in text and "\n\n```\n" not in text, "an excerpt has a blank end"
 
+    first_feature = {}
+    for start in starts:
+        for piece in [start, *start.methods.values()]:
+            first_feature.setdefault(piece, start)
+    omitted = [piece for piece in first_feature if piece not in position]
+    for piece, (prose, excerpt) in zip(omitted, tours.shown_starts(command, text), strict=True):
+        assert prose[0] == f"### `{first_feature[piece]}` starts at `{piece.name}`"
+        assert [line for line in excerpt if line] == piece.lines, piece
+        assert listed(prose, "Builds on", stops) == [stop for stop in stops if stop in piece.needs], piece
+        assert Counter(listed(prose, "Relies on, but left out", stops)) == Counter(piece.needs - position.keys()), piece
+        assert listed(prose, "Used by", stops) == [stop for stop in stops if piece in stop.needs], piece
+        left_out = [method for method in piece.methods.values() if method not in position]
+        assert listed(prose, "Methods left out", stops) == left_out, piece
+        counts["shown starts"] += 1
+
 
 features = rng.sample(list(pieces.values()), 40)
 check(features, wanted=200)
 check(features[:2], wanted=30)
+check(methods[:50] + classes[:100], wanted=30)  # Some methods start two features.
 check(classes + variables, wanted=len(pieces))
 print(len(pieces), "definitions:", dict(counts))
-assert len(counts) == 5 and min(counts.values()) > 100, "it compared too little"
+assert len(counts) == 6 and min(counts.values()) > 100, "it compared too little"

@@ -4,7 +4,11 @@ import os
 import random
 import re
 import subprocess
+import sys
 from pathlib import Path
+
+sys.dont_write_bytecode = True
+import tours
 
 COUNT, PER_FILE, BUDGET = 10_000, 50, 40
 rng = random.Random(1)
@@ -33,8 +37,8 @@ def source_of(d):
     return lines + ["    pass"] * (50 if d % 97 == 0 else 1)
 
 
-def reached_from(start):
-    found, pending = {start}, [start]
+def reached_from(*starts):
+    found, pending = set(starts), list(starts)
     while pending:
         new = needs[pending.pop()] - found
         found |= new
@@ -103,6 +107,34 @@ def check(starts, wanted):
                     assert need in members and stop in reached_from(need), "a stop precedes what it needs"
 
 
+def check_shown_starts(files_by_label, wanted):
+    """Each feature starts at everything in its files, which are given by their numbers."""
+    arguments = [f"{label}=club/m{file}.py" for label, files in files_by_label.items() for file in files]
+    command = [os.environ["PROGRAM"], "tour", "project", *arguments, "--stops", str(wanted)]
+    text = subprocess.run(command, check=True, stdout=subprocess.PIPE, text=True).stdout
+    stops = numbers(r"^### \d+\. `f(\d+)`", text)
+
+    first_label, reaches = {}, {}
+    for label, files in files_by_label.items():
+        starts = [file * PER_FILE + at for file in files for at in range(PER_FILE)]
+        reaches[label] = reached_from(*starts)
+        for start in starts:
+            first_label.setdefault(start, label)
+
+    omitted = [start for start in first_label if start not in stops]
+    assert omitted, "it compared too little"
+    for start, (prose, excerpt) in zip(omitted, tours.shown_starts(command, text), strict=True):
+        entry = "\n".join(prose)
+        assert prose[0] == f"### `{first_label[start]}` starts at `f{start}`"
+        assert excerpt == source_of(start)
+        assert tours.quoted(tours.fact(prose, "Needed by")) == [label for label in reaches if start in reaches[label]]
+        assert listed("Builds on", entry) == [stop for stop in stops if stop in needs[start]]
+        assert "Looks ahead to" not in entry
+        assert set(numbers(r":f(\d+)` \(line", entry)) == needs[start].difference(stops)
+        assert listed("Used by", entry) == [stop for stop in stops if start in needs[stop]]
+        assert numbers(r"`patches.py:p(\d+)` \(line", entry) == patches[start]
+
+
 Path("project/club").mkdir(parents=True)
 Path("project/club/__init__.py").touch()
 for first in range(0, COUNT, PER_FILE):
@@ -123,3 +155,7 @@ Path("project/patches.py").write_text("\n".join(lines))
 check(features, wanted=200)
 check(features, wanted=COUNT)
 check(features[:2], wanted=30)
+
+# These features overlap, and the last starts at every definition.
+files = range(COUNT // PER_FILE)
+check_shown_starts({"some": rng.sample(files, 20), "more": rng.sample(files, 60), "all": files}, wanted=200)

@@ -49,6 +49,17 @@ def whole_tour(folder, texts, exclusions=(), more_options=()):
     return stops
 
 
+def shown_starts(command, plain):
+    """Returns the entries that --show-starts adds to the command's tour, which mustn't differ otherwise."""
+    text = subprocess.run([*command, "--show-starts"], check=True, stdout=subprocess.PIPE, text=True).stdout
+    at = plain.index("\n## Questions for the authors\n")
+    section = text[at : at + len(text) - len(plain)]
+    assert text == plain[:at] + section + plain[at:], "--show-starts affects the rest of the tour"
+    entries = entries_in(section)
+    assert section.startswith("\n## Where the features start\n") if entries else not section
+    return entries
+
+
 def mentioned(text, stops):
     return [stops[int(number) - 1] for number in re.findall(r"\(stop (\d+)\)", text)]
 
