@@ -134,6 +134,26 @@ pub data OmittedStart { feature: Int, definition: Int }
 
 // These go feature by feature. By rule 1, a start that several features share is listed once.
 pub fn Tour.omitted_starts(self, features: [Feature]) -> List<OmittedStart> {
+  // Rule 12: every start of every feature is a stop or is listed.
+  claim every feature in features {
+    every start in feature.starts {
+      stops_in(@sessions).has(start) or any omitted in result { omitted.definition == start }
+    }
+  }
+
+  // Rule 1: no stop is listed, and nothing is listed twice.
+  claim every omitted in result { not stops_in(@sessions).has(omitted.definition) }
+  claim result.all_distinct(omitted => omitted.definition)
+
+  // Each is a start of its feature, and of no earlier one.
+  claim every omitted in result {
+    0 <= omitted.feature < features.size
+      and features[omitted.feature].starts.has(omitted.definition)
+      and every earlier in features[..omitted.feature] {
+        not earlier.starts.has(omitted.definition)
+      }
+  }
+
   var listed = List<OmittedStart>(), seen = Set<Int>()
   for index, feature in features {
     for start in feature.starts {
