@@ -30,6 +30,7 @@ Build it with `stet release -o out/handover`, which needs Python 3.11 or later a
 | `-l`, `--lines N` | The line budget of a session, 120 by default |
 | `-x`, `--exclude PATTERN` | Skip what matches this gitignore pattern. It can be repeated |
 | `-m`, `--methods` | Read classes method by method, in `tour` or `starts` |
+| `--show-starts` | Also show the features' starts that aren't stops, in `tour` only |
 
 A stop's last fact names the other definitions that change it, in any file, even if no feature needs them. It's there for state that's kept in globals, and doesn't affect which stops are chosen or their order.
 
@@ -38,6 +39,12 @@ A stop's last fact names the other definitions that change it, in any file, even
 With `--methods`, each method of a top-level class is a definition of its own, named like `Game.draw`, and the class keeps its other lines. A method relies on its class, and on its `__init__` unless that relies on the method. `self.draw`, `cls.draw`, `super().draw` and `Game.draw` lead to the method that the class has or inherits, and `Game()` leads to `__init__`. NOTES.md has the exact rules. A class's stop names each of its methods that isn't a stop:
 
     - Methods left out: `game.py:Game.save` (line 30)
+
+A tour favors shared helpers, so it may leave out the code that you asked about. `--show-starts` adds "Where the features start" between the last session and the questions. It goes feature by feature, and shows each start that isn't a stop, with the place, facts and excerpts that a stop would have. A start that several features share is shown once, under the first.
+
+    ### `booking` starts at `book`
+
+Showing a start doesn't make it a stop. It has no number, session or question, counts toward neither `--stops` nor `--lines`, and is still listed under "Left out". The rest of the tour doesn't change, and if every start is a stop, there's no section.
 
 It exits with 0 if all went well, 1 if the output lacks files that couldn't be read or parsed, and 2 if there's no usable output.
 
@@ -50,7 +57,8 @@ References come from Python's `ast` and `symtable`, so the project is parsed and
 - Overrides aren't followed, so `self.run()` in a base doesn't lead to a subclass's `run`. Nor are special methods other than `__init__`, such as `__enter__` or `__post_init__`, unless the code spells out their names.
 - A reader of an imported name relies on code in its file that rebinds it. After `from state import score`, a main loop that adds to `score` forms a cycle with the functions that it calls to show it.
 - A cycle may take the tour past `--stops`.
-- A feature's start is ranked like the rest, so a short tour may leave it out. The tour then says so.
+- A feature's start is ranked like the rest, so a short tour may leave it out. The tour then says so, and `--show-starts` shows it.
+- Starts that are shown come in the order that "Features" names them, so one may come before another that it relies on. A file as a feature shows all of its definitions that aren't stops, however many there are.
 - A line of the budget is a line of an excerpt, blank lines and comments included.
 - A name that only a run could resolve, as with a fallback or an import for each platform, leads to all its bindings.
 - An import's condition isn't a reference. After `if USE_SQLITE: from lite import Db`, a user of `Db` doesn't rely on `USE_SQLITE`.
@@ -80,6 +88,8 @@ The proofs start from the map of references, each definition's length and each f
 - Given a class's methods, the list of those left out has exactly the ones that aren't stops. Finding its methods is only tested.
 - Given an `__init__`, its methods and the map so far, those that are picked to refer to it are exactly the ones that it doesn't rely on. Looking it up, and adding those references, are only tested.
 
+**Proved of `--show-starts`:** the list of starts to show has exactly the features' starts that aren't stops, once each, and gives each to the first feature that starts there. Their order, and writing them out, are only tested.
+
 The compiler checks that the program changes no file and starts no other program. At run time it may only read paths that its command line names, and Python runs in a sandbox, with no access to your files or the network.
 
 **Only tested:**
@@ -94,6 +104,7 @@ The compiler checks that the program changes no file and starts no other program
 | Excerpts and their lengths | Examples, every excerpt of the standard library, and the sessions of test/large_project.py |
 | Ties in the ranking | A plain model, on generated maps |
 | Writing the Markdown, including each stop's omissions, changers and questions | Examples, and test/large_project.py, which checks the rules on the printed tours of 10,000 definitions |
+| The section that `--show-starts` adds, and that it alters nothing else | Examples, and a plain model of its order on generated maps. test/large_project.py and test/large_classes.py check its entries, up to 9,800 in a tour, and compare their tours with and without it |
 | Finding files and features, guessing at sys.path, deciding what's documented, and `starts` | Examples |
 
 The tests use the `python3` that's first on the PATH, and have passed with 3.11, 3.12 and 3.13. Only 3.12 or later tests type parameters, and the way that those versions treat comprehensions.
