@@ -66,12 +66,14 @@ References come from Python's `ast` and `symtable`, so the project is parsed and
 - References aren't followed to a name that a top-level comprehension's walrus assigns, to a mangled private global such as `_Club__fee`, or through a script's import of itself.
 
 ## What's proved
-The proofs start from the map of references, each definition's length and each feature's starts. They end at the planned tour, before it's written as Markdown. One definition *relies on* another if references lead from it to the other, directly or not, and a feature *needs* what its starts rely on.
+The proofs are about planning a tour. Reading the project comes before that, and writing the Markdown after it, and both are only tested. So the rules below hold for the references, lengths and starts that were found. A reference that's missed can put a stop too early, and a false one can make a cycle that the code doesn't have.
+
+One definition *relies on* another if references lead from it to the other, directly or not. A feature *needs* its starts, and what they rely on. A *group* is one whole cycle, or one definition that's in no cycle.
 
 **Checked on every run.** A library finds the cycles and proposes the order. A check that's proved then decides, and if it failed, the program would stop without a tour. That it never refuses is only tested, on generated maps and on every map of four definitions.
 - No definition appears twice.
 - A stop comes after every stop that it relies on, even through definitions that are left out, unless they form a cycle.
-- Each group of stops is one definition that's in no cycle, or exactly one whole cycle.
+- The stops are arranged in such groups, so a cycle is never cut, or joined to anything else.
 
 **Proved for every tour that passes that check:**
 - A group is never split between sessions. A session is over the budget only if it holds one group, and ends only when the next group wouldn't fit.
@@ -79,18 +81,18 @@ The proofs start from the map of references, each definition's length and each f
 - Every stop is needed by a feature. There are as many stops as you asked for, or else all that the features need, and only a cycle takes the tour past that number.
 - The plan's stops are exactly the definitions that were chosen, and it lists as left out exactly the other needed ones.
 - Each stop's number is its place in the tour. Given a stop's references, the list of omissions has exactly those that aren't stops.
-- The function that words a question gives one exactly when its definition was found to be undocumented.
+- A question is worded exactly when a definition was found to be undocumented. Deciding what counts as documented is only tested.
 
-**Proved of "Changed by":** given what each definition was found to change, a definition's list has exactly the others that change it, once each, in the order of the map. Finding the changes, and putting the map in order of file and line, are only tested.
+**Proved of "Changed by":** given what each definition was found to change, a definition's list has exactly the others that change it, once each. Finding the changes, and that the list is in order of file and line, are only tested.
 
 **Proved of `--methods`:**
 - Given where a class and its methods were found to begin and end, the class keeps each of its other non-blank lines once, and none of theirs, in runs with no blank line at either end. That the methods are inside the class and don't overlap is checked on every run. Finding those lines, and copying them into excerpts, are only tested.
 - Given a class's methods, the list of those left out has exactly the ones that aren't stops. Finding its methods is only tested.
-- Given an `__init__`, its methods and the map so far, those that are picked to refer to it are exactly the ones that it doesn't rely on. Looking it up, and adding those references, are only tested.
+- A method is picked to come after its `__init__` exactly when that `__init__` doesn't already rely on it. Finding the `__init__`, and adding the reference to it, are only tested.
 
 **Proved of `--show-starts`:** the list of starts to show has exactly the features' starts that aren't stops, once each, and gives each to the first feature that starts there. Their order, and writing them out, are only tested.
 
-The compiler checks that the program changes no file and starts no other program. At run time it may only read paths that its command line names, and Python runs in a sandbox, with no access to your files or the network.
+The compiler checks that the Stet code changes no file and starts no other program. At run time it may only read paths that its command line names. The Python code that parses your files isn't proved, but runs in a sandbox, with no network. It's handed each file's contents, and can read only its own files and the system's, such as /usr. Setting `STET_SANDBOX=platform` can lift that limit on files.
 
 **Only tested:**
 
