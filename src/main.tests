@@ -512,6 +512,136 @@ test "a loop that only works out a name defines it, and one that does more chang
   })
 }
 
+const database = """
+  def connect():
+      '''Opens the database.'''
+      return open("club.db")
+
+
+  def owing(db):
+      '''Lists those who owe dues.'''
+      return db.readlines()
+  """
+
+const reminding = """
+  from members import connect, owing
+
+  print("Reminding")
+  with connect() as db:
+      late = owing(db)
+      for name in late:
+          print(name)
+  print("done")
+  """
+
+test "a script's tour has the work that it does inside a block" with scenarios {
+  expected = """
+    ### 1. `connect`
+    - Needed by: `remind.py:__main__`
+    - Used by: `__main__` (stop 3)
+    ### 2. `owing`
+    - Needed by: `remind.py:__main__`
+    - Used by: `__main__` (stop 3)
+    ### 3. `__main__`
+    - Needed by: `remind.py:__main__`
+    - Builds on: `connect` (stop 1), `owing` (stop 2)
+    """
+  scenarios.run(main, autostart: false, () => {
+    files = [("members.py", database), ("remind.py", reminding)]
+    expect stops_of("remind.py:__main__", files) == expected
+    expect run_command("tour club remind.py:__main__").stdout
+      .contains("Top-level code in `remind.py`, lines 3-8.")
+  })
+}
+
+test "starts lists a block that does work as a script, and one that only assigns as a variable"
+    with scenarios {
+  printing = """
+    from members import connect
+
+    try:
+        text = connect().read()
+        print(text)
+    except OSError:
+        print("No database")
+    """
+  assigning = """
+    from members import connect
+
+    with connect() as db:
+        VERSION = db.readline()
+    """
+  scenarios.run(main, autostart: false, () => {
+    write_file("club/members.py", database)
+    write_file("club/remind.py", reminding)
+    write_file("club/report.py", printing)
+    write_file("club/version.py", assigning)
+    expect run_command("starts club").stdout.lines() == [
+      "reach  start",
+      "    3  remind.py:__main__",
+      "    2  report.py:__main__",
+      "    2  version.py:VERSION",
+    ]
+  })
+}
+
+test "a block joins the table that it fills in, unless its own variable is used" with scenarios {
+  tables = """
+    def parse(line):
+        '''Splits a line in two.'''
+        return line.split()
+
+
+    # The fee for each kind of member.
+    FEES = \{}
+    with open("fees.txt") as f:
+        for line in f:
+            key, value = parse(line)
+            FEES[key] = value
+
+    # The seats in each boat.
+    SEATS = \{}
+    with open("boats.txt") as f:
+        for line in f:
+            key, value = parse(line)
+            SEATS[key] = value
+
+    # The sign that goes before a sum.
+    with open("currency.txt") as f:
+        SIGN = f.read()
+        print("Using", SIGN)
+    """
+  fees = """
+    from tables import FEES, SIGN
+
+
+    def fee(kind):
+        '''Says what a member pays.'''
+        return SIGN + FEES[kind]
+    """
+  expected = """
+    ### 1. `SIGN`
+    - Needed by: `fee`
+    - Used by: `fee` (stop 4)
+    ### 2. `parse`
+    - Needed by: `fee`
+    - Used by: `FEES` (stop 3)
+    ### 3. `FEES`
+    - Needed by: `fee`
+    - Builds on: `parse` (stop 2)
+    - Used by: `fee` (stop 4)
+    ### 4. `fee`
+    - Needed by: `fee`
+    - Builds on: `SIGN` (stop 1), `FEES` (stop 3)
+    """
+  scenarios.run(main, autostart: false, () => {
+    expect stops_of("fee", [("tables.py", tables), ("dues.py", fees)]) == expected
+    text = run_command("tour club fee").stdout
+    expect text.contains("Variable in `tables.py`, lines 6-11.")
+    expect text.contains("Variable in `tables.py`, lines 20-23.")
+  })
+}
+
 test "a class names its methods that aren't stops, and a method is a stop like any other"
     with scenarios {
   boats = """
