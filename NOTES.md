@@ -23,7 +23,10 @@ Rules 1 to 9, 12 and 13 hold with and without `--methods`. A start that's shown 
 ## Other rules
 - Top-level statements that define the same name are one definition. So is a whole `if`, `try` or `with` block that defines names.
 - A statement that only fills in a name of its own file, such as `FEES[3] = 25` or `app.register(views)`, is part of that name's definition. So is a loop that only fills in or assigns one such name, apart from its own variables.
-- A top-level `try`, `with` or `if` block counts as a loop if it holds a `while` loop at any depth, and defines no function or class.
+- A top-level `try`, `with` or `if` block counts as a loop if it holds a `while` loop at any depth, and defines no function or class. It also does if all of these hold:
+  1. It defines no function or class, and wouldn't be part of one.
+  2. It holds, at any depth, a `for` loop or a statement that's only a call.
+  3. No other definition, in any file, refers to the variable that it would otherwise be part of. That's decided for all blocks at once, so one that becomes a loop still counts as referring to another's variable.
 - The rest of a file's top-level code, including its other loops and its `if __name__ == "__main__"` block, is the definition `__main__`. Imports aren't definitions.
 - Decorators, base classes, defaults and annotations, even quoted ones, count as references. So does assigning a global, and so do `X += 1` and an import in a class's body.
 - A global leads to its definition, and to whatever is imported under its name. Other code that assigns it is only listed under "Changed by". If no statement defines it, it leads to the functions or top-level code that assign or import it. So a reader of an imported name relies on code of its own file that rebinds it.

@@ -1,7 +1,7 @@
 // The map of a project: its definitions, and what each relies on.
 import ./changers { changers_of }
 import ./classes { Classes, Owner, pieces_among }
-import ./definitions { Definition, definitions_in }
+import ./definitions { Definition, definitions_in, with_loops }
 import ./initializers { followers_of }
 import ./layout { Layout }
 import ./namespace { Namespace }
@@ -29,7 +29,34 @@ pub data Project {
 
 pub fn Project.needs(self) -> List<List<Int>> { @links.map(links => links.needs) }
 
+// Which blocks count as loops is decided on a draft in which they're all variables.
 pub fn Project.new(folder_name: Str, files: [File]) -> Project {
+  draft = map_of(folder_name, files)
+  unused = draft.unused_working_variables()
+  if unused.is_empty() { return draft }
+  map_of(folder_name, files.map(file => {
+    if file.source is some(source) and unused.get(file.name) is some(names) {
+      File { name: file.name, source: some(with_loops(source, names)) }
+    } else {
+      file
+    }
+  }))
+}
+
+// By file, the names of each variable that has a working block, and that nothing else refers to.
+fn Project.unused_working_variables(self) -> Map<Text, Set<Text>> {
+  used = Set.of(@links.flat_map(links => links.needs))
+  var unused = Map<Text, Set<Text>>()
+  for index, definition in @definitions {
+    if definition.has_working_block and not used.has(index) {
+      unused.get_or_insert(definition.file, Set()).extend(definition.names())
+    }
+  }
+
+  unused
+}
+
+fn map_of(folder_name: Str, files: [File]) -> Project {
   layout = Layout(folder_name, files.map(file => file.name))
   var definitions = List<Definition>(), namespaces = Map<Text, Namespace>()
   for file in files {

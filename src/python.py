@@ -9,7 +9,7 @@ import warnings
 from collections import Counter, namedtuple
 from dataclasses import dataclass, field, replace
 
-from stet import Change, Class, Exports, Import, Kind, Origin, Reference, Source, Span, StarImport, Statement, Unparsable
+from stet import Change, Class, Exports, Import, Kind, Loop, Origin, Reference, Source, Span, StarImport, Statement, Unparsable
 
 # The parser warns of things like odd escapes, which aren't a tour's business.
 warnings.simplefilter("ignore")
@@ -72,11 +72,11 @@ def describe(piece, following, lines, shared, splits_classes):
     while first - 1 > previous_end and is_comment_line(lines, first - 1, node.col_offset if kind == Kind.method else 0):
         first -= 1
 
-    is_documented = (
-        any(is_prose(line.lstrip()) for line in lines[first - 1 : start - 1])
-        or any(isinstance(leaf, SCOPES) and ast.get_docstring(leaf) for leaf in leaves(node))
-        or (kind == Kind.variable and is_prose(text_after(node, lines)))
-    )
+    has_docstring = any(isinstance(leaf, SCOPES) and ast.get_docstring(leaf) for leaf in leaves(node))
+    is_documented = has_docstring or any(is_prose(line.lstrip()) for line in lines[first - 1 : start - 1])
+    as_loop = Loop(Span(first, last), is_documented) if kind == Kind.variable and is_working_block(node) else None
+    if kind == Kind.variable and is_prose(text_after(node, lines)):
+        is_documented = True
     if kind == Kind.variable and is_string(following) and following.lineno == last + 1:
         is_documented, last = True, following.end_lineno
 
@@ -84,7 +84,7 @@ def describe(piece, following, lines, shared, splits_classes):
     sets, imports, references = uses_in(nodes, own_reads, splits_classes)
     span, works_out, changes = Span(first, last), worked_out_by(node), list(changes_in(nodes, own_reads))
     classes = list(classes_in(piece)) if splits_classes else []
-    return Statement(kind, span, names, works_out, sets, imports, references, changes, classes, is_documented)
+    return Statement(kind, span, names, works_out, sets, imports, references, changes, classes, is_documented, as_loop)
 
 
 # Splitting classes
@@ -148,6 +148,10 @@ def is_string(node):
     return isinstance(node, ast.Expr) and is_text(node.value)
 
 
+def is_call(node):
+    return isinstance(node, ast.Expr) and isinstance(node.value, ast.Call)
+
+
 def is_filler(node):
     return isinstance(node, (*IMPORTS, ast.Pass)) or is_string(node)
 
@@ -172,6 +176,12 @@ def is_guarded_loop(node):
     """A main loop is often inside a block, as in `try: while True: ... except KeyboardInterrupt`."""
     inside = {type(part) for part in nested_statements([node])} if isinstance(node, GUARDS) else set()
     return ast.While in inside and inside.isdisjoint(SCOPES)
+
+
+def is_working_block(node):
+    """A script often does its work inside a block, as in `with connect() as db:`."""
+    inside = nested_statements([node]) if isinstance(node, GUARDS) else ()
+    return any(isinstance(part, LOOPS) or is_call(part) for part in inside)
 
 
 def definition_in(node):
@@ -234,7 +244,7 @@ def worked_out_by(node):
 
 
 def names_filled_by(leaf):
-    if isinstance(leaf, ast.Expr) and isinstance(leaf.value, ast.Call):
+    if is_call(leaf):
         return [owner_of(leaf.value)]
     if isinstance(leaf, ast.Delete):
         return [owner_of(target) for target in leaf.targets]

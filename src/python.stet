@@ -67,7 +67,11 @@ pub data Statement {
   changes: List<Change>,
   classes: List<Class>,
   is_documented: Bool,
+  as_loop: Loop?,  // for a block that counts as a loop, unless something refers to its variable
 }
+
+// Unlike a variable, a loop isn't documented by a comment after it or a string below it.
+pub data Loop { span: Span, is_documented: Bool }
 
 // `is_conditional` is true inside an `if`, a `try` or the like.
 pub data StarImport { source: Import, line: Size, is_conditional: Bool }
