@@ -194,6 +194,79 @@ test "the questions suit each stop, and a documented tour has none" with scenari
   })
 }
 
+// The questions about a file with this text.
+fn questions_about(text: Str) -> List<Text> {
+  write_file("club/dues.py", text)
+  output = run_command("tour club dues.py").stdout
+  output.lines().filter(line => line.starts_with("- **Stop")).map(line => Text(line))
+}
+
+test "a banner, a TODO or a comment for a tool doesn't spare the authors a question"
+    with scenarios {
+  text = """
+    # ----------
+    # Helpers
+    # ----------
+    def fee(): return 25
+
+
+    ### Payments ###
+    def pay(): pass
+
+
+    # TODO: this is wrong for juniors, and
+    # has to be rewritten
+    def discount(): pass
+
+
+    # noinspection PyBroadException
+    # flake8: noqa
+    def refund(): pass
+    """
+  rest = "for, and what does it take for granted when it's called?"
+  scenarios.run(main, autostart: false, () => {
+    expect questions_about(text) == [
+      "- **Stop 1** (`dues.py`, lines 1-4): What is `fee` {rest}",
+      "- **Stop 2** (`dues.py`, lines 7-8): What is `pay` {rest}",
+      "- **Stop 3** (`dues.py`, lines 11-13): What is `discount` {rest}",
+      "- **Stop 4** (`dues.py`, lines 16-18): What is `refund` {rest}",
+    ]
+  })
+}
+
+test "one line that explains still documents a definition" with scenarios {
+  text = """
+    # ==========
+    # Fees
+    # ==========
+    # Says what a member pays each year.
+    def fee(): return 25
+
+
+    # Takes a payment.
+    # TODO: check the card, and
+    # send a receipt
+    def pay(): pass
+
+
+    # FIXME: too slow
+    #
+    # Gives juniors half off.
+    def discount(): pass
+
+
+    #
+    # Refunds
+    #
+    def refund(): pass
+    """
+  rest = "for, and what does it take for granted when it's called?"
+  scenarios.run(main, autostart: false, () => {
+    expect questions_about(text)
+      == ["- **Stop 4** (`dues.py`, lines 20-23): What is `refund` {rest}"]
+  })
+}
+
 test "a wrong feature or size is refused" with scenarios {
   with_club(() => {
     expect run_command("tour club pay")
