@@ -79,6 +79,57 @@ test is_documented {
   "A = '''\n# text'''\nB = 1"           => false
 }
 
+// These explain nothing, and have no bearing on the lines around them.
+const noise: List<Text> = [
+  "### Payments ###",
+  "# Payments ---  ",
+  "# Payments===",
+  "## Payments *****",
+  "# noinspection PyBroadException",
+  "#flake8: noqa",
+  "# pylint: disable=all",
+  "# ~~~~~~\n# Helpers\n# ~~~~~~ ",
+  "#\n# Helpers\n#",
+  "# TODO(ann): this is wrong,\n# and has to be\n# rewritten\n#",
+  "# fixme\n# für Anfänger\n# 2027\n# 修正\n# ...",
+  "# XXX too slow,\n# noqa\n# by far\n# ======",
+]
+
+// These only resemble some of those.
+const explanations: List<Text> = [
+  "# Adds up the fees.",
+  "# Counts down, as in i--",
+  "# The marks are -=*",
+  "# Adds --- and then rounds...",
+  "# Passes flake8: noinspection isn't needed.",
+  "# +++\n# Adds up the fees.\n# ++++",
+  "# +++\n# Adds up the fees\n# and rounds them.\n# +++",
+  "# noqa\n# Adds up the fees.\n# noqa",
+]
+
+// Whether these comments document a function, a variable and a method that's below them.
+fn documents(comments: Str) -> List<Bool> {
+  method = "class A:\n  {comments.replace("\n", "\n  ")}\n  def f(self): pass"
+  all = Python.parse("{comments}\ndef f(): pass\n{comments}\nX = 1\n{method}", true).statements
+  [0, 1, 3].map(at => all[at].is_documented)
+}
+
+test "no run of banners, TODOs and comments for tools documents anything" {
+  last = each("", "\n# TODO: explain this,\n# some day")
+  expect documents("{each(noise)}\n{each(noise)}{last}") == [false, false, false]
+}
+
+test "one explanation documents a definition, whatever noise is above or below it" {
+  (explanation, other) = (each(explanations), each(noise))
+  comments = each("{explanation}\n{other}", "{other}\n{explanation}", "{explanation}\n# TODO\n# it")
+  expect documents(comments) == [true, true, true]
+}
+
+test "a comment of one line is judged the same after a variable as above it" {
+  comment = each((noise + explanations).filter(text => not text.contains("\n")))
+  expect is_documented("X = 1  {comment}") == explanations.has(comment)
+}
+
 test "lines are decoded and counted as Python does it" {
   source = parsed(concat(["# coding: latin-1\r\n", [12], "\rFEE = '", [0xa3], "'\r\n"]))
   expect source.statements.map(s => source.lines[s.span.first - 1]) == ["FEE = '£'"]
