@@ -1,6 +1,7 @@
 # Notes
 
 ## Open questions about the spec
+- **Is a line of underscores a banner?** Here `# ______` counts as documentation, since an underscore can begin a word, and it isn't one of the four marks that the ticket lists. So a heading between two such lines gets no question.
 - **Is a start that several features share shown under each of them?** Here it's only under the first. The ticket shows "each feature's starts", but rule 1 and SPEC.md say that no definition appears twice. So with `booking=book paying=book`, `paying` gets no heading for `book`. "Features" still says that it starts there, and it's under the entry's "Needed by".
 
 ## Rules that must always hold
@@ -44,7 +45,11 @@ Rules 1 to 9, 12 and 13 hold with and without `--methods`. A start that's shown 
 - A stop also names what it uses from other packages, and what couldn't be traced: an unknown name, a name in a skipped file, or a whole module used as a value.
 - Among definitions that equally many features need, the one nearer a feature's start ranks higher, then the one with more users, then the earlier by file and line.
 - A definition that no chosen feature needs is never a stop.
-- A definition is documented if it has a docstring or a comment directly above it. For a variable, a comment after it or a string below it also counts. Banners, TODOs and comments for tools don't.
+- A definition is documented if it has a docstring or a comment directly above it. For a variable, a comment after it or a string below it also counts. One line that counts is enough. A line counts if it begins with a word, unless it:
+  1. ends with three of the same mark, out of `#`, `-`, `=` and `*`
+  2. is alone between two identical comment lines that have no letter or digit
+  3. begins with TODO, FIXME or XXX, or is below such a line and above the next that has no letter or digit
+  4. is for a tool, and begins with `noqa`, `nosec`, `noinspection`, `type:`, `pylint:`, `pyright:`, `mypy:`, `fmt:`, `ruff:`, `pragma:` or `flake8:`
 - An absolute import is looked for in the folders above the importing file that aren't packages, nearest first. Unless it's a name of the standard library's, it's then looked for in their src/ folders and in the packages above the file. The project's folder can be imported by its own name. A file or plain folder that lacks the module that's asked for gives way to one that has it. So `from club import dues` leads to club/dues.py unless club.py has a `dues` of its own, and `import club.dues as dues` always does. In redis.py, `import redis` is taken to mean another package.
 - Only `.py` files are read. Hidden files and folders, virtual environments, `__pycache__`, `node_modules` and `site-packages` are passed over, and the project's .gitignore isn't read.
 - Links aren't followed. A `.py` file that's a link, or that the bundled Python can't parse, is reported and skipped.

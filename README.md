@@ -56,6 +56,7 @@ References come from Python's `ast` and `symtable`, so the project is parsed and
 - With `--methods`, a call such as `self.board.draw()` is a guess. It leads to `draw` in every class that's named by the definition, by another piece of its class, or by a variable that those name. So it may lead to a method that's never called, or miss the one that is. If it finds none, though some split class has a `draw`, the stop lists `.draw` under "Couldn't be traced".
 - Overrides aren't followed, so `self.run()` in a base doesn't lead to a subclass's `run`. Nor are special methods other than `__init__`, such as `__enter__` or `__post_init__`, unless the code spells out their names.
 - A reader of an imported name relies on code in its file that rebinds it. After `from state import score`, a main loop that adds to `score` forms a cycle with the functions that it calls to show it.
+- Whether a stop is documented is a guess from the shape of its comments. Banners, TODOs and comments for tools don't count, as NOTES.md details. Commented-out code does count as documentation, so a stop with only that above it gets no question.
 - A cycle may take the tour past `--stops`.
 - A feature's start is ranked like the rest, so a short tour may leave it out. The tour then says so, and `--show-starts` shows it.
 - Starts that are shown come in the order that "Features" names them, so one may come before another that it relies on. A file as a feature shows all of its definitions that aren't stops, however many there are.

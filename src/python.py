@@ -26,7 +26,9 @@ CHANGING_METHODS = set("append extend insert add update setdefault pop popitem r
 
 # A comment explains something if it begins with a word. Banners, reminders and orders to tools don't.
 PROSE = re.compile(r"#+[:\s]*[\"'`(]?\w")
-NOT_PROSE = re.compile(r"#+\s*(todo\b|fixme\b|xxx\b|noqa\b|nosec\b|(type|pylint|pyright|mypy|fmt|ruff|pragma):)", re.I)
+BANNER_ENDS = ("###", "---", "===", "***")
+REMINDER = re.compile(r"#+\s*(todo|fixme|xxx)\b", re.I)
+FOR_TOOLS = re.compile(r"#+\s*(noqa\b|nosec\b|noinspection|(type|pylint|pyright|mypy|fmt|ruff|pragma|flake8):)", re.I)
 FILE_HEADER = re.compile(r"#!|#.*coding[:=]")
 
 # A top-level statement, or a piece of a split class. `previous_end` is the last line of the code above it.
@@ -73,9 +75,9 @@ def describe(piece, following, lines, shared, splits_classes):
         first -= 1
 
     has_docstring = any(isinstance(leaf, SCOPES) and ast.get_docstring(leaf) for leaf in leaves(node))
-    is_documented = has_docstring or any(is_prose(line.lstrip()) for line in lines[first - 1 : start - 1])
+    is_documented = has_docstring or has_prose(lines[first - 1 : start - 1])
     as_loop = Loop(Span(first, last), is_documented) if kind == Kind.variable and is_working_block(node) else None
-    if kind == Kind.variable and is_prose(text_after(node, lines)):
+    if kind == Kind.variable and has_prose([text_after(node, lines)]):
         is_documented = True
     if kind == Kind.variable and is_string(following) and following.lineno == last + 1:
         is_documented, last = True, following.end_lineno
@@ -805,10 +807,21 @@ def is_comment_line(lines, number, indent):
     return line[: indent + 1].lstrip().startswith("#") and not (number <= 2 and FILE_HEADER.match(line))
 
 
-def is_prose(comment):
-    return bool(PROSE.match(comment)) and not NOT_PROSE.match(comment)
+def has_prose(lines):
+    """Whether any line in a run of comments explains something."""
+    comments, is_reminder = [line.strip() for line in lines], False
+    for above, comment, below in zip(["", *comments], comments, [*comments[1:], ""]):
+        is_reminder = REMINDER.match(comment) or (is_reminder and not is_divider(comment))
+        is_banner = comment.endswith(BANNER_ENDS) or (above == below and is_divider(above))
+        if PROSE.match(comment) and not (is_reminder or is_banner or FOR_TOOLS.match(comment)):
+            return True
+    return False
+
+
+def is_divider(line):
+    return line.startswith("#") and not any(character.isalnum() for character in line)
 
 
 def text_after(node, lines):
     # Columns count bytes of UTF-8.
-    return lines[node.end_lineno - 1].encode()[node.end_col_offset :].decode(errors="replace").strip()
+    return lines[node.end_lineno - 1].encode()[node.end_col_offset :].decode(errors="replace")
