@@ -2,7 +2,6 @@
 
 ## Open questions about the spec
 - **Is a line of underscores a banner?** Here `# ______` counts as documentation, since an underscore can begin a word, and it isn't one of the four marks that the ticket lists. So a heading between two such lines gets no question.
-- **Is a start that several features share shown under each of them?** Here it's only under the first. The ticket shows "each feature's starts", but rule 1 and SPEC.md say that no definition appears twice. So with `booking=book paying=book`, `paying` gets no heading for `book`. "Features" still says that it starts there, and it's under the entry's "Needed by".
 
 ## Rules that must always hold
 1. I never read the same definition twice.
@@ -73,5 +72,6 @@ With `--methods`:
 
 With `--show-starts`, which only `tour` takes:
 - "Where the features start" comes between the last session and the questions, unless every start is a stop. It shows the starts that aren't stops, feature by feature, in the order that "Features" names them, even if one relies on a later one.
+- A start that several features share is shown once, under the first. "Features" still says that the others start there, and they're under the entry's "Needed by".
 - Each is headed by its feature's label and its definition's name. Its place, facts and excerpts are those of a stop that followed the last one. Only real stops count for "Builds on" and "Used by". Whatever else it refers to, even another start that's shown, is under "Relies on, but left out".
 - A start that's shown has no number, session or question, counts toward neither `--stops` nor `--lines`, and is still listed under "Left out".
