@@ -715,6 +715,45 @@ test "a block joins the table that it fills in, unless its own variable is used"
   })
 }
 
+test "a line that fills in a variable is part of it, even with a comprehension in its index"
+    with scenarios {
+  sheet = """
+    import pandas
+
+
+    def blank():
+        '''Gives the value of an empty cell.'''
+        return 0
+
+
+    # What each member has paid.
+    df = pandas.read_csv("dues.csv")
+    df[[c for c in df if c != "name"]] = blank()
+
+
+    def report():
+        '''Adds up the payments.'''
+        return df.sum()
+    """
+  expected = """
+    ### 1. `blank`
+    - Needed by: `report`
+    - Used by: `df` (stop 2)
+    ### 2. `df`
+    - Needed by: `report`
+    - Builds on: `blank` (stop 1)
+    - From other packages: `pandas.read_csv`
+    - Used by: `report` (stop 3)
+    ### 3. `report`
+    - Needed by: `report`
+    - Builds on: `df` (stop 2)
+    """
+  scenarios.run(main, autostart: false, () => {
+    expect stops_of("report", [("dues.py", sheet + each("", "\nc = 1"))]) == expected
+    expect run_command("tour club report").stdout.contains("Variable in `dues.py`, lines 9-11.")
+  })
+}
+
 test "a class names its methods that aren't stops, and a method is a stop like any other"
     with scenarios {
   boats = """
