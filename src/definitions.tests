@@ -50,6 +50,10 @@ test "however a statement fills in one name, it's part of that name's definition
     "T.a.b += 1",
     "T[k] = T.a = 1",
     "T.a, T.b = 1, 2",
+    "T.a, [T.b, *T.c] = k",
+    "T[[c for c in k]] = 1",
+    "T[lambda: (c := k)] = 1",
+    "T[c := k] = 1",
     "T.add(k)",
     "T.get(k).add(1)",
     "T.route(k)(1)",

@@ -631,3 +631,24 @@ test "a block that does no work, or that's part of a function or a class, stays 
   block = each(blocks_around(code) + ["match a:\n  case 1: v = 1; print(v)"])
   expect project_of([("a.py", above + block)]).definitions.map(found => found.name) == ["v"]
 }
+
+test "a variable that's local to a target's index has no bearing on the map" {
+  target = each("T[INDEX]", "T[0, INDEX:].b", "T.get(INDEX).b")
+  statement = each(
+    "{target} = load()",
+    "{target} += load()",
+    "{target}: int = load()",
+    "T.b, [*{target}] = load()",
+    "v, {target} = load()",
+    "for k in a: {target} = load()",
+    "for {target} in a: print(c)",
+    "with a as {target}: print(c)",
+    "v = [c for {target} in a]",
+    "class A:\n  {target} = load()\n  v = c",
+    "def f():\n  [0 for {target} in a]\n  return lambda: c",
+  )
+  index = each("[c for c in a]", "\{c: d for c, d in a}", "(lambda: [c for (*c,) in a])")
+  text = each("", "c = 0\n") + above_work + statement
+  expect described(project_of([("a.py", text.replace("INDEX", index))]))
+    == described(project_of([("a.py", text.replace("INDEX", "a"))]))
+}

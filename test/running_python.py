@@ -7,8 +7,10 @@ one a few names hide each other in every way, and the tour may have more, but mu
 A value that other code gave to a defined name may be named under that name's "Changed by" instead.
 
 Changes are checked in the same way. Beside each, `touch` or `rebind` notes what Python takes it to mean.
+And each name that a stop defines has to be a global that its file's bytecode assigns.
 """
 import builtins
+import dis
 import importlib
 import os
 import random
@@ -25,6 +27,7 @@ import tours
 PROJECTS = 300
 FIRST = int(os.environ.get("BATCH", 0)) * PROJECTS  # Set BATCH to try other projects.
 FOLDER = Path("project").resolve()
+GLOBAL_STORES = ("STORE_NAME", "STORE_GLOBAL")
 
 # Each is an import, and how it makes the name usable. A module is written whole, or as parent and leaf.
 IMPORTS = [
@@ -64,6 +67,8 @@ DEFINITIONS = [
     "@made\nclass {new}:\n    {root} = 0\n    field = [see({use}) for _ in [0]]",
     "@made\nclass {new}(see({use}) and object):\n    pass",
     "{new} = made()\n{new}.field = see({use})",
+    "{new} = made()\n{new}[[{root} for {root} in [0]]] = see({use})",
+    "{new}, dict()[lambda: ({root} := 0)] = made(), see({use})",
     "for _ in [0]:\n    see({use})",
     "for _ in [see({use})]:\n    pass",
     "while see({use}) is None:\n    'Waits.'",
@@ -292,6 +297,9 @@ class Value:
         seen.add((other.place, self.place))
         return other
 
+    def __setitem__(self, *_):
+        pass
+
     def __enter__(self):
         return self
 
@@ -366,7 +374,11 @@ making = {
     if not line.lstrip().startswith(("for ", "with "))
 }
 
-problems, used = [], set()
+compiled = {file: dis.get_instructions(compile(text, file, "exec")) for file, text in texts.items()}
+stored = {(file, step.argval) for file, steps in compiled.items() for step in steps if step.opname in GLOBAL_STORES}
+problems = [f"{file} has no global {name}" for file, name in defining if (file, name) not in stored]
+
+used = set()
 for use, definition in sorted(followed):
     if use not in showing or definition not in showing:
         problems.append(f"{use} uses {definition}, but no stop shows one of those lines")
