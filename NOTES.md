@@ -17,12 +17,13 @@
 11. If a class is a stop, each of its methods is a stop or is named there as left out.
 12. With `--show-starts`, the code of every start of every feature is somewhere in the tour.
 13. Apart from the section that `--show-starts` adds, the tour is exactly what it is without that option.
+14. A tour never names a variable that its file doesn't have.
 
-Rules 1 to 9, 12 and 13 hold with and without `--methods`. A start that's shown but isn't a stop counts for rule 1, and is left out as far as rules 2 to 6 go.
+Rules 1 to 9 and 12 to 14 hold with and without `--methods`. A start that's shown but isn't a stop counts for rule 1, and is left out as far as rules 2 to 6 go.
 
 ## Other rules
 - Top-level statements that define the same name are one definition. So is a whole `if`, `try` or `with` block that defines names.
-- A statement that only fills in a name of its own file, such as `FEES[3] = 25` or `app.register(views)`, is part of that name's definition. So is a loop that only fills in or assigns one such name, apart from its own variables.
+- A statement that only fills in a name of its own file, such as `FEES[3] = 25` or `app.register(views)`, is part of that name's definition, whatever is in its index. So is a loop that only fills in or assigns one such name, apart from its own variables.
 - A top-level `try`, `with` or `if` block counts as a loop if it holds a `while` loop at any depth, and defines no function or class. It also does if all of these hold:
   1. It defines no function or class, and wouldn't be part of one.
   2. It holds, at any depth, a `for` loop or a statement that's only a call.

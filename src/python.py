@@ -204,9 +204,17 @@ def names_bound_by(leaf):
     return [name for target in targets_of(leaf) for name in stored_in(target)]
 
 
+def unpacked(target):
+    """Returns `a`, `b.c` and `d[k]` for `a, [b.c, *d[k]]`."""
+    parts = [target]
+    for part in parts:  # It grows as it goes.
+        parts += [part.value] if isinstance(part, ast.Starred) else getattr(part, "elts", [])
+    return [part for part in parts if isinstance(part, (ast.Name, ast.Attribute, ast.Subscript))]
+
+
 def stored_in(target):
-    nodes = ast.walk(target) if target else []
-    return [node.id for node in nodes if isinstance(node, ast.Name) and isinstance(node.ctx, ast.Store)]
+    """The variables in an index, as in `a[[b for b in c]]`, aren't the target's."""
+    return [part.id for part in unpacked(target) if isinstance(part, ast.Name)]
 
 
 def always_bound_by(statement):
@@ -250,7 +258,7 @@ def names_filled_by(leaf):
         return [owner_of(leaf.value)]
     if isinstance(leaf, ast.Delete):
         return [owner_of(target) for target in leaf.targets]
-    targets = [part for target in targets_of(leaf) for part in getattr(target, "elts", [target])]
+    targets = [part for target in targets_of(leaf) for part in unpacked(target)]
     return [name for target in targets for name in stored_in(target) or [owner_of(target)]]
 
 
@@ -376,7 +384,7 @@ def comprehension_variables(body):
         node = pending.pop()
         if isinstance(node, ast.comprehension):
             variables.update(stored_in(node.target))
-            pending += [node.iter, *node.ifs]
+            pending += [node.iter, *node.ifs, *(part for part in unpacked(node.target) if not isinstance(part, ast.Name))]
         elif isinstance(node, ast.Name):
             if not isinstance(node.ctx, ast.Load):
                 others.add(node.id)
