@@ -754,6 +754,46 @@ test "a line that fills in a variable is part of it, even with a comprehension i
   })
 }
 
+test "a star import doesn't drag in another file's trial code" with scenarios {
+  game = """
+    from utils import *
+
+
+    def draw():
+        '''Draws the game.'''
+        show(board)
+
+
+    # The pieces in play.
+    board = []
+    """
+  utils = """
+    def show(b):
+        '''Prints a board.'''
+        print(b)
+
+
+    if __name__ == "__main__":
+        from game import draw
+        board = [1]
+        draw()
+    """
+  expected = """
+    ### 1. `show`
+    - Needed by: `draw`
+    - Used by: `draw` (stop 3)
+    ### 2. `board`
+    - Needed by: `draw`
+    - Used by: `draw` (stop 3)
+    ### 3. `draw`
+    - Needed by: `draw`
+    - Builds on: `show` (stop 1), `board` (stop 2)
+    """
+  scenarios.run(main, autostart: false, () => {
+    expect stops_of("draw -l 4", [("game.py", game), ("utils.py", utils)]) == expected
+  })
+}
+
 test "a class names its methods that aren't stops, and a method is a stop like any other"
     with scenarios {
   boats = """
