@@ -652,3 +652,67 @@ test "a variable that's local to a target's index has no bearing on the map" {
   expect described(project_of([("a.py", text.replace("INDEX", index))]))
     == described(project_of([("a.py", text.replace("INDEX", "a"))]))
 }
+
+// Every way to give X a value. The file `other` has an X.
+fn ways_to_bind() -> List<Text> {
+  bindings.filter(binding => not binding.starts_with("del")) + [
+    "from other import X",
+    "from other import *",
+    "def load():\n  global X\n  X = 1",
+    "def load():\n  global X\n  from other import X",
+  ]
+}
+
+fn under_main(code: Str) -> Text { "if __name__ == '__main__':\n{indented(code)}" }
+
+// All that `f` relies on, where trial.py has this text and middle.py passes on its names.
+fn relied_on_with_trial(main: Str, trial: Str) -> List<Text> {
+  others = [("middle.py", "from trial import *"), ("other.py", "X = 1"), ("base.py", "X = 2")]
+  relied_on(main, [("trial.py", trial)] + others)
+}
+
+test "a star import gives just what it would if its file had no main block" {
+  block = under_main(each(ways_to_bind()))
+  (place, rest) = each(
+    (block, ""),
+    ("try:\n{indented(block)}\nfinally: pass", ""),
+    ("if a: pass\nel{block.replace("__name__ == '__main__'", "'__main__' == __name__")}", ""),
+    (block, "from base import *"),
+    (block, "def show():\n  global X\n  print(X)\nclass A: X = [X for X in a]"),
+    (block, "X: int\ndel X"),
+  )
+  main = each(
+    "from trial import *\ndef f(): X",
+    "from middle import *\ndef f(): X\nX = 3",
+    "import middle\ndef f(): middle.X",
+  )
+  expect relied_on_with_trial(main, "{place}\n{rest}")
+    == relied_on_with_trial(main, if rest.contains("base") { rest } else { "" })
+}
+
+test "a star import still gives a name that's also bound outside the main block" {
+  binding = each(ways_to_bind())
+  trial =
+    each("{under_main("X = 0")}\nelse:\n{indented(binding)}", "{under_main("X = 0")}\n{binding}")
+  main = "from {each("trial", "middle")} import *\ndef f(): X"
+  expect relied_on_with_trial(main, trial) is [first, ..] and first != "?X"
+}
+
+test "a main block's names are still there for its own file, and for an import that names them" {
+  (binding, expected) = each(
+    ("X = 1", "main.py:__main__"),
+    ("from other import X", "other.py:X"),
+    ("from other import *", "other.py:X"),
+  )
+  expect relied_on_with_trial("def f(): X\n{under_main(binding)}", "") == [expected]
+
+  main = each("from trial import X\ndef f(): X", "import trial\ndef f(): trial.X")
+  expect relied_on_with_trial(main, under_main(binding))
+    == [expected.replace("main.py", "trial.py")]
+}
+
+test "a star import in a definition doesn't change a name that only a main block binds" {
+  rest = "try: from trial import *\nexcept ImportError: print('none')"
+  trial = under_main(each(ways_to_bind()))
+  expect changers(rest, [("trial.py", trial), ("other.py", "X = 1")]).is_empty()
+}

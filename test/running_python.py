@@ -14,6 +14,7 @@ import dis
 import importlib
 import os
 import random
+import re
 import sys
 import textwrap
 import traceback
@@ -172,6 +173,7 @@ LATE_EXPORTS = [
     "def _export():\n    __all__.extend({})\n_export()",
     "_exported = __all__\n_exported += {}",
 ]
+TRIALS = ["{} = 0", "import os as {}", "def {}():\n    pass", "for {} in []:\n    pass"]
 BLOCKS = ["if 1 > 0:\n{}", "if 1 < 0:\n{}", "try:\n{}\nexcept OSError:\n    pass"]
 
 
@@ -191,6 +193,8 @@ class Project:
             for _ in range(6):
                 self.add_use(module)
             self.add_exports(module)
+        for module in self.modules:
+            self.add_trial(module)
 
     def new_name(self, module=None):
         """In a crowded project, it may be a builtin's name or a module's."""
@@ -251,6 +255,14 @@ class Project:
             self.statements[module].insert(at, f"__all__ = {names}")
             if late:
                 self.statements[module].append(self.rng.choice(LATE_EXPORTS).format(late))
+
+    def add_trial(self, module):
+        """Importing the module doesn't run this block, so other modules' names keep their one meaning."""
+        own = set(re.findall(r"\w+", " ".join(self.statements[module])))
+        names = sorted({name for names in self.names.values() for name in names} - own)
+        if names and self.rng.random() < 0.5:
+            body = "\n".join(self.rng.choice(TRIALS).format(name) for name in self.rng.choices(names, k=8))
+            self.statements[module].append(f"if __name__ == '__main__':\n{textwrap.indent(body, '    ')}")
 
     def file_of(self, module):
         return module.replace(".", "/") + ("/__init__.py" if module in self.packages else ".py")
