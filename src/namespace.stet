@@ -8,6 +8,7 @@ pub type Namespace {
   set_by: Map<Text, List<Int>>,
   imports: Map<Text, List<Import>>,
   pub readonly star_imports: List<StarImport>,
+  main_only: Set<Text>,
   exports: List<Text>?,
   is_exports_late: Bool,  // a circle of imports may read the file before its `__all__` is set
   sure_lines: Map<Text, List<Size>>,  // the lines that always bind it
@@ -50,6 +51,7 @@ pub fn Namespace.new(
     set_by,
     imports,
     star_imports: source.star_imports,
+    main_only: Set.of(source.main_only),
     exports: source.exports?.names,
     is_exports_late: source.exports?.imports_above.any(is_in_project) == true,
     sure_lines,
@@ -60,6 +62,11 @@ pub fn Namespace.new(
 // This leaves out what its star imports bind.
 pub fn Namespace.binds(self, name: Str) -> Bool {
   @defined.has(name) or @imports.has(name) or @set_by.has(name)
+}
+
+// Importing a file doesn't run what's under its `if __name__ == "__main__"`.
+pub fn Namespace.binds_on_import(self, name: Str) -> Bool {
+  @binds(name) and not @main_only.has(name)
 }
 
 // Other code that assigns a name only counts if nothing defines it.

@@ -202,10 +202,12 @@ fn Linker.changed_by(self, file: Str, change: Change) -> List<Int> {
   match change {
     :binding(name) => if defined.get(name) is some(index) { [index] } else { [] }
     :star_import(source) => {
-      module = @layout.locate(file, source) else return []
-      exporter = @namespaces.get(@layout.file_of(module) else return []) else return []
+      exporter = @layout.file_of(@layout.locate(file, source) else return []) else return []
+      if not @namespaces.has(exporter) { return [] }
       defined.filter_map((name, index) => {
-        if exporter.may_export(name) and @has_member(module, name) { some(index) } else { none }
+        var searched = Set<Text>()
+        @search_star_import(exporter, name, edit searched)
+        if @homes_among(searched.keys(), name, own: none).is_empty() { none } else { some(index) }
       })
     }
     :attribute(target) | :item(target) | :method(target) => {
@@ -248,9 +250,18 @@ type Lookup = found | missing | circular
 // Where a name may get its value: the files that bind it, and the submodules that it may mean.
 type Homes { files: List<Text>, submodules: List<Text> }
 
-fn Linker.homes_among(self, files: [Text], name: Str) -> Homes {
+fn Homes.is_empty(self) -> Bool { @files.is_empty() and @submodules.is_empty() }
+
+// `own` is the file whose global is wanted. The others were reached by star imports.
+fn Linker.homes_among(self, files: [Text], name: Str, own: Text?) -> Homes {
   Homes {
-    files: files.filter(file => @namespaces[file].binds(name)),
+    files: files.filter(file => {
+      if own == file {
+        @namespaces[file].binds(name)
+      } else {
+        @namespaces[file].binds_on_import(name)
+      }
+    }),
     submodules: files.filter_map(file => @layout.submodule_in(file, name)),
   }
 }
@@ -320,33 +331,35 @@ fn Linker.homes_from_inside(self, file: Str, name: Str) -> Homes {
   var searched = Set<Text>()
   for (star, exporter) in @exporters[file] {
     if namespace.replaces(name, star) { break }
-    if not @namespaces[exporter].may_export(name) { continue }
-    @search_star_imports(exporter, name, edit searched)
+    @search_star_import(exporter, name, edit searched)
     if @namespaces[exporter].always_exports(name) and namespace.hides_earlier(name, star) { break }
   }
 
-  @homes_among([Text(file)] + searched.keys(), name)
+  @homes_among([Text(file)] + searched.keys(), name, own: file)
 }
 
 // An importer may see any of them, since in a circle of imports the file has only partly run.
 fn Linker.homes_from_outside(self, module: Str, name: Str) -> Homes {
   var searched = Set<Text>()
-  if @layout.file_of(module) is some(file) { @search_star_imports(file, name, edit searched) }
-  var homes = @homes_among(searched.keys(), name)
+  own = @layout.file_of(module)
+  if own is some(file) and @exporters.get(file) is some(exporters) {
+    searched.add(file)
+    for (_, exporter) in exporters { @search_star_import(exporter, name, edit searched) }
+  }
+
+  var homes = @homes_among(searched.keys(), name, own)
 
   // The package may have no __init__.py, or one that couldn't be read.
   if @layout.submodule(module, name) is some(inner) { homes.submodules.push_unique(inner) }
   homes
 }
 
-fn Linker.search_star_imports(self, file: Str, name: Str, edit searched: Set<Text>) {
-  exporters = @exporters.get(file) else return
-  if searched.has(file) { return }
+// Adds the files from which a star import of this one may get the name.
+fn Linker.search_star_import(self, file: Str, name: Str, edit searched: Set<Text>) {
+  if searched.has(file) or not @namespaces[file].may_export(name) { return }
   searched.add(file)
-  for (_, exporter) in exporters {
-    if not searched.has(exporter) and @namespaces[exporter].may_export(name) {
-      @search_star_imports(exporter, name, edit searched)
-    }
+  for (star, exporter) in @exporters[file] {
+    if not star.is_main_only { @search_star_import(exporter, name, edit searched) }
   }
 }
 
@@ -398,6 +411,5 @@ fn Linker.follow_in_module(self, edit trace: Trace, module: Str, path: [Text]) {
 }
 
 fn Linker.has_member(self, module: Str, name: Str) -> Bool {
-  homes = @homes_from_outside(module, name)
-  not homes.files.is_empty() or not homes.submodules.is_empty()
+  not @homes_from_outside(module, name).is_empty()
 }

@@ -679,15 +679,23 @@ test "a star import gives just what it would if its file had no main block" {
     ("if a: pass\nel{block.replace("__name__ == '__main__'", "'__main__' == __name__")}", ""),
     (block, "from base import *"),
     (block, "def show():\n  global X\n  print(X)\nclass A: X = [X for X in a]"),
-    (block, "X: int\ndel X"),
+    (block, "del X"),
   )
   main = each(
     "from trial import *\ndef f(): X",
     "from middle import *\ndef f(): X\nX = 3",
     "import middle\ndef f(): middle.X",
   )
-  expect relied_on_with_trial(main, "{place}\n{rest}")
-    == relied_on_with_trial(main, if rest.contains("base") { rest } else { "" })
+  expect relied_on_with_trial(main, "{place}\n{rest}") == relied_on_with_trial(main, rest)
+}
+
+test "an annotation outside the main block isn't a binding" {
+  binding = each(ways_to_bind())
+  found = relied_on_with_trial("from trial import *\ndef f(): X", "X: int\n{under_main(binding)}")
+
+  // A star import there doesn't say which names it binds, so X is taken for one that's only
+  // declared.
+  expect found == [if binding == "from other import *" { "trial.py:X" } else { "?X" }]
 }
 
 test "a star import still gives a name that's also bound outside the main block" {

@@ -8,6 +8,7 @@ import sys
 import warnings
 from collections import Counter, namedtuple
 from dataclasses import dataclass, field, replace
+from itertools import chain
 
 from stet import Change, Class, Exports, Import, Kind, Loop, Origin, Reference, Source, Span, StarImport, Statement, Unparsable
 
@@ -49,19 +50,22 @@ def parse(contents, splits_classes):
 
     # splitlines() would also split at a form feed, which the parser doesn't count as a line's end.
     lines = text.split("\n")
-    statements = list(statements_of(tree, lines, tables, splits_classes))
+    nodes = {statement: nodes_in(statement, tables) for statement in tree.body}
+    statements = list(statements_of(tree, lines, nodes, splits_classes))
     imports = imports_in(tree.body)
     exports = exports_of(tree, statements, imports)
-    return Source(lines, statements, imports, star_imports_in(tree), sure_bindings_in(tree), exports)
+    main_lines = main_block_lines(tree)
+    stars, main_only = star_imports_in(tree, main_lines), main_only_names(nodes, main_lines)
+    return Source(lines, statements, imports, stars, sure_bindings_in(tree), main_only, exports)
 
 
-def statements_of(tree, lines, tables, splits_classes):
+def statements_of(tree, lines, nodes, splits_classes):
     previous_end = 0
     shared = {name for node in nested_statements(tree.body) if isinstance(node, ast.Global) for name in node.names}
     split = classes_to_split(tree) if splits_classes else set()
     for node, following in zip(tree.body, [*tree.body[1:], None]):
         if not is_filler(node) and not only_imports(node):
-            whole = Piece(node, *definition_in(node), previous_end, nodes_in(node, tables))
+            whole = Piece(node, *definition_in(node), previous_end, nodes[node])
             for piece in pieces_of(whole) if node in split else [whole]:
                 yield describe(piece, following, lines, shared, splits_classes)
         previous_end = node.end_lineno
@@ -84,7 +88,7 @@ def describe(piece, following, lines, shared, splits_classes):
 
     own_reads = own_reads_in(node, shared)
     sets, imports, references = uses_in(nodes, own_reads, splits_classes)
-    span, works_out, changes = Span(first, last), worked_out_by(node), list(changes_in(nodes, own_reads))
+    span, works_out, changes = Span(first, last), worked_out_by(node), changes_in(nodes, own_reads)
     classes = list(classes_in(piece)) if splits_classes else []
     return Statement(kind, span, names, works_out, sets, imports, references, changes, classes, is_documented, as_loop)
 
@@ -285,13 +289,29 @@ def imports_in(block):
     ]
 
 
-def star_imports_in(tree):
+def star_imports_in(tree, main_lines):
     return [
-        StarImport(import_of(leaf, leaf.names[0])[1], leaf.lineno, leaf is not statement)
+        StarImport(import_of(leaf, leaf.names[0])[1], leaf.lineno, leaf is not statement, leaf.lineno in main_lines)
         for statement in tree.body
         for leaf in leaves(statement)
         if isinstance(leaf, ast.ImportFrom) and leaf.names[0].name == "*"
     ]
+
+
+def main_block_lines(tree):
+    """Returns the lines under any `if __name__ == "__main__"`, which don't include its `else`."""
+    bodies = [node.body for node in nested_statements(tree.body) if is_main_guard(node)]
+    return {line for body in bodies for line in range(body[0].lineno, body[-1].end_lineno + 1)}
+
+
+def main_only_names(nodes, main_lines):
+    """Returns the globals that are bound on those lines, and on no others."""
+    inside, outside = set(), set()
+    for node, scope in acting_nodes(chain(*nodes.values())) if main_lines else ():
+        for name in names_bound_at(node):
+            if binds_global(name, scope) and not isinstance(getattr(node, "ctx", None), ast.Del):
+                (inside if node.lineno in main_lines else outside).add(name)
+    return sorted(inside - outside)
 
 
 def import_of(node, alias):
@@ -734,6 +754,11 @@ INERT = {ast.Constant, ast.Load, ast.Assign, ast.Expr, ast.If, ast.Return, ast.C
 
 
 def changes_in(nodes, own_reads):
+    return [change for node, scope in acting_nodes(nodes) for change in changes_at(node, scope, own_reads)]
+
+
+def acting_nodes(nodes):
+    """Leaves out those that can't bind or change anything."""
     never_run = set()
     for node, scope in nodes:
         if type(node) in INERT or isinstance(getattr(node, "ctx", None), ast.Load):
@@ -743,7 +768,7 @@ def changes_in(nodes, own_reads):
         elif isinstance(node, ast.AnnAssign) and not node.value:
             never_run.add(node.target)
         elif node not in never_run:
-            yield from changes_at(node, scope, own_reads)
+            yield node, scope
 
 
 def changes_at(node, scope, own_reads):

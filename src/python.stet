@@ -73,8 +73,12 @@ pub data Statement {
 // Unlike a variable, a loop isn't documented by a comment after it or a string below it.
 pub data Loop { span: Span, is_documented: Bool }
 
-// `is_conditional` is true inside an `if`, a `try` or the like.
-pub data StarImport { source: Import, line: Size, is_conditional: Bool }
+pub data StarImport {
+  source: Import,
+  line: Size,
+  is_conditional: Bool,  // it's inside an `if`, a `try` or the like
+  is_main_only: Bool,    // it's under `if __name__ == "__main__"`
+}
 
 // An `__all__` that's one plain list. The imports above it include those in functions.
 pub data Exports { names: List<Text>, imports_above: List<Import> }
@@ -85,6 +89,7 @@ pub data Source {
   imports: List<(Text, Import)>,  // with the global that each binds
   star_imports: List<StarImport>,
   sure_bindings: List<(Text, Size)>,  // the lines that always bind a global
+  main_only: List<Text>,  // the globals that are bound only under `if __name__ == "__main__"`
   exports: Exports?,
 } where statements.all(statement => statement.span.last <= lines.size)
 
