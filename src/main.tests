@@ -794,6 +794,35 @@ test "a star import doesn't drag in another file's trial code" with scenarios {
   })
 }
 
+test "a class's own variables aren't taken for globals" with scenarios {
+  config = """
+    # The seats that are taken.
+    row = []
+
+
+    class Config:
+        '''Holds the settings.'''
+        with open("club.txt") as f:
+            name = f.read()
+        for row in ([], []):
+            row.append(0)
+
+
+    if __name__ == "__main__":
+        with open("out.txt", "w") as f:
+            f.write(Config.name)
+    """
+  expected = """
+    ### 1. `row`
+    - Needed by: `row`
+    ### 2. `Config`
+    - Needed by: `Config`
+    """
+  scenarios.run(main, autostart: false, () => {
+    expect stops_of(each("Config row", "Config row -m"), [("config.py", config)]) == expected
+  })
+}
+
 test "a class names its methods that aren't stops, and a method is a stop like any other"
     with scenarios {
   boats = """
