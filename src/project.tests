@@ -92,6 +92,40 @@ test "a class relies on a global that it may not have hidden yet" {
   expect relied_on("fee = 1\ndef f(fee):\n class A:\n  {body}").has("main.py:fee")
 }
 
+test "a name that a class has surely bound neither leads to the global nor changes it" {
+  use = each("print(X)", "X.append(1)", "X[0] = 1", "X += 1", "del X", "y: 'X' = [k for k in X]")
+  body = each(
+    "X = 0\n{use}",
+    "for k, X in (): {use}",
+    "with open('a') as X: {use}",
+    "with open('a') as X: pass\n{use}",
+    "try: pass\nexcept OSError as X: {use}",
+    "try: pass\nexcept* OSError as X: {use}",
+    "match input():\n  case \{**X}: {use}",
+    "if input() and (X := input()): {use}",
+    "if input(): X = 0\nelse: X = 1\n{use}",
+    "if input():\n  def X(): pass\n  {use}",
+    "for k in ():\n  X = 0\n  {use}\n  del X",
+  )
+  class = "class A:\n{indented(body)}\n{each("", "  X = 2")}"
+  code = each(class, "def f(X):\n{indented(class)}", "class B:\n{indented(class)}")
+  project = project_of([("a.py", "X = []\n{code}")], each(false, true))
+  expect project.links.all(links => links.needs.is_empty() and links.untraced.is_empty())
+  expect project.changers[0].is_empty()
+}
+
+test "what a class's block binds is hidden from its functions, and a global may be bound there" {
+  body = each(
+    "for X in ():\n  def g(self): X.append(1)",
+    "for X in (): g = lambda: X.append(1)",
+    "for X in (): [X.append(1) for _ in ()]",
+    "for X in ():\n  class Inner: X.append(1)",
+    "global X\nfor X in (): X.append(1)",
+  )
+  project = project_of([("a.py", "X = []\nclass A:\n{indented(body)}")])
+  expect project.needs() == [[], [0]] and project.changers == [[1], []]
+}
+
 test "a class's own loop variable isn't untraced" {
   expect relied_on("class f:\n  for fee in (): print(fee)").is_empty()
 }

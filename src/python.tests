@@ -200,6 +200,14 @@ test "a block of many thousand constants is read in good time" {
   expect references(text) == "a"
 }
 
+test "a class of many thousand names, or with a long chain of elif, is read in good time" {
+  var text = "class A:\n  if a: C0 = 0\n"
+  for _ in 0..900 { text.add("  elif a: C0 = 0\n") }
+  text.add("  else: C0 = a{" + a".repeat(1500)}\n")
+  for n in 1..10_000 { text.add("  with a as C{n}: b = C{n - 1}, C{n}\n") }
+  expect references(text) == "a"
+}
+
 test "a statement says which globals it sets" {
   expect statements("def f():\n  global a\n  a = b = 1")[0].sets == ["f", "a"]
   expect statements("def f():\n  global a\n  import a, b")[0].sets == ["f", "a"]
