@@ -19,8 +19,9 @@
 13. Apart from the section that `--show-starts` adds, the tour is exactly what it is without that option.
 14. A tour never names a variable that its file doesn't have.
 15. A star import never leads me to a name that's bound only under `if __name__ == "__main__"`.
+16. A name that a class has surely just bound never leads to a global, or changes one.
 
-Rules 1 to 9 and 12 to 15 hold with and without `--methods`. A start that's shown but isn't a stop counts for rule 1, and is left out as far as rules 2 to 6 go.
+Rules 1 to 9 and 12 to 16 hold with and without `--methods`. A start that's shown but isn't a stop counts for rule 1, and is left out as far as rules 2 to 6 go.
 
 ## Other rules
 - Top-level statements that define the same name are one definition. So is a whole `if`, `try` or `with` block that defines names.
@@ -35,7 +36,7 @@ Rules 1 to 9 and 12 to 15 hold with and without `--methods`. A start that's show
 - A top-level block that reads what it has surely just bound, such as its loop variable or the `file` of `with open(...) as file`, doesn't rely on other code that uses that name.
 - A name leads to every star import that could give it. For a file's own code, a star import is hidden if, before the name is first used, the file always binds it again, or always star-imports a module whose plain `__all__` lists it. An `__all__` that's computed, or that other code in its file mentions, may give any name. One that's below an import from the project hides nothing and may give any public name too, since a circle of imports could get there first.
 - A star import gives no name that its file binds only under `if __name__ == "__main__"`, whether by assignment, import or definition. That block's `else` branch still counts. The file's own code, and an import that spells out the name, still lead there.
-- In a class's body, a name leads to the global too, unless the class has surely bound it by then.
+- In a class's body, a name leads to the global too, unless the class has surely bound it by then: on every path to that point, by any kind of binding. A loop may not run, and a `try` or a `with` may stop partway. So the `f` of `with open(...) as f` is sure both inside and after that block, but what its body assigns is sure only inside.
 - A submodule counts as a global of its package, in its `__init__.py` and in a star import of that. If a package has a global and a submodule of one name, `club.dues.owed` leads to the global, and also to the submodule's `owed` if it has one.
 - A stop's last fact, "Changed by", lists each other definition that changes it, once, in order of file and then line, whether or not a feature needs it. It has no effect on the rest of the tour, or on `starts`. A definition changes a stop if it does one of these to a name that the stop defines:
   1. It assigns or deletes the name, by any binding of that global in the stop's file, or from anywhere through its module, as in `store.db = None`.

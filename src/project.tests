@@ -87,6 +87,8 @@ test "a class relies on a global that it may not have hidden yet" {
     "for _ in (): fee = fee",
     "fee = 0\n  del fee\n  total = fee",
     "total = fee\n  def fee(self): pass",
+    "fee = 0 if True else fee",
+    "raise NotImplementedError\n  fee = fee",
   )
   expect relied_on("fee = 1\nclass f:\n  {body}").has("main.py:fee")
   expect relied_on("fee = 1\ndef f(fee):\n class A:\n  {body}").has("main.py:fee")

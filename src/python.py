@@ -230,10 +230,17 @@ def always_bound_by(statement):
     return names_bound_by(statement)
 
 
-def deleted_by(statement):
-    targets = [target for leaf in leaves(statement) if isinstance(leaf, ast.Delete) for target in leaf.targets]
-    nodes = [node for target in targets for node in ast.walk(target)]
-    return {node.id for node in nodes if isinstance(node, ast.Name) and isinstance(node.ctx, ast.Del)}
+def unbound_by(statement):
+    """Returns the names that it may delete, as the end of `except OSError as error` does too."""
+    names, pending = set(), [statement]
+    while pending:
+        node = pending.pop()
+        if isinstance(node, ast.Delete):
+            names.update(name for target in node.targets for name in stored_in(target))
+        elif not isinstance(node, SCOPES):
+            names.update(names_bound_at(node) if isinstance(node, ast.ExceptHandler) else ())
+            pending += blocks_of(node)
+    return names
 
 
 def sure_bindings_in(tree):
@@ -377,9 +384,10 @@ class Scope:
     node: ast.AST | None = None  # The function, class or lambda.
     methods: frozenset = frozenset()  # The names of the functions directly in a class's body.
 
-    # In a class, these are its own names that have no value yet, and those that may have none.
+    # As a class's statement begins, these are its own names that have no value yet, and those that may have none.
     not_yet_bound: set = field(default_factory=set)
     maybe_unbound: set = field(default_factory=set)
+    sure_uses: set = field(default_factory=set)  # The Name nodes that find the class's own name all the same.
 
 
 def scope_of(node, parent, tables):
@@ -425,15 +433,16 @@ def as_written(symbol, private_prefix):
     return name.removeprefix(private_prefix) if name.startswith(private_prefix + "__") else name
 
 
-def origins_of(name, innermost):
-    """Returns where the name's value may come from, which is nowhere for a local variable."""
+def origins_of(node, innermost):
+    """Returns where a Name node's value may come from, which is nowhere for a local variable."""
+    name = node.id
     for scope in scopes_searched(name, innermost):
         imported = [Origin.imported(source) for bound, source in scope.imports if bound == name]
 
         # A class falls back on the global, even if a function around it has that name too.
-        if name in scope.not_yet_bound:
+        if name in scope.not_yet_bound and node not in scope.sure_uses:
             return [*imported, global_origin(name)]
-        if name in scope.maybe_unbound:
+        if name in scope.maybe_unbound and node not in scope.sure_uses:
             return [*imported, Origin.global_or_own]
         if imported or name in scope.local_names:
             return imported
@@ -573,7 +582,7 @@ def uses_in(nodes, own_reads, splits_classes):
         # A function that assigns a global relies on it. A top-level assignment just defines it.
         is_use = not is_store or node in updated or (scope and node.id in scope.global_names)
         if is_use and node not in own_reads:
-            for origin in origins_of(node.id, scope):
+            for origin in origins_of(node, scope):
                 note(Reference(node.id, attributes, origin, whole in called))
 
     found = [reference for same_name in references.values() for reference in same_name]
@@ -584,7 +593,7 @@ def uses_in(nodes, own_reads, splits_classes):
 def references_to(expression, scope):
     """Returns none unless it's a dotted name."""
     root, attributes = split_dotted(expression)
-    origins = origins_of(root.id, scope) if isinstance(root, ast.Name) else []
+    origins = origins_of(root, scope) if isinstance(root, ast.Name) else []
     return [Reference(root.id, attributes, origin, False) for origin in origins]
 
 
@@ -648,13 +657,13 @@ def comprehension_parts(node, scope):
 def class_parts(node, scope):
     """Until a class has bound a name it reads the global one, as in `fee = fee` or `date: date`."""
     unbound = {name for child in node.body for name in names_bound_by(child)}
-    unsure = set(scope.local_names)
+    unsure, sure_uses = set(scope.local_names), ClassFlow().sure_uses_in(node.body)
     for child in node.body:
-        unsure |= deleted_by(child) & scope.local_names
+        unsure |= unbound_by(child) & scope.local_names
 
         # Looking only at the names in use keeps a class of many thousand constants quick.
         used = {part.id for part in ast.walk(child) if isinstance(part, ast.Name)}
-        yield child, replace(scope, not_yet_bound=used & unbound, maybe_unbound=used & unsure)
+        yield child, replace(scope, not_yet_bound=used & unbound, maybe_unbound=used & unsure, sure_uses=sure_uses)
         bound = always_bound_by(child)
         unbound.difference_update(bound)
         unsure.difference_update(bound)
@@ -667,7 +676,8 @@ def quoted_types(annotation):
         node = pending.pop()
         if is_text(node):
             try:
-                quoted = ast.parse(node.value, mode="eval")
+                # It's kept, so that each visit finds the same nodes.
+                quoted = node.quoted = getattr(node, "quoted", None) or ast.parse(node.value, mode="eval")
             except (SyntaxError, ValueError, RecursionError, MemoryError):
                 continue  # An annotation may be any text, and this one names no type.
             yield quoted
@@ -680,6 +690,179 @@ def quoted_types(annotation):
                 pending.append(node.slice)
         elif isinstance(node, (ast.Tuple, ast.List, ast.BinOp)):
             pending.extend(ast.iter_child_nodes(node))
+
+
+# What a class has surely bound
+
+
+class ClassFlow:
+    """Goes through a class's body in the order that it runs, and keeps track of what every path has bound.
+
+    `bound` has a bit for each such name. Where no path leads, as after `raise`, it's negative, with all bits.
+    steps_of and its helpers yield a node's parts, and each is gone through before they resume.
+    """
+
+    UNREACHED = -1
+
+    def __init__(self):
+        self.bound, self.places, self.uses = 0, {}, set()
+        self.at_breaks = []  # For each loop that it's in, what all of that loop's `break`s have bound.
+
+    def sure_uses_in(self, body):
+        """Returns the Name nodes that can't mean a global. Like nodes_in, it keeps its own stack."""
+        pending = [iter(body)]
+        while pending:
+            node = next(pending[-1], None)
+            if node is None:
+                pending.pop()
+            else:
+                pending.append(self.steps_of(node))
+        return self.uses
+
+    def bits(self, names):
+        return sum(1 << self.places.setdefault(name, len(self.places)) for name in set(names))
+
+    def kept_by(self, block):
+        """Returns the bits of the names that a block doesn't unbind."""
+        return ~self.bits(name for statement in block for name in unbound_by(statement))
+
+    def use(self, node):
+        if self.bound > 0 and self.bound & self.bits([node.id]):  # Code that never runs is sure of nothing.
+            self.uses.add(node)
+
+    def steps_of(self, node):
+        match node:
+            case ast.Name(ctx=ast.Load()):
+                self.use(node)
+            case ast.Name(ctx=ast.Del()):  # Deleting never falls back on the global.
+                self.uses.add(node)
+                self.bound &= ~self.bits([node.id])
+            case ast.AugAssign(target=ast.Name()):
+                self.use(node.target)
+                yield from (node.value, node.target)
+            case ast.If():
+                yield from self.either(node.test, node.body, node.orelse)
+            case ast.IfExp():
+                yield from self.either(node.test, [node.body], [node.orelse])
+            case ast.For() | ast.While():
+                yield from self.loop(node)
+            case ast.With():
+                yield node.items[0]
+                yield from self.perhaps([*node.items[1:], *node.body])  # The manager may swallow an error.
+            case ast.Try() | ast.TryStar():
+                yield from self.attempt(node)
+            case ast.Match():
+                yield from self.cases(node)
+            case ast.BoolOp():
+                yield node.values[0]
+                yield from self.perhaps(node.values[1:])
+            case ast.Compare():
+                yield from (node.left, node.comparators[0])
+                yield from self.perhaps(node.comparators[1:])
+            case ast.Assert():
+                yield from self.perhaps(outer_parts(node))
+            case ast.Break() | ast.Continue() | ast.Raise():
+                yield from outer_parts(node)
+                if isinstance(node, ast.Break) and self.at_breaks:
+                    self.at_breaks[-1] &= self.bound
+                self.bound = self.UNREACHED
+            case _:
+                yield from filter(None, parts_as_run(node))
+                self.bound |= self.bits(names_bound_at(node))
+
+    def perhaps(self, parts):
+        """These may stop at any point."""
+        before = self.bound
+        yield from parts
+        self.bound = before & self.kept_by(parts)
+
+    def holding(self, test):
+        """Goes on as if the test held, and returns what's bound if it didn't."""
+        first, *rest = test.values if isinstance(test, ast.BoolOp) and isinstance(test.op, ast.And) else [test]
+        yield first
+        otherwise = self.bound
+        yield from rest
+        return otherwise
+
+    def either(self, test, body, orelse):
+        otherwise = yield from self.holding(test)
+        yield from body
+        after_body, self.bound = self.bound, otherwise
+        yield from orelse
+        self.bound &= after_body
+
+    def loop(self, node):
+        kept = self.kept_by(node.body)
+        if isinstance(node, ast.For):
+            yield node.iter
+            finished = self.bound = self.bound & kept
+            yield node.target
+        else:
+            self.bound &= kept
+            finished = yield from self.holding(node.test)
+            if isinstance(node.test, ast.Constant) and node.test.value:
+                finished = self.UNREACHED
+
+        self.at_breaks.append(self.UNREACHED)
+        yield from node.body
+        broken, self.bound = self.at_breaks.pop(), finished
+        yield from node.orelse
+        self.bound &= broken & kept  # A `finally` may unbind a name after its `break`.
+
+    def attempt(self, node):
+        before = self.bound
+        yield from (*node.body, *node.orelse)
+        after = self.bound
+
+        # Several `except*` handlers may run in turn.
+        failed = before & self.kept_by([*node.body, *(node.handlers if isinstance(node, ast.TryStar) else ())])
+        for handler in node.handlers:
+            self.bound = failed
+            yield from filter(None, [handler.type])
+            self.bound |= self.bits(names_bound_at(handler))
+            yield from handler.body
+            after &= self.bound & ~self.bits(names_bound_at(handler))
+
+        self.bound = before & self.kept_by([*node.body, *node.handlers, *node.orelse])
+        yield from node.finalbody
+        self.bound |= after & self.kept_by(node.finalbody)
+
+    def cases(self, node):
+        yield node.subject
+        unmatched, after = self.bound, self.UNREACHED
+        for case in node.cases:
+            # A pattern reads all that it names before it binds anything.
+            self.bound, parts = unmatched, list(ast.walk(case.pattern))
+            yield from (part for part in parts if isinstance(part, ast.Name))
+            self.bound |= self.bits(name for part in parts for name in names_bound_at(part))
+            if case.guard:
+                yield from self.holding(case.guard)
+            elif isinstance(case.pattern, ast.MatchAs) and not case.pattern.pattern:  # It matches anything.
+                unmatched = self.UNREACHED
+            yield from case.body
+            after &= self.bound
+        self.bound = after & unmatched
+
+
+def parts_as_run(node):
+    """Returns the children that run in the node's own scope, in order. Some may be None."""
+    match node:
+        case ast.Assign():
+            return [node.value, *node.targets]
+        case ast.NamedExpr():
+            return [node.value, node.target]
+        case ast.AnnAssign():  # The type in `date: date = None` is meant to be the global.
+            is_target_run = node.value or not isinstance(node.target, ast.Name)
+            return [node.value, node.annotation, *quoted_types(node.annotation), is_target_run and node.target]
+        case ast.Dict():
+            return chain(*zip(node.keys, node.values))
+        case ast.arguments():
+            return [*node.defaults, *node.kw_defaults, *(part for part in outer_parts(node) if isinstance(part, ast.arg))]
+    if isinstance(node, COMPREHENSIONS):
+        return [node.generators[0].iter]
+    decorators = getattr(node, "decorator_list", [])
+    annotation = getattr(node, "annotation", None) or getattr(node, "returns", None)
+    return [*decorators, *(part for part in outer_parts(node) if part not in decorators), *quoted_types(annotation)]
 
 
 # What may lead to a method
@@ -708,7 +891,7 @@ def member_at(root, attributes, scope, is_called, own_reads):
         class_ = class_around(binder)
         if class_ and (path := path_in_class(root.id, attributes, is_called, binder, class_)):
             return member(path, Origin.in_class(class_.node.lineno))
-        if not attributes or (root not in own_reads and origins_of(root.id, scope)):
+        if not attributes or (root not in own_reads and origins_of(root, scope)):
             return None
     elif isinstance(root, ast.Call) and getattr(root.func, "id", None) == "super" and (class_ := class_around(scope)):
         return member(attributes, Origin.in_bases(class_.node.lineno))
