@@ -8,6 +8,7 @@ import sys
 import warnings
 from collections import Counter, namedtuple
 from dataclasses import dataclass, field, replace
+from functools import cached_property
 from itertools import chain
 
 from stet import Change, Class, Exports, Import, Kind, Loop, Origin, Reference, Source, Span, StarImport, Statement, Unparsable
@@ -387,7 +388,7 @@ class Scope:
     # As a class's statement begins, these are its own names that have no value yet, and those that may have none.
     not_yet_bound: set = field(default_factory=set)
     maybe_unbound: set = field(default_factory=set)
-    sure_uses: set = field(default_factory=set)  # The Name nodes that find the class's own name all the same.
+    flow: "ClassFlow | None" = None  # It knows which uses of those are sure to find a value all the same.
 
 
 def scope_of(node, parent, tables):
@@ -440,9 +441,9 @@ def origins_of(node, innermost):
         imported = [Origin.imported(source) for bound, source in scope.imports if bound == name]
 
         # A class falls back on the global, even if a function around it has that name too.
-        if name in scope.not_yet_bound and node not in scope.sure_uses:
+        if name in scope.not_yet_bound and node not in scope.flow.sure_uses:
             return [*imported, global_origin(name)]
-        if name in scope.maybe_unbound and node not in scope.sure_uses:
+        if name in scope.maybe_unbound and node not in scope.flow.sure_uses:
             return [*imported, Origin.global_or_own]
         if imported or name in scope.local_names:
             return imported
@@ -657,13 +658,13 @@ def comprehension_parts(node, scope):
 def class_parts(node, scope):
     """Until a class has bound a name it reads the global one, as in `fee = fee` or `date: date`."""
     unbound = {name for child in node.body for name in names_bound_by(child)}
-    unsure, sure_uses = set(scope.local_names), ClassFlow().sure_uses_in(node.body)
+    unsure, flow = set(scope.local_names), ClassFlow(node.body)
     for child in node.body:
         unsure |= unbound_by(child) & scope.local_names
 
         # Looking only at the names in use keeps a class of many thousand constants quick.
         used = {part.id for part in ast.walk(child) if isinstance(part, ast.Name)}
-        yield child, replace(scope, not_yet_bound=used & unbound, maybe_unbound=used & unsure, sure_uses=sure_uses)
+        yield child, replace(scope, not_yet_bound=used & unbound, maybe_unbound=used & unsure, flow=flow)
         bound = always_bound_by(child)
         unbound.difference_update(bound)
         unsure.difference_update(bound)
@@ -704,13 +705,14 @@ class ClassFlow:
 
     UNREACHED = -1
 
-    def __init__(self):
-        self.bound, self.places, self.uses = 0, {}, set()
+    def __init__(self, body):
+        self.body, self.bound, self.places, self.uses = body, 0, {}, set()
         self.at_breaks = []  # For each loop that it's in, what all of that loop's `break`s have bound.
 
-    def sure_uses_in(self, body):
-        """Returns the Name nodes that can't mean a global. Like nodes_in, it keeps its own stack."""
-        pending = [iter(body)]
+    @cached_property  # Few classes need it.
+    def sure_uses(self):
+        """The Name nodes that can't mean a global. Like nodes_in, it keeps its own stack."""
+        pending = [iter(self.body)]
         while pending:
             node = next(pending[-1], None)
             if node is None:
