@@ -49,7 +49,7 @@ IN_PACKAGE = ("from {module} import {name} as {alias}", "{leaf}.{name}")
 DEFINITIONS = [
     "{new} = made(see({use}))",
     "{new}: object = made([see({use}) for _ in [0]])",
-    "{new}, _{new} = made(), (lambda: see({use}))()",
+    "{new}, _also{new} = made(), (lambda: see({use}))()",
     "{new} = made([{root} for {root} in [see({use})]])",
     "{new} = made(f'{{see({use})}}')",
     "{new} = made([0 for dict()[see({use})] in [0]])",
