@@ -62,6 +62,8 @@ References come from Python's `ast` and `symtable`, so the project is parsed and
 - Starts that are shown come in the order that "Features" names them, so one may come before another that it relies on. A file as a feature shows all of its definitions that aren't stops, however many there are.
 - A line of the budget is a line of an excerpt, blank lines and comments included.
 - A name that only a run could resolve, as with a fallback or an import for each platform, leads to all its bindings.
+- A top-level `with`, `try` or `if` block that assigns a name, and also loops or makes a bare call, is read as a loop unless another definition refers to its variable. So a setting that only code outside the project reads may be part of `__main__`. And a script's block stays a variable if a function reads one of its names.
+- Only a test of exactly `__name__ == "__main__"`, either way round, marks a main block. A star import may still lead into that block for a name that's bound outside it too.
 - An import's condition isn't a reference. After `if USE_SQLITE: from lite import Db`, a user of `Db` doesn't rely on `USE_SQLITE`.
 - Nor is a quoted name outside an annotation, as in `ForeignKey("Member")`.
 - References aren't followed to a name that a top-level comprehension's walrus assigns, to a mangled private global such as `_Club__fee`, or through a script's import of itself.
@@ -99,7 +101,9 @@ The compiler checks that the Stet code changes no file and starts no other progr
 
 | What | How |
 |-|-|
-| Reading Python and following imports | Examples, and two comparisons with Python itself. test/bytecode.py checks a tour of the standard library against its bytecode and against real imports. test/running_python.py runs 300 generated projects, and checks that their tours miss no reference that Python followed, and add none where each name has one meaning. Code that assigns a defined name has to be under "Changed by" instead |
+| Reading Python and following imports | Examples, and two comparisons with Python itself. test/bytecode.py checks a tour of the standard library against its bytecode and against real imports. test/running_python.py runs 300 generated projects, and checks that their tours miss no reference that Python followed, and add none where each name has one meaning. Code that assigns a defined name has to be under "Changed by" instead. Those projects have main blocks that a star import mustn't lead to, and each name that a stop defines has to be a global in its file's bytecode |
+| Which blocks count as loops | Examples that cross each kind of block with each kind of work, and with each way to use its variable |
+| Which names a class has surely bound | Examples, and test/class_bodies.py, which runs the paths through 1,500 generated classes. No read of a global may be missed. None may be added either, unless a name is unbound again, a `break` meets a `finally`, or a path was too long to run |
 | Finding what changes a stop | Examples that cross each kind of change with each form of import. test/running_python.py checks that no change is missed, and that none is added where each name has one meaning. test/bytecode.py checks that whatever assigns or deletes a defined global in its own file is listed |
 | That "Changed by" alters nothing else | test/large_project.py compares tours with and without 10,000 changers. The planner is never given the lists |
 | Splitting classes | Examples. test/bytecode.py repeats its checks with `--methods`, and requires each class's pieces to have its lines once each, and all of its references and changers |
