@@ -1,8 +1,5 @@
 # Notes
 
-## Open questions about the spec
-- **Is a line of underscores a banner?** Here `# ______` counts as documentation, since an underscore can begin a word, and it isn't one of the four marks that the ticket lists. So a heading between two such lines gets no question.
-
 ## Rules that must always hold
 1. I never read the same definition twice.
 2. I meet a definition after every included one that it relies on, even by way of one that's left out, unless they form a cycle.
@@ -48,7 +45,7 @@ Rules 1 to 9 and 12 to 16 hold with and without `--methods`. A start that's show
 - A stop also names what it uses from other packages, and what couldn't be traced: an unknown name, a name in a skipped file, or a whole module used as a value.
 - Among definitions that equally many features need, the one nearer a feature's start ranks higher, then the one with more users, then the earlier by file and line.
 - A definition that no chosen feature needs is never a stop.
-- A definition is documented if it has a docstring or a comment directly above it. For a variable, a comment after it or a string below it also counts. One line that counts is enough. A line counts if it begins with a word, unless it:
+- A definition is documented if it has a docstring or a comment directly above it. For a variable, a comment after it or a string below it also counts. One line that counts is enough. A line counts if it begins with a word, even one of underscores as in `# ______`, unless it:
   1. ends with three of the same mark, out of `#`, `-`, `=` and `*`
   2. is alone between two identical comment lines that have no letter or digit
   3. begins with TODO, FIXME or XXX, or is below such a line and above the next that has no letter or digit
