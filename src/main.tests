@@ -1551,3 +1551,259 @@ test "only real stops use a start that's shown, and it never looks ahead" with s
     expect outline(shown_starts("menu=menu.py -s 1")) == expected
   })
 }
+
+test "a cycle has a session of its own, with its remarks and its question" with scenarios {
+  menu = """
+    LOW, HIGH = 1, 9  # The choices.
+
+    def menu():
+        "Shows the choices."
+        ask(LOW, HIGH)
+
+    def ask(low, high):
+        menu()
+    """
+  expected = """
+    # A reading tour of `club`
+
+    This tour has 3 stops in 2 sessions, with a budget of 3 lines for each session. Read it in order: a stop comes after the stops that it relies on, unless they form a cycle.
+
+    ## Features
+
+    - `menu` needs 3 definitions, and the tour has 3. Starts at: `menu` (stop 3).
+
+    ## Contents
+
+    - Session 1 (1 line): `LOW`
+    - Session 2 (5 lines): `ask`, `menu`
+
+    ## Session 1 (1 line)
+
+    ### 1. `LOW`
+
+    Variable in `menu.py`, line 1.
+
+    - Also defines: `HIGH`
+    - Needed by: `menu`
+    - Used by: `menu` (stop 3)
+
+    ```python
+    LOW, HIGH = 1, 9  # The choices.
+    ```
+
+    ## Session 2 (5 lines)
+
+    > This session is over the budget, because it's one cycle and can't be divided.
+
+    > Stops 2 to 3 form a cycle, so read them together.
+
+    ### 2. `ask`
+
+    Function in `menu.py`, lines 7-8.
+
+    - Needed by: `menu`
+    - Looks ahead to: `menu` (stop 3)
+    - Used by: `menu` (stop 3)
+
+    ```python
+    def ask(low, high):
+        menu()
+    ```
+
+    ### 3. `menu`
+
+    Function in `menu.py`, lines 3-5.
+
+    - Needed by: `menu`
+    - Builds on: `LOW` (stop 1), `ask` (stop 2)
+    - Used by: `ask` (stop 2)
+
+    ```python
+    def menu():
+        "Shows the choices."
+        ask(LOW, HIGH)
+    ```
+
+    ## Questions for the authors
+
+    These stops have no docstring or comment. Ask before the authors leave.
+
+    - **Stop 2** (`menu.py`, lines 7-8): What is `ask` for, and what does it take for granted when it's called? What could go wrong in `menu` if it changed? Why is it part of a cycle?
+    """
+  scenarios.run(main, autostart: false, files: [("club/menu.py", menu)], () => {
+    expect run_command("tour club menu -l 3") == CommandResult { stdout: expected + "\n" }
+  })
+}
+
+test "a tour ends with the files that couldn't be read" with scenarios {
+  reminder = """
+    from old import owed
+
+    def remind():
+        "Mails the debtors."
+        return owed()
+    """
+  expected = """
+    # A reading tour of `club`
+
+    This tour has 1 stop in 1 session, with a budget of 120 lines for each session. Read it in order: a stop comes after the stops that it relies on, unless they form a cycle.
+
+    ## Features
+
+    - `remind` needs 1 definition, and the tour has 1. Starts at: `remind` (stop 1).
+
+    ## Contents
+
+    - Session 1 (3 lines): `remind`
+
+    ## Session 1 (3 lines)
+
+    ### 1. `remind`
+
+    Function in `dues.py`, lines 3-5.
+
+    - Needed by: `remind`
+    - Couldn't be traced: `old.py:owed`
+
+    ```python
+    def remind():
+        "Mails the debtors."
+        return owed()
+    ```
+
+    ## Questions for the authors
+
+    There are none, since every stop is documented.
+
+    ## Files that couldn't be read
+
+    The tour knows nothing of what's in these.
+
+    - `old.py`: `line 2: invalid syntax`
+    """
+  scenarios.run(main, autostart: false, () => {
+    write_file("club/dues.py", reminder)
+    write_file("club/old.py", "\ndef owed(:\n")
+    expect run_command("tour club remind") == CommandResult {
+      exit_code: 1,
+      stdout: expected + "\n",
+      stderr: "handover: skipped old.py: line 2: invalid syntax\n",
+    }
+  })
+}
+
+test "a line of underscores is documentation, and a comment that begins with a sign isn't"
+    with scenarios {
+  text = """
+    # ______
+    # Helpers
+    # ______
+    def fee(): return 25
+
+    RATE = 5  # $ per hour
+    """
+  expected = """
+    # A reading tour of `club`
+
+    This tour has 2 stops in 1 session, with a budget of 120 lines for each session. Read it in order: a stop comes after the stops that it relies on, unless they form a cycle.
+
+    ## Features
+
+    - `dues.py` needs 2 definitions, and the tour has 2. Starts at: `fee` (stop 1), `RATE` (stop 2).
+
+    ## Contents
+
+    - Session 1 (5 lines): `fee`, `RATE`
+
+    ## Session 1 (5 lines)
+
+    ### 1. `fee`
+
+    Function in `dues.py`, lines 1-4.
+
+    - Needed by: `dues.py`
+
+    ```python
+    # ______
+    # Helpers
+    # ______
+    def fee(): return 25
+    ```
+
+    ### 2. `RATE`
+
+    Variable in `dues.py`, line 6.
+
+    - Needed by: `dues.py`
+
+    ```python
+    RATE = 5  # $ per hour
+    ```
+
+    ## Questions for the authors
+
+    These stops have no docstring or comment. Ask before the authors leave.
+
+    - **Stop 2** (`dues.py`, line 6): Where does the value of `RATE` come from, and when should it change?
+    """
+  scenarios.run(main, autostart: false, files: [("club/dues.py", text)], () => {
+    expect run_command("tour club dues.py") == CommandResult { stdout: expected + "\n" }
+  })
+}
+
+test "a script is one start, though one of its blocks reads another's variable" with scenarios {
+  nightly = """
+    def load(): return []
+    def send(row): pass
+
+    with open("a") as f:
+        rows = load()
+        print(rows)
+
+    with open("b") as f:
+        count = len(rows)
+        send(count)
+    """
+  scenarios.run(main, autostart: false, files: [("club/nightly.py", nightly)], () => {
+    expect run_command("starts club")
+      == CommandResult { stdout: "reach  start\n    4  nightly.py:__main__\n" }
+  })
+}
+
+test "starts lists a function that its package's __all__ doesn't pass on" with scenarios {
+  scenarios.run(main, autostart: false, () => {
+    write_file("club/app.py", "from lib import *\n\ndef main():\n    return owed(), spare()\n")
+    write_file("club/lib/__init__.py", "__all__ = [\"owed\"]\nfrom .dues import owed, spare\n")
+    write_file(
+      "club/lib/dues.py",
+      "from . import rates\n\ndef owed(): return rates.FEE\n\ndef spare(): pass\n",
+    )
+    write_file("club/lib/rates.py", "FEE = 5\n")
+    write_file("club/env/pyvenv.cfg", "")
+    write_file("club/env/tool.py", "def tool(): pass\n")
+    expect run_command("starts club")
+      == CommandResult { stdout: "reach  start\n    3  app.py:main\n    1  lib/dues.py:spare\n" }
+  })
+}
+
+test "a name that two files define is refused" with scenarios {
+  scenarios.run(main, autostart: false, () => {
+    write_file("club/bot.py", "def main(): pass\n")
+    write_file("club/web.py", "def main(): pass\n")
+    expect run_command("tour club main") == refusal("main could be any of bot.py:main, web.py:main")
+  })
+}
+
+test "a method of a class that stays whole is refused, even with --methods" with scenarios {
+  debug = """
+    import sys
+
+    if sys.flags.debug:
+        class Trace:
+            def dump(self): pass
+    """
+  scenarios.run(main, autostart: false, files: [("club/debug.py", debug)], () => {
+    expect run_command("tour club Trace.dump -m")
+      == refusal("Trace.dump is part of a class, which is read whole. Choose Trace")
+  })
+}
