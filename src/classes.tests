@@ -69,6 +69,7 @@ test "a bare name leads to a method only in the class's body, once it's bound" {
   expect led_to("Game.f", "{game}  def f(self): draw()") == ""
   expect led_to("Game", "{game}  a = [draw for _ in b]") == ""
   expect led_to("A", "class A:\n  paint = draw\n  def draw(self): pass") == ""
+  expect led_to("A", "class A:\n  for draw in a: draw()\n  def draw(self): pass") == ""
 }
 
 const family = """

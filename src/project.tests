@@ -490,6 +490,26 @@ test "assigning a name changes it only through its own module" {
   expect is_changed_by(statement, each("{name} = 1", "{name} += 1", "del {name}")) == is_own_module
 }
 
+test "assigning through a name that's both a global and a submodule changes each" {
+  project = project_of([
+    ("club/__init__.py", "store = None"),
+    ("club/store.py", "X = 1"),
+    ("main.py", "import club.store\ndef f(): club.store.X = 2"),
+  ])
+  expect project.changers == [[2], [2], []]
+}
+
+test "assigning through a namesake changes the package, unless the namesake has that name" {
+  has_name = each(false, true)
+  project = project_of([
+    ("club/__init__.py", "dues = None"),
+    ("club/dues.py", ""),
+    ("tests/club.py", if has_name { "dues = 1" } else { "other = 1" }),
+    ("tests/main.py", "import club\ndef f(): club.dues = 2"),
+  ])
+  expect project.changers == if has_name { [[], [2], []] } else { [[2], [], []] }
+}
+
 test "a part can be assigned by any kind of target" {
   code = each(
     "a, *X.a = b",

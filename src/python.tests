@@ -190,6 +190,30 @@ test references {
   "def f():\n  import a.b\n  return lambda: a.b.c" => "(a).b.c"
 }
 
+// Whether this code may read a global `x` that other code gave its value: first as a top-level
+// block, and then in a class's body.
+fn reads_global(code: Str) -> (Bool, Bool) {
+  body = code.replace("\n", "\n  ")
+  (references("if a:\n  {body}").contains("x"), references("class A:\n  {body}").contains("x"))
+}
+
+test reads_global {
+  "x = 1\nprint(x)"                    => (false, false)
+  "for x in a: print(x)"               => (false, false)
+  "if a: x = 1\nprint(x)"              => (true, true)
+  "if a: x = 1\nelse: x = 2\nprint(x)" => (true, false)
+  "with a as x: pass\nprint(x)"        => (true, false)
+  "print(x := 1, x)"                   => (true, false)
+  "x = 1\ndef f(b=x): pass"            => (true, false)
+  "x = 1\ndel x\nprint(x)"             => (false, true)
+  "x = 1\n[x for _ in a]"              => (false, true)
+}
+
+test "in code that never runs, a class is sure only of what its earlier statements always bind" {
+  expect references("class A:\n  raise a\n  x = 1\n  print(x)") == "a"
+  expect references("class A:\n  raise a\n  for x in a: print(x)") == "a x?"
+}
+
 test "a chain that's deeper than Python's stack is followed" {
   expect references("X = a" + " + b".repeat(1500)) == "a b"
 }
