@@ -1,1 +1,2 @@
 # The glue needs only Python's standard library.
+# files: src/reader

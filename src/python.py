@@ -2,7 +2,6 @@
 import ast
 import builtins
 import importlib.util
-import re
 import symtable
 import sys
 import warnings
@@ -13,25 +12,21 @@ from itertools import chain
 
 from stet import Change, Class, Exports, Import, Kind, Loop, Origin, Reference, Source, Span, StarImport, Statement, Unparsable
 
+from reader.comments import first_code_line, has_prose, is_comment_line, text_after
+from reader.syntax import (
+    COMPREHENSIONS, FUNCTIONS, IMPORTS, SCOPES, blocks_of, called_by, is_call, is_filler, is_main_guard, is_string,
+    is_text, leaves, methods_of, nested_statements, outer_parts, quoted_types, split_dotted, targets_of, unpacked,
+    without_index,
+)
+
 # The parser warns of things like odd escapes, which aren't a tour's business.
 warnings.simplefilter("ignore")
 
-FUNCTIONS = (ast.FunctionDef, ast.AsyncFunctionDef)
-SCOPES = (*FUNCTIONS, ast.ClassDef)
 LOOPS = (ast.For, ast.AsyncFor, ast.While)
 GUARDS = (ast.Try, ast.TryStar, ast.With, ast.AsyncWith, ast.If)
-IMPORTS = (ast.Import, ast.ImportFrom)
-COMPREHENSIONS = (ast.ListComp, ast.SetComp, ast.DictComp, ast.GeneratorExp)
 CHILDLESS = (ast.Name, ast.Constant, ast.expr_context, ast.operator, ast.cmpop)
 BUILTINS = {*dir(builtins), "exit", "quit", "help", "__file__", "__path__", "__builtins__", "__class__", "WindowsError"}
 CHANGING_METHODS = set("append extend insert add update setdefault pop popitem remove discard clear sort reverse".split())
-
-# A comment explains something if it begins with a word. Banners, reminders and orders to tools don't.
-PROSE = re.compile(r"#+[:\s]*[\"'`(]?\w")
-BANNER_ENDS = ("###", "---", "===", "***")
-REMINDER = re.compile(r"#+\s*(todo|fixme|xxx)\b", re.I)
-FOR_TOOLS = re.compile(r"#+\s*(noqa\b|nosec\b|noinspection|(type|pylint|pyright|mypy|fmt|ruff|pragma|flake8):)", re.I)
-FILE_HEADER = re.compile(r"#!|#.*coding[:=]")
 
 # A top-level statement, or a piece of a split class. `previous_end` is the last line of the code above it.
 Piece = namedtuple("Piece", "node kind names previous_end nodes is_split", defaults=[False])
@@ -121,62 +116,10 @@ def pieces_of(whole):
 # What a statement defines
 
 
-def leaves(statement):
-    """Yields the statements inside an `if`, a `try` or the like, in order, or else the statement itself."""
-    pending = [statement]
-    while pending:
-        node = pending.pop()
-        inner = [] if isinstance(node, SCOPES) else blocks_of(node)
-        if inner:
-            pending.extend(reversed(inner))
-        else:
-            yield node
-
-
-def nested_statements(block):
-    """Yields every statement in a block, even inside its functions and classes, in no particular order."""
-    pending = list(block)
-    while pending:
-        node = pending.pop()
-        yield node
-        for part in ("body", "orelse", "finalbody", "handlers", "cases"):
-            pending += getattr(node, part, ())
-
-
-def blocks_of(node):
-    return [child for child in ast.iter_child_nodes(node) if isinstance(child, (ast.stmt, ast.ExceptHandler, ast.match_case))]
-
-
-def is_text(node):
-    return isinstance(node, ast.Constant) and isinstance(node.value, str)
-
-
-def is_string(node):
-    return isinstance(node, ast.Expr) and is_text(node.value)
-
-
-def is_call(node):
-    return isinstance(node, ast.Expr) and isinstance(node.value, ast.Call)
-
-
-def is_filler(node):
-    return isinstance(node, (*IMPORTS, ast.Pass)) or is_string(node)
-
-
 def only_imports(block):
     """A block with no import is there for its first line, as `while play(): pass` is."""
     inside = list(leaves(block))
     return all(is_filler(leaf) for leaf in inside) and any(isinstance(leaf, IMPORTS) for leaf in inside)
-
-
-def is_main_guard(node):
-    return (
-        isinstance(node, ast.If)
-        and isinstance(node.test, ast.Compare)
-        and isinstance(node.test.ops[0], ast.Eq)
-        and {getattr(side, "id", None) or getattr(side, "value", None) for side in (node.test.left, *node.test.comparators)}
-        == {"__name__", "__main__"}
-    )
 
 
 def is_guarded_loop(node):
@@ -209,14 +152,6 @@ def names_bound_by(leaf):
     return [name for target in targets_of(leaf) for name in stored_in(target)]
 
 
-def unpacked(target):
-    """Returns `a`, `b.c` and `d[k]` for `a, [b.c, *d[k]]`."""
-    parts = [target]
-    for part in parts:  # It grows as it goes.
-        parts += [part.value] if isinstance(part, ast.Starred) else getattr(part, "elts", [])
-    return [part for part in parts if isinstance(part, (ast.Name, ast.Attribute, ast.Subscript))]
-
-
 def stored_in(target):
     """The variables in an index, as in `a[[b for b in c]]`, aren't the target's."""
     return [part.id for part in unpacked(target) if isinstance(part, ast.Name)]
@@ -246,16 +181,6 @@ def unbound_by(statement):
 
 def sure_bindings_in(tree):
     return [(name, node.lineno) for node in tree.body for name in always_bound_by(node)]
-
-
-def targets_of(leaf):
-    if isinstance(leaf, ast.Assign):
-        return leaf.targets
-    if isinstance(leaf, (ast.AnnAssign, ast.AugAssign)):
-        return [leaf.target]
-    if isinstance(leaf, getattr(ast, "TypeAlias", ())):  # Python 3.12 added `type X = ...`.
-        return [leaf.name]
-    return []
 
 
 def worked_out_by(node):
@@ -423,12 +348,6 @@ def comprehension_variables(body):
     return variables - others
 
 
-def outer_parts(node):
-    """Returns the node's children, apart from the body of a function, a class or a lambda."""
-    body = {*node.body} if isinstance(node, SCOPES) else {node.body} if isinstance(node, ast.Lambda) else ()
-    return [child for child in ast.iter_child_nodes(node) if child not in body]
-
-
 def as_written(symbol, private_prefix):
     name = symbol.get_name()
     return name.removeprefix(private_prefix) if name.startswith(private_prefix + "__") else name
@@ -537,15 +456,6 @@ def nodes_in(statement, tables):
     return nodes
 
 
-def split_dotted(node):
-    """Returns the node of `a` and ["b", "c"] for `a.b.c`."""
-    attributes = []
-    while isinstance(node, ast.Attribute):
-        attributes.insert(0, node.attr)
-        node = node.value
-    return node, attributes
-
-
 def uses_in(nodes, own_reads, splits_classes):
     """Returns the globals that a statement assigns, those that its functions import, and its references."""
     sets, imports, references = [], [], {}
@@ -596,10 +506,6 @@ def references_to(expression, scope):
     root, attributes = split_dotted(expression)
     origins = origins_of(root, scope) if isinstance(root, ast.Name) else []
     return [Reference(root.id, attributes, origin, False) for origin in origins]
-
-
-def called_by(node):
-    return [node.func] if isinstance(node, ast.Call) else getattr(node, "decorator_list", ())
 
 
 def parts_of(node, scope, tables):
@@ -668,29 +574,6 @@ def class_parts(node, scope):
         bound = always_bound_by(child)
         unbound.difference_update(bound)
         unsure.difference_update(bound)
-
-
-def quoted_types(annotation):
-    """Yields the expressions that an annotation has in quotes, as in `list["Member"]`."""
-    pending = [annotation] if annotation else []
-    while pending:
-        node = pending.pop()
-        if is_text(node):
-            try:
-                # It's kept, so that each visit finds the same nodes.
-                quoted = node.quoted = getattr(node, "quoted", None) or ast.parse(node.value, mode="eval")
-            except (SyntaxError, ValueError, RecursionError, MemoryError):
-                continue  # An annotation may be any text, and this one names no type.
-            yield quoted
-            pending.append(quoted.body)
-        elif isinstance(node, ast.Subscript):
-            generic = getattr(node.value, "id", None) or getattr(node.value, "attr", None)
-            if generic == "Annotated" and isinstance(node.slice, ast.Tuple):
-                pending.extend(node.slice.elts[:1])
-            elif generic != "Literal":
-                pending.append(node.slice)
-        elif isinstance(node, (ast.Tuple, ast.List, ast.BinOp)):
-            pending.extend(ast.iter_child_nodes(node))
 
 
 # What a class has surely bound
@@ -877,15 +760,6 @@ def classes_in(piece):
             yield Class(node.name, node.lineno, scope is None, piece.is_split and node is piece.node, bases, methods_of(node))
 
 
-def methods_of(class_):
-    return [child.name for child in class_.body if isinstance(child, FUNCTIONS)]
-
-
-def without_index(node):
-    """`Box[int]` stands for the class Box."""
-    return node.value if isinstance(node, ast.Subscript) else node
-
-
 def member_at(root, attributes, scope, is_called, own_reads):
     """Returns the reference that a node and its attributes make to a member, unless they begin at a global."""
     if isinstance(root, ast.Name):
@@ -1003,43 +877,3 @@ def binds_global(name, scope):
             return False
         scope = scope.parent
     return True
-
-
-# Lines and comments
-
-
-def first_code_line(node, lines):
-    if not getattr(node, "decorator_list", None):
-        return node.lineno
-
-    # A decorator in parentheses may begin below its @.
-    number = node.decorator_list[0].lineno
-    while not lines[number - 1].lstrip().startswith("@"):
-        number -= 1
-    return number
-
-
-def is_comment_line(lines, number, indent):
-    """One that's indented any further is about the block above it."""
-    line = lines[number - 1]
-    return line[: indent + 1].lstrip().startswith("#") and not (number <= 2 and FILE_HEADER.match(line))
-
-
-def has_prose(lines):
-    """Whether any line in a run of comments explains something."""
-    comments, is_reminder = [line.strip() for line in lines], False
-    for above, comment, below in zip(["", *comments], comments, [*comments[1:], ""]):
-        is_reminder = REMINDER.match(comment) or (is_reminder and not is_divider(comment))
-        is_banner = comment.endswith(BANNER_ENDS) or (above == below and is_divider(above))
-        if PROSE.match(comment) and not (is_reminder or is_banner or FOR_TOOLS.match(comment)):
-            return True
-    return False
-
-
-def is_divider(line):
-    return line.startswith("#") and not any(character.isalnum() for character in line)
-
-
-def text_after(node, lines):
-    # Columns count bytes of UTF-8.
-    return lines[node.end_lineno - 1].encode()[node.end_col_offset :].decode(errors="replace")

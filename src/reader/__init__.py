@@ -1,0 +1,1 @@
+"""Reads one Python file, for python.py."""
