@@ -10,9 +10,11 @@ from dataclasses import dataclass, field, replace
 from functools import cached_property
 from itertools import chain
 
-from stet import Change, Class, Exports, Import, Kind, Loop, Origin, Reference, Source, Span, StarImport, Statement, Unparsable
+from stet import Change, Class, Exports, Kind, Loop, Origin, Reference, Source, Span, StarImport, Statement, Unparsable
 
+from reader.bindings import always_bound_by, bound_or_deleted_at, names_defined_by, names_in_target, unbound_by
 from reader.comments import first_code_line, has_prose, is_comment_line, text_after
+from reader.imports import import_of, imports_in, only_imports
 from reader.syntax import (
     COMPREHENSIONS, FUNCTIONS, IMPORTS, SCOPES, blocks_of, called_by, is_call, is_filler, is_main_guard, is_string,
     is_text, leaves, methods_of, nested_statements, outer_parts, quoted_types, split_dotted, targets_of, unpacked,
@@ -116,12 +118,6 @@ def pieces_of(whole):
 # What a statement defines
 
 
-def only_imports(block):
-    """A block with no import is there for its first line, as `while play(): pass` is."""
-    inside = list(leaves(block))
-    return all(is_filler(leaf) for leaf in inside) and any(isinstance(leaf, IMPORTS) for leaf in inside)
-
-
 def is_guarded_loop(node):
     """A main loop is often inside a block, as in `try: while True: ... except KeyboardInterrupt`."""
     inside = {type(part) for part in nested_statements([node])} if isinstance(node, GUARDS) else set()
@@ -140,43 +136,10 @@ def definition_in(node):
         return Kind.script, []
 
     ordered = sorted(leaves(node), key=lambda leaf: not isinstance(leaf, SCOPES))
-    names = list(dict.fromkeys(name for leaf in ordered for name in names_bound_by(leaf)))
+    names = list(dict.fromkeys(name for leaf in ordered for name in names_defined_by(leaf)))
     if isinstance(ordered[0], SCOPES):
         return Kind.class_ if isinstance(ordered[0], ast.ClassDef) else Kind.function, names
     return Kind.variable if names else Kind.script, names
-
-
-def names_bound_by(leaf):
-    if isinstance(leaf, SCOPES):
-        return [leaf.name]
-    return [name for target in targets_of(leaf) for name in stored_in(target)]
-
-
-def stored_in(target):
-    """The variables in an index, as in `a[[b for b in c]]`, aren't the target's."""
-    return [part.id for part in unpacked(target) if isinstance(part, ast.Name)]
-
-
-def always_bound_by(statement):
-    """Returns the names that have a value whenever the statement has run. A block may skip its own."""
-    if isinstance(statement, IMPORTS):
-        return [name for name, _ in imports_in([statement])]
-    if isinstance(statement, ast.AnnAssign) and not statement.value:
-        return []
-    return names_bound_by(statement)
-
-
-def unbound_by(statement):
-    """Returns the names that it may delete, as the end of `except OSError as error` does too."""
-    names, pending = set(), [statement]
-    while pending:
-        node = pending.pop()
-        if isinstance(node, ast.Delete):
-            names.update(name for target in node.targets for name in stored_in(target))
-        elif not isinstance(node, SCOPES):
-            names.update(names_bound_at(node) if isinstance(node, ast.ExceptHandler) else ())
-            pending += blocks_of(node)
-    return names
 
 
 def sure_bindings_in(tree):
@@ -196,7 +159,7 @@ def names_filled_by(leaf):
     if isinstance(leaf, ast.Delete):
         return [owner_of(target) for target in leaf.targets]
     targets = [part for target in targets_of(leaf) for part in unpacked(target)]
-    return [name for target in targets for name in stored_in(target) or [owner_of(target)]]
+    return [name for target in targets for name in names_in_target(target) or [owner_of(target)]]
 
 
 def owner_of(node):
@@ -208,18 +171,6 @@ def owner_of(node):
 
 
 # Imports
-
-
-def imports_in(block):
-    """Returns the (name, Import) pairs that a block binds, apart from those in its functions and classes."""
-    return [
-        import_of(leaf, alias)
-        for statement in block
-        for leaf in leaves(statement)
-        if isinstance(leaf, IMPORTS)
-        for alias in leaf.names
-        if alias.name != "*"
-    ]
 
 
 def star_imports_in(tree, main_lines):
@@ -241,26 +192,10 @@ def main_only_names(nodes, main_lines):
     """Returns the globals that are bound on those lines, and on no others."""
     inside, outside = set(), set()
     for node, scope in acting_nodes(chain(*nodes.values())) if main_lines else ():
-        for name in names_bound_at(node):
+        for name in bound_or_deleted_at(node):
             if binds_global(name, scope) and not isinstance(getattr(node, "ctx", None), ast.Del):
                 (inside if node.lineno in main_lines else outside).add(name)
     return sorted(inside - outside)
-
-
-def import_of(node, alias):
-    if isinstance(node, ast.Import):
-        level, module, member, tail = 0, alias.name.split("."), None, []
-        if not alias.asname:
-            module, tail = module[:1], module[1:]
-        elif len(module) > 1:
-            member = module.pop()  # `import a.b as c` gives whatever a has by the name b.
-            tail = [member]
-    else:
-        level, module, tail = node.level, node.module.split(".") if node.module else [], []
-        member = None if alias.name == "*" else alias.name
-
-    is_standard = level == 0 and module[0] in sys.stdlib_module_names
-    return alias.asname or alias.name.split(".")[0], Import(level, module, member, tail, is_standard)
 
 
 def exports_of(tree, statements, imports):
@@ -272,7 +207,7 @@ def exports_of(tree, statements, imports):
         return None
 
     for at, node in enumerate(tree.body):
-        if isinstance(node, (ast.Assign, ast.AnnAssign)) and names_bound_by(node) == ["__all__"]:
+        if isinstance(node, (ast.Assign, ast.AnnAssign)) and names_defined_by(node) == ["__all__"]:
             items = getattr(node.value, "elts", None)
             if items is not None and all(is_text(item) and item.value.isidentifier() for item in items):
                 above = [part for part in nested_statements(tree.body[:at]) if isinstance(part, IMPORTS)]
@@ -337,7 +272,7 @@ def comprehension_variables(body):
     while pending:
         node = pending.pop()
         if isinstance(node, ast.comprehension):
-            variables.update(stored_in(node.target))
+            variables.update(names_in_target(node.target))
             pending += [node.iter, *node.ifs, *(part for part in unpacked(node.target) if not isinstance(part, ast.Name))]
         elif isinstance(node, ast.Name):
             if not isinstance(node.ctx, ast.Load):
@@ -416,7 +351,7 @@ def parts_in_order(node, bound):
         for child in value if isinstance(value, list) else [value]:
             if isinstance(child, ast.AST):
                 yield child
-                names = stored_in(child.optional_vars) if isinstance(child, ast.withitem) else always_bound_by(child)
+                names = names_in_target(child.optional_vars) if isinstance(child, ast.withitem) else always_bound_by(child)
                 bound.update(names)
                 added += names
         bound.subtract(added)
@@ -425,9 +360,9 @@ def parts_in_order(node, bound):
 def bound_by_header(block):
     """Returns the names that a block's first line binds before its body runs."""
     if isinstance(block, ast.For):
-        return stored_in(block.target)
+        return names_in_target(block.target)
     if isinstance(block, ast.With):
-        return [name for item in block.items for name in stored_in(item.optional_vars)]
+        return [name for item in block.items for name in names_in_target(item.optional_vars)]
     if isinstance(block, ast.ExceptHandler):
         return [block.name] if block.name else []
     if isinstance(block, ast.match_case):
@@ -554,7 +489,7 @@ def walrus_targets(expression):
 
 
 def comprehension_parts(node, scope):
-    inner = Scope(scope, {name for clause in node.generators for name in stored_in(clause.target)})
+    inner = Scope(scope, {name for clause in node.generators for name in names_in_target(clause.target)})
     first, *rest = node.generators
     yield first.iter, scope
     results = [child for child in ast.iter_child_nodes(node) if not isinstance(child, ast.comprehension)]
@@ -563,7 +498,7 @@ def comprehension_parts(node, scope):
 
 def class_parts(node, scope):
     """Until a class has bound a name it reads the global one, as in `fee = fee` or `date: date`."""
-    unbound = {name for child in node.body for name in names_bound_by(child)}
+    unbound = {name for child in node.body for name in names_defined_by(child)}
     unsure, flow = set(scope.local_names), ClassFlow(node.body)
     for child in node.body:
         unsure |= unbound_by(child) & scope.local_names
@@ -653,7 +588,7 @@ class ClassFlow:
                 self.bound = self.UNREACHED
             case _:
                 yield from filter(None, parts_as_run(node))
-                self.bound |= self.bits(names_bound_at(node))
+                self.bound |= self.bits(bound_or_deleted_at(node))
 
     def perhaps(self, parts):
         """These may stop at any point."""
@@ -704,9 +639,9 @@ class ClassFlow:
         for handler in node.handlers:
             self.bound = failed
             yield from filter(None, [handler.type])
-            self.bound |= self.bits(names_bound_at(handler))
+            self.bound |= self.bits(bound_or_deleted_at(handler))
             yield from handler.body
-            after &= self.bound & ~self.bits(names_bound_at(handler))
+            after &= self.bound & ~self.bits(bound_or_deleted_at(handler))
 
         self.bound = before & self.kept_by([*node.body, *node.handlers, *node.orelse])
         yield from node.finalbody
@@ -719,7 +654,7 @@ class ClassFlow:
             # A pattern reads all that it names before it binds anything.
             self.bound, parts = unmatched, list(ast.walk(case.pattern))
             yield from (part for part in parts if isinstance(part, ast.Name))
-            self.bound |= self.bits(name for part in parts for name in names_bound_at(part))
+            self.bound |= self.bits(name for part in parts for name in bound_or_deleted_at(part))
             if case.guard:
                 yield from self.holding(case.guard)
             elif isinstance(case.pattern, ast.MatchAs) and not case.pattern.pattern:  # It matches anything.
@@ -833,7 +768,7 @@ def acting_nodes(nodes):
 def changes_at(node, scope, own_reads):
     if isinstance(node, ast.ImportFrom) and node.names[0].name == "*":
         yield Change.star_import(import_of(node, node.names[0])[1])
-    for name in names_bound_at(node):
+    for name in bound_or_deleted_at(node):
         if binds_global(name, scope):
             yield Change.binding(name)
     for case, target in targets_changed_at(node):
@@ -857,17 +792,6 @@ def targets_changed_at(node):
             while isinstance(target, ast.Subscript):
                 target = target.value
             yield Change.method, target
-
-
-def names_bound_at(node):
-    """Returns the names that the node itself assigns or deletes, and not those that its children do."""
-    if isinstance(node, ast.Name):
-        return [] if isinstance(node.ctx, ast.Load) else [node.id]
-    if isinstance(node, (*SCOPES, ast.ExceptHandler, ast.MatchAs, ast.MatchStar)):
-        return [node.name] if node.name else []
-    if isinstance(node, ast.MatchMapping):
-        return [node.rest] if node.rest else []
-    return [name for name, _ in imports_in([node])] if isinstance(node, IMPORTS) else []
 
 
 def binds_global(name, scope):
