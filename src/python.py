@@ -11,13 +11,13 @@ from itertools import chain
 
 from stet import Change, Class, Exports, Kind, Loop, Origin, Reference, Source, Span, StarImport, Statement, Unparsable
 
-from reader.bindings import always_bound_by, bound_or_deleted_at, names_defined_by, names_in_target, unbound_by
+from reader.bindings import always_bound_by, bound_or_deleted_at, names_defined_by, names_in_target
 from reader.comments import first_code_line, has_prose, is_comment_line, text_after
-from reader.flow import ClassFlow
 from reader.imports import import_of, imports_in, only_imports
+from reader.surely_bound import ClassStep, class_steps, own_reads_in
 from reader.syntax import (
-    COMPREHENSIONS, FUNCTIONS, IMPORTS, SCOPES, blocks_of, called_by, is_call, is_filler, is_main_guard, is_string,
-    is_text, leaves, methods_of, nested_statements, outer_parts, quoted_types, split_dotted, targets_of, unpacked,
+    COMPREHENSIONS, FUNCTIONS, IMPORTS, SCOPES, called_by, is_call, is_filler, is_main_guard, is_string, is_text,
+    leaves, methods_of, nested_statements, outer_parts, quoted_types, split_dotted, targets_of, unpacked,
     without_index,
 )
 
@@ -244,11 +244,7 @@ class Scope:
     private_prefix: str = ""  # Inside `class A`, the symbol table spells __x as _A__x.
     node: ast.AST | None = None  # The function, class or lambda.
     methods: frozenset = frozenset()  # The names of the functions directly in a class's body.
-
-    # As a class's statement begins, these are its own names that have no value yet, and those that may have none.
-    not_yet_bound: set = field(default_factory=set)
-    maybe_unbound: set = field(default_factory=set)
-    flow: "ClassFlow | None" = None  # It knows which uses of those are sure to find a value all the same.
+    step: ClassStep | None = None  # Each statement of a class's body has a copy of its scope, with its own step.
 
 
 def scope_of(node, parent, tables):
@@ -288,17 +284,18 @@ def as_written(symbol, private_prefix):
     return name.removeprefix(private_prefix) if name.startswith(private_prefix + "__") else name
 
 
-def origins_of(node, innermost):
-    """Returns where a Name node's value may come from, which is nowhere for a local variable."""
+def origins_of(node, innermost, own_reads):
+    """Returns where a Name's value may come from. That's nowhere for a local variable, or one that's surely bound."""
+    if node in own_reads:
+        return []
+
     name = node.id
     for scope in scopes_searched(name, innermost):
         imported = [Origin.imported(source) for bound, source in scope.imports if bound == name]
 
-        # A class falls back on the global, even if a function around it has that name too.
-        if name in scope.not_yet_bound and node not in scope.flow.sure_uses:
-            return [*imported, global_origin(name)]
-        if name in scope.maybe_unbound and node not in scope.flow.sure_uses:
-            return [*imported, Origin.global_or_own]
+        # A class falls back on the global, as in `fee = fee`, even if a function around it has that name too.
+        if scope.step and scope.step.may_be_unbound(node):
+            return [*imported, global_origin(name) if scope.step.awaits_definition(name) else Origin.global_or_own]
         if imported or name in scope.local_names:
             return imported
     return [global_origin(name)]
@@ -318,59 +315,6 @@ def scopes_searched(name, innermost):
 
 def global_origin(name):
     return Origin.global_or_builtin if name in BUILTINS else Origin.global_
-
-
-def own_reads_in(statement, shared):
-    """Returns the Name nodes that read what this same top-level block has surely just bound.
-
-    `file` in `with open(a) as file` is a global, but it has nothing to do with another block's `file`.
-    The block can't be sure of a name that it imports, or of a `shared` one, which a function may assign.
-    """
-    imports = [leaf for leaf in leaves(statement) if isinstance(leaf, IMPORTS)]
-    imported = {import_of(leaf, alias)[0] for leaf in imports for alias in leaf.names}
-    if not blocks_of(statement) or "*" in imported:
-        return set()
-
-    reads, bound, pending = set(), Counter(), [iter([statement])]
-    while pending:
-        node = next(pending[-1], None)
-        if node is None:
-            pending.pop()
-        elif isinstance(node, ast.Name) and bound[node.id]:
-            reads.add(node)
-        elif not isinstance(node, (*SCOPES, ast.Lambda)):  # Their code may run later.
-            pending.append(parts_in_order(node, bound))
-    return {read for read in reads if read.id not in shared and read.id not in imported}
-
-
-def parts_in_order(node, bound):
-    """Yields the node's children. While each is visited, `bound` counts the names that it's sure to find bound."""
-    for part, value in ast.iter_fields(node):
-        added = bound_by_header(node) if part in ("body", "guard") else []
-        bound.update(added)
-        for child in value if isinstance(value, list) else [value]:
-            if isinstance(child, ast.AST):
-                yield child
-                names = names_in_target(child.optional_vars) if isinstance(child, ast.withitem) else always_bound_by(child)
-                bound.update(names)
-                added += names
-        bound.subtract(added)
-
-
-def bound_by_header(block):
-    """Returns the names that a block's first line binds before its body runs."""
-    if isinstance(block, ast.For):
-        return names_in_target(block.target)
-    if isinstance(block, ast.With):
-        return [name for item in block.items for name in names_in_target(item.optional_vars)]
-    if isinstance(block, ast.ExceptHandler):
-        return [block.name] if block.name else []
-    if isinstance(block, ast.match_case):
-        return [part.name for part in ast.walk(block.pattern) if getattr(part, "name", None)]
-    if isinstance(block, (ast.If, ast.While)):
-        test = block.test.left if isinstance(block.test, ast.Compare) else block.test
-        return [test.target.id] if isinstance(test, ast.NamedExpr) else []
-    return []
 
 
 def nodes_in(statement, tables):
@@ -427,8 +371,8 @@ def uses_in(nodes, own_reads, splits_classes):
 
         # A function that assigns a global relies on it. A top-level assignment just defines it.
         is_use = not is_store or node in updated or (scope and node.id in scope.global_names)
-        if is_use and node not in own_reads:
-            for origin in origins_of(node, scope):
+        if is_use:
+            for origin in origins_of(node, scope, own_reads):
                 note(Reference(node.id, attributes, origin, whole in called))
 
     found = [reference for same_name in references.values() for reference in same_name]
@@ -436,10 +380,10 @@ def uses_in(nodes, own_reads, splits_classes):
     return list(dict.fromkeys(sets)), imports, found + unused
 
 
-def references_to(expression, scope):
+def references_to(expression, scope, own_reads=()):
     """Returns none unless it's a dotted name."""
     root, attributes = split_dotted(expression)
-    origins = origins_of(root, scope) if isinstance(root, ast.Name) else []
+    origins = origins_of(root, scope, own_reads) if isinstance(root, ast.Name) else []
     return [Reference(root.id, attributes, origin, False) for origin in origins]
 
 
@@ -464,7 +408,8 @@ def parts_of(node, scope, tables):
         parameters = {child.arg for child in ast.iter_child_nodes(node.args) if isinstance(child, ast.arg)}
         yield node.body, Scope(scope, parameters | set(walrus_targets(node.body)), node=node)
     elif isinstance(node, ast.ClassDef):
-        yield from class_parts(node, scope_of(node, scope, tables))
+        inner = scope_of(node, scope, tables)
+        yield from ((child, replace(inner, step=step)) for child, step in class_steps(node.body, inner.local_names))
     elif isinstance(node, FUNCTIONS):
         inner = scope_of(node, scope, tables)
         yield from ((child, inner) for child in node.body)
@@ -496,21 +441,6 @@ def comprehension_parts(node, scope):
     yield from ((child, inner) for child in (first.target, *first.ifs, *rest, *results))
 
 
-def class_parts(node, scope):
-    """Until a class has bound a name it reads the global one, as in `fee = fee` or `date: date`."""
-    unbound = {name for child in node.body for name in names_defined_by(child)}
-    unsure, flow = set(scope.local_names), ClassFlow(node.body)
-    for child in node.body:
-        unsure |= unbound_by(child) & scope.local_names
-
-        # Looking only at the names in use keeps a class of many thousand constants quick.
-        used = {part.id for part in ast.walk(child) if isinstance(part, ast.Name)}
-        yield child, replace(scope, not_yet_bound=used & unbound, maybe_unbound=used & unsure, flow=flow)
-        bound = always_bound_by(child)
-        unbound.difference_update(bound)
-        unsure.difference_update(bound)
-
-
 # What may lead to a method
 
 
@@ -528,7 +458,7 @@ def member_at(root, attributes, scope, is_called, own_reads):
         class_ = class_around(binder)
         if class_ and (path := path_in_class(root.id, attributes, is_called, binder, class_)):
             return member(path, Origin.in_class(class_.node.lineno))
-        if not attributes or (root not in own_reads and origins_of(root, scope)):
+        if not attributes or origins_of(root, scope, own_reads):
             return None
     elif isinstance(root, ast.Call) and getattr(root.func, "id", None) == "super" and (class_ := class_around(scope)):
         return member(attributes, Origin.in_bases(class_.node.lineno))
@@ -538,7 +468,7 @@ def member_at(root, attributes, scope, is_called, own_reads):
 def path_in_class(name, attributes, is_called, binder, class_):
     """Returns the part of a dotted name that begins at one of the class's members, if any does."""
     if binder is class_:
-        return [name, *attributes] if name in class_.methods and name not in class_.not_yet_bound else []
+        return [name, *attributes] if name in class_.methods and not class_.step.awaits_definition(name) else []
     if name not in ("self", "cls"):
         return []
     if name == first_parameter(binder.node):
@@ -598,8 +528,7 @@ def changes_at(node, scope, own_reads):
         if binds_global(name, scope):
             yield Change.binding(name)
     for case, target in targets_changed_at(node):
-        if split_dotted(target)[0] not in own_reads:
-            yield from map(case, references_to(target, scope))
+        yield from map(case, references_to(target, scope, own_reads))
 
 
 def targets_changed_at(node):

@@ -1,4 +1,4 @@
-"""Follows every path through a class's body."""
+"""Follows every path through a class's body, for surely_bound.py."""
 import ast
 from functools import cached_property
 from itertools import chain
