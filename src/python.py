@@ -1,12 +1,9 @@
 """The Python side of python.stet."""
 import ast
-import builtins
 import importlib.util
 import symtable
-import sys
 import warnings
 from collections import Counter, namedtuple
-from dataclasses import dataclass, field, replace
 from itertools import chain
 
 from stet import Change, Class, Exports, Kind, Loop, Origin, Reference, Source, Span, StarImport, Statement, Unparsable
@@ -14,11 +11,12 @@ from stet import Change, Class, Exports, Kind, Loop, Origin, Reference, Source, 
 from reader.bindings import always_bound_by, bound_or_deleted_at, names_defined_by, names_in_target
 from reader.comments import first_code_line, has_prose, is_comment_line, text_after
 from reader.imports import import_of, imports_in, only_imports
-from reader.surely_bound import ClassStep, class_steps, own_reads_in
+from reader.nodes import nodes_in
+from reader.scopes import binds_global, origins_of, references_to, scopes_searched, tables_by_place
+from reader.surely_bound import own_reads_in
 from reader.syntax import (
-    COMPREHENSIONS, FUNCTIONS, IMPORTS, SCOPES, called_by, is_call, is_filler, is_main_guard, is_string, is_text,
-    leaves, methods_of, nested_statements, outer_parts, quoted_types, split_dotted, targets_of, unpacked,
-    without_index,
+    FUNCTIONS, IMPORTS, SCOPES, called_by, is_call, is_filler, is_main_guard, is_string, is_text, leaves,
+    methods_of, nested_statements, outer_parts, split_dotted, targets_of, unpacked, without_index,
 )
 
 # The parser warns of things like odd escapes, which aren't a tour's business.
@@ -26,8 +24,6 @@ warnings.simplefilter("ignore")
 
 LOOPS = (ast.For, ast.AsyncFor, ast.While)
 GUARDS = (ast.Try, ast.TryStar, ast.With, ast.AsyncWith, ast.If)
-CHILDLESS = (ast.Name, ast.Constant, ast.expr_context, ast.operator, ast.cmpop)
-BUILTINS = {*dir(builtins), "exit", "quit", "help", "__file__", "__path__", "__builtins__", "__class__", "WindowsError"}
 CHANGING_METHODS = set("append extend insert add update setdefault pop popitem remove discard clear sort reverse".split())
 
 # A top-level statement, or a piece of a split class. `previous_end` is the last line of the code above it.
@@ -219,122 +215,6 @@ def exports_of(tree, statements, imports):
 # What a statement refers to
 
 
-def tables_by_place(top):
-    """Returns the symbol table of each function and class, by its name and line."""
-    tables, pending = {}, top.get_children()
-    while pending:
-        table = pending.pop()
-        pending.extend(table.get_children())
-        if table.get_type() in ("function", "class"):
-            tables.setdefault((table.get_name(), table.get_lineno()), table)
-    return tables
-
-
-@dataclass
-class Scope:
-    """A function, a class, a lambda or a comprehension. The module's own scope is None."""
-
-    parent: "Scope | None"
-    local_names: set
-    global_names: set = field(default_factory=set)
-    nonlocal_names: set = field(default_factory=set)
-    imports: list = field(default_factory=list)
-    is_class: bool = False
-    sees_class: bool = False  # A method's type parameters and annotations do.
-    private_prefix: str = ""  # Inside `class A`, the symbol table spells __x as _A__x.
-    node: ast.AST | None = None  # The function, class or lambda.
-    methods: frozenset = frozenset()  # The names of the functions directly in a class's body.
-    step: ClassStep | None = None  # Each statement of a class's body has a copy of its scope, with its own step.
-
-
-def scope_of(node, parent, tables):
-    symbols = tables[node.name, node.lineno].get_symbols()
-    is_class = isinstance(node, ast.ClassDef)
-    prefix = "_" + node.name.lstrip("_") if is_class else parent.private_prefix if parent else ""
-    local_names = {as_written(symbol, prefix) for symbol in symbols if symbol.is_local()}
-    if sys.version_info >= (3, 12):  # Its symbol tables count a comprehension's variables as the scope's own.
-        given = {as_written(symbol, prefix) for symbol in symbols if symbol.is_parameter() or symbol.is_imported()}
-        local_names -= comprehension_variables(node.body) - given
-    global_names = {as_written(symbol, prefix) for symbol in symbols if symbol.is_declared_global()}
-    nonlocal_names = {as_written(symbol, prefix) for symbol in symbols if symbol.is_nonlocal()}
-    names = local_names, global_names, nonlocal_names
-    methods = frozenset(methods_of(node) if is_class else ())
-    return Scope(parent, *names, imports_in(node.body), is_class, private_prefix=prefix, node=node, methods=methods)
-
-
-def comprehension_variables(body):
-    """Returns the names that only a body's comprehensions assign."""
-    variables, others, pending = set(), set(), list(body)
-    while pending:
-        node = pending.pop()
-        if isinstance(node, ast.comprehension):
-            variables.update(names_in_target(node.target))
-            pending += [node.iter, *node.ifs, *(part for part in unpacked(node.target) if not isinstance(part, ast.Name))]
-        elif isinstance(node, ast.Name):
-            if not isinstance(node.ctx, ast.Load):
-                others.add(node.id)
-        else:
-            others.add(getattr(node, "name", None) or getattr(node, "rest", None))  # def, class, except or case
-            pending += outer_parts(node)
-    return variables - others
-
-
-def as_written(symbol, private_prefix):
-    name = symbol.get_name()
-    return name.removeprefix(private_prefix) if name.startswith(private_prefix + "__") else name
-
-
-def origins_of(node, innermost, own_reads):
-    """Returns where a Name's value may come from. That's nowhere for a local variable, or one that's surely bound."""
-    if node in own_reads:
-        return []
-
-    name = node.id
-    for scope in scopes_searched(name, innermost):
-        imported = [Origin.imported(source) for bound, source in scope.imports if bound == name]
-
-        # A class falls back on the global, as in `fee = fee`, even if a function around it has that name too.
-        if scope.step and scope.step.may_be_unbound(node):
-            return [*imported, global_origin(name) if scope.step.awaits_definition(name) else Origin.global_or_own]
-        if imported or name in scope.local_names:
-            return imported
-    return [global_origin(name)]
-
-
-def scopes_searched(name, innermost):
-    """Yields the scopes in which Python looks for the name before it tries the module's."""
-    scope = innermost
-    while scope:
-        # A class's names can't be seen from its methods.
-        if scope is innermost or not scope.is_class or (innermost.sees_class and scope is innermost.parent):
-            if name in scope.global_names:
-                return
-            yield scope
-        scope = scope.parent
-
-
-def global_origin(name):
-    return Origin.global_or_builtin if name in BUILTINS else Origin.global_
-
-
-def nodes_in(statement, tables):
-    """Returns each of a statement's nodes in order, with its scope. A dotted name such as `a.b.c` is one node.
-
-    It keeps its own stack, since a long chain of `elif` or `+` is deeper than Python's.
-    """
-    nodes, pending = [], [(statement, None)]
-    while pending:
-        node, scope = entry = pending.pop()
-        nodes.append(entry)
-        if isinstance(node, ast.Attribute):
-            root, _ = split_dotted(node)
-            if not isinstance(root, ast.Name):
-                pending.append((root, scope))
-        elif not isinstance(node, CHILDLESS):
-            pending.extend(reversed(list(parts_of(node, scope, tables))))
-    return nodes
-
-
 def uses_in(nodes, own_reads, splits_classes):
     """Returns the globals that a statement assigns, those that its functions import, and its references."""
     sets, imports, references = [], [], {}
@@ -378,67 +258,6 @@ def uses_in(nodes, own_reads, splits_classes):
     found = [reference for same_name in references.values() for reference in same_name]
     unused = [import_ for import_ in handed_on if not any(use.origin == import_.origin for use in found)]
     return list(dict.fromkeys(sets)), imports, found + unused
-
-
-def references_to(expression, scope, own_reads=()):
-    """Returns none unless it's a dotted name."""
-    root, attributes = split_dotted(expression)
-    origins = origins_of(root, scope, own_reads) if isinstance(root, ast.Name) else []
-    return [Reference(root.id, attributes, origin, False) for origin in origins]
-
-
-def parts_of(node, scope, tables):
-    """Yields each of the node's children, with the scope in which Python evaluates it."""
-    if isinstance(node, COMPREHENSIONS):
-        yield from comprehension_parts(node, scope)
-        return
-
-    if getattr(node, "type_params", None):  # Python 3.12 added `def f[T]`.
-        outer, names = scope, {parameter.name for parameter in node.type_params}
-        scope = Scope(outer, names, sees_class=True, private_prefix=outer.private_prefix if outer else "")
-        yield from generic_parts(node, outer, scope)
-    else:
-        yield from ((child, scope) for child in outer_parts(node))
-
-    for annotation in (getattr(node, "annotation", None), getattr(node, "returns", None)):
-        yield from ((quoted, scope) for quoted in quoted_types(annotation))
-
-    if isinstance(node, ast.Lambda):
-        # symtable can't tell two lambdas or comprehensions on one line apart, so their names come from the tree.
-        parameters = {child.arg for child in ast.iter_child_nodes(node.args) if isinstance(child, ast.arg)}
-        yield node.body, Scope(scope, parameters | set(walrus_targets(node.body)), node=node)
-    elif isinstance(node, ast.ClassDef):
-        inner = scope_of(node, scope, tables)
-        yield from ((child, replace(inner, step=step)) for child, step in class_steps(node.body, inner.local_names))
-    elif isinstance(node, FUNCTIONS):
-        inner = scope_of(node, scope, tables)
-        yield from ((child, inner) for child in node.body)
-
-
-def generic_parts(node, outer, inner):
-    """Only decorators and defaults can't see the type parameters."""
-    for child in outer_parts(node):
-        if isinstance(child, ast.arguments):
-            yield from ((part, inner if isinstance(part, ast.arg) else outer) for part in ast.iter_child_nodes(child))
-        else:
-            yield child, outer if child in getattr(node, "decorator_list", ()) else inner
-
-
-def walrus_targets(expression):
-    pending = [expression]
-    while pending:
-        node = pending.pop()
-        if isinstance(node, ast.NamedExpr):
-            yield node.target.id
-        pending += outer_parts(node)
-
-
-def comprehension_parts(node, scope):
-    inner = Scope(scope, {name for clause in node.generators for name in names_in_target(clause.target)})
-    first, *rest = node.generators
-    yield first.iter, scope
-    results = [child for child in ast.iter_child_nodes(node) if not isinstance(child, ast.comprehension)]
-    yield from ((child, inner) for child in (first.target, *first.ifs, *rest, *results))
 
 
 # What may lead to a method
@@ -547,12 +366,3 @@ def targets_changed_at(node):
             while isinstance(target, ast.Subscript):
                 target = target.value
             yield Change.method, target
-
-
-def binds_global(name, scope):
-    """A comprehension's walrus binds its name in the scope around it."""
-    while scope and name not in scope.global_names:
-        if name in scope.local_names or name in scope.nonlocal_names:
-            return False
-        scope = scope.parent
-    return True
