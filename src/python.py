@@ -4,19 +4,21 @@ import importlib.util
 import symtable
 import warnings
 from collections import Counter, namedtuple
-from itertools import chain
 
-from stet import Change, Class, Exports, Kind, Loop, Origin, Reference, Source, Span, StarImport, Statement, Unparsable
+from stet import Kind, Loop, Origin, Reference, Source, Span, Statement, Unparsable
 
-from reader.bindings import always_bound_by, bound_or_deleted_at, names_defined_by, names_in_target
+from reader.bindings import names_defined_by, names_in_target
+from reader.changes import changes_in
 from reader.comments import first_code_line, has_prose, is_comment_line, text_after
-from reader.imports import import_of, imports_in, only_imports
+from reader.imports import imports_in, only_imports
+from reader.members import classes_in, member_at
 from reader.nodes import nodes_in
-from reader.scopes import binds_global, origins_of, references_to, scopes_searched, tables_by_place
+from reader.scopes import origins_of, tables_by_place
+from reader.stars import exports_of, main_block_lines, main_only_names, star_imports_in, sure_bindings_in
 from reader.surely_bound import own_reads_in
 from reader.syntax import (
-    FUNCTIONS, IMPORTS, SCOPES, called_by, is_call, is_filler, is_main_guard, is_string, is_text, leaves,
-    methods_of, nested_statements, outer_parts, split_dotted, targets_of, unpacked, without_index,
+    FUNCTIONS, IMPORTS, SCOPES, called_by, is_call, is_filler, is_main_guard, is_string, leaves, nested_statements,
+    outer_parts, split_dotted, targets_of, unpacked, without_index,
 )
 
 # The parser warns of things like odd escapes, which aren't a tour's business.
@@ -24,7 +26,6 @@ warnings.simplefilter("ignore")
 
 LOOPS = (ast.For, ast.AsyncFor, ast.While)
 GUARDS = (ast.Try, ast.TryStar, ast.With, ast.AsyncWith, ast.If)
-CHANGING_METHODS = set("append extend insert add update setdefault pop popitem remove discard clear sort reverse".split())
 
 # A top-level statement, or a piece of a split class. `previous_end` is the last line of the code above it.
 Piece = namedtuple("Piece", "node kind names previous_end nodes is_split", defaults=[False])
@@ -138,10 +139,6 @@ def definition_in(node):
     return Kind.variable if names else Kind.script, names
 
 
-def sure_bindings_in(tree):
-    return [(name, node.lineno) for node in tree.body for name in always_bound_by(node)]
-
-
 def worked_out_by(node):
     """Returns the names that a statement assigns or fills in, or none of them if it does anything else."""
     steps = [leaf for leaf in leaves(node) if not is_filler(leaf) and not isinstance(leaf, (ast.Break, ast.Continue))]
@@ -164,52 +161,6 @@ def owner_of(node):
     while isinstance(node, (ast.Attribute, ast.Subscript, ast.Call)):
         outer, node = node, node.func if isinstance(node, ast.Call) else node.value
     return node.id if isinstance(node, ast.Name) and isinstance(outer, (ast.Attribute, ast.Subscript)) else None
-
-
-# Imports
-
-
-def star_imports_in(tree, main_lines):
-    return [
-        StarImport(import_of(leaf, leaf.names[0])[1], leaf.lineno, leaf is not statement, leaf.lineno in main_lines)
-        for statement in tree.body
-        for leaf in leaves(statement)
-        if isinstance(leaf, ast.ImportFrom) and leaf.names[0].name == "*"
-    ]
-
-
-def main_block_lines(tree):
-    """Returns the lines under any `if __name__ == "__main__"`, which don't include its `else`."""
-    bodies = [node.body for node in nested_statements(tree.body) if is_main_guard(node)]
-    return {line for body in bodies for line in range(body[0].lineno, body[-1].end_lineno + 1)}
-
-
-def main_only_names(nodes, main_lines):
-    """Returns the globals that are bound on those lines, and on no others."""
-    inside, outside = set(), set()
-    for node, scope in acting_nodes(chain(*nodes.values())) if main_lines else ():
-        for name in bound_or_deleted_at(node):
-            if binds_global(name, scope) and not isinstance(getattr(node, "ctx", None), ast.Del):
-                (inside if node.lineno in main_lines else outside).add(name)
-    return sorted(inside - outside)
-
-
-def exports_of(tree, statements, imports):
-    """Any code that so much as reads `__all__` may add to it."""
-    names = [name for name, _ in imports]
-    for statement in statements:
-        names += [*statement.sets, *(use.name for use in statement.references if not is_member(use.origin))]
-    if names.count("__all__") != 1:
-        return None
-
-    for at, node in enumerate(tree.body):
-        if isinstance(node, (ast.Assign, ast.AnnAssign)) and names_defined_by(node) == ["__all__"]:
-            items = getattr(node.value, "elts", None)
-            if items is not None and all(is_text(item) and item.value.isidentifier() for item in items):
-                above = [part for part in nested_statements(tree.body[:at]) if isinstance(part, IMPORTS)]
-                imports_above = [import_of(part, alias)[1] for part in above for alias in part.names]
-                return Exports([item.value for item in items], imports_above)
-    return None
 
 
 # What a statement refers to
@@ -258,111 +209,3 @@ def uses_in(nodes, own_reads, splits_classes):
     found = [reference for same_name in references.values() for reference in same_name]
     unused = [import_ for import_ in handed_on if not any(use.origin == import_.origin for use in found)]
     return list(dict.fromkeys(sets)), imports, found + unused
-
-
-# What may lead to a method
-
-
-def classes_in(piece):
-    for node, scope in piece.nodes:
-        if isinstance(node, ast.ClassDef):
-            bases = [reference for base in node.bases for reference in references_to(without_index(base), scope)]
-            yield Class(node.name, node.lineno, scope is None, piece.is_split and node is piece.node, bases, methods_of(node))
-
-
-def member_at(root, attributes, scope, is_called, own_reads):
-    """Returns the reference that a node and its attributes make to a member, unless they begin at a global."""
-    if isinstance(root, ast.Name):
-        binder = next((outer for outer in scopes_searched(root.id, scope) if root.id in outer.local_names), None)
-        class_ = class_around(binder)
-        if class_ and (path := path_in_class(root.id, attributes, is_called, binder, class_)):
-            return member(path, Origin.in_class(class_.node.lineno))
-        if not attributes or origins_of(root, scope, own_reads):
-            return None
-    elif isinstance(root, ast.Call) and getattr(root.func, "id", None) == "super" and (class_ := class_around(scope)):
-        return member(attributes, Origin.in_bases(class_.node.lineno))
-    return member(attributes, Origin.in_unknown)
-
-
-def path_in_class(name, attributes, is_called, binder, class_):
-    """Returns the part of a dotted name that begins at one of the class's members, if any does."""
-    if binder is class_:
-        return [name, *attributes] if name in class_.methods and not class_.step.awaits_definition(name) else []
-    if name not in ("self", "cls"):
-        return []
-    if name == first_parameter(binder.node):
-        return ["__init__"] if name == "cls" and is_called and not attributes else attributes
-
-    # The `cls` of `for cls in SCREENS` may be any class, unlike that of `cls = type(self)`.
-    return attributes if class_.methods.intersection(attributes[:1]) else []
-
-
-def member(path, origin):
-    return Reference(path[0], path[1:], origin, False) if path else None
-
-
-def is_member(origin):
-    return origin == Origin.in_unknown or isinstance(origin, (Origin.in_class, Origin.in_bases))
-
-
-def class_around(scope):
-    while scope and not scope.is_class:
-        scope = scope.parent
-    return scope
-
-
-def first_parameter(function):
-    parameters = [*function.args.posonlyargs, *function.args.args] if function else []
-    return parameters[0].arg if parameters else None
-
-
-# What a statement changes
-
-# These common nodes change nothing themselves, though their children may. Passing over them saves time.
-INERT = {ast.Constant, ast.Load, ast.Assign, ast.Expr, ast.If, ast.Return, ast.Compare, ast.arg}
-
-
-def changes_in(nodes, own_reads):
-    return [change for node, scope in acting_nodes(nodes) for change in changes_at(node, scope, own_reads)]
-
-
-def acting_nodes(nodes):
-    """Leaves out those that can't bind or change anything."""
-    never_run = set()
-    for node, scope in nodes:
-        if type(node) in INERT or isinstance(getattr(node, "ctx", None), ast.Load):
-            continue
-        if isinstance(node, ast.Expression):  # It's a quoted annotation.
-            never_run.update(ast.walk(node))
-        elif isinstance(node, ast.AnnAssign) and not node.value:
-            never_run.add(node.target)
-        elif node not in never_run:
-            yield node, scope
-
-
-def changes_at(node, scope, own_reads):
-    if isinstance(node, ast.ImportFrom) and node.names[0].name == "*":
-        yield Change.star_import(import_of(node, node.names[0])[1])
-    for name in bound_or_deleted_at(node):
-        if binds_global(name, scope):
-            yield Change.binding(name)
-    for case, target in targets_changed_at(node):
-        yield from map(case, references_to(target, scope, own_reads))
-
-
-def targets_changed_at(node):
-    """Yields a case of Change, and the expression that it's made through."""
-    if isinstance(node, (ast.Attribute, ast.Subscript)) and not isinstance(node.ctx, ast.Load):
-        case, target = Change.attribute, node
-        while isinstance(node, (ast.Attribute, ast.Subscript)):
-            if isinstance(node, ast.Subscript):
-                case, target = Change.item, node.value
-            node = node.value
-        yield case, target
-
-    for called in called_by(node):
-        if isinstance(called, ast.Attribute) and called.attr in CHANGING_METHODS:
-            target = called.value
-            while isinstance(target, ast.Subscript):
-                target = target.value
-            yield Change.method, target
