@@ -5,21 +5,22 @@ import symtable
 import warnings
 from collections import Counter, namedtuple
 
-from stet import Kind, Loop, Origin, Reference, Source, Span, Statement, Unparsable
+from stet import Kind, Loop, Source, Span, Statement, Unparsable
 
 from reader.bindings import names_defined_by, names_in_target
 from reader.changes import changes_in
 from reader.comments import first_code_line, has_prose, is_comment_line, text_after
 from reader.imports import imports_in, only_imports
-from reader.members import classes_in, member_at
+from reader.members import classes_in
 from reader.nodes import nodes_in
-from reader.scopes import origins_of, tables_by_place
+from reader.scopes import tables_by_place
 from reader.stars import exports_of, main_block_lines, main_only_names, star_imports_in, sure_bindings_in
 from reader.surely_bound import own_reads_in
 from reader.syntax import (
-    FUNCTIONS, IMPORTS, SCOPES, called_by, is_call, is_filler, is_main_guard, is_string, leaves, nested_statements,
-    outer_parts, split_dotted, targets_of, unpacked, without_index,
+    FUNCTIONS, SCOPES, is_call, is_filler, is_main_guard, is_string, leaves, nested_statements, outer_parts,
+    targets_of, unpacked,
 )
+from reader.uses import globals_imported_in, globals_set_in, references_in
 
 # The parser warns of things like odd escapes, which aren't a tour's business.
 warnings.simplefilter("ignore")
@@ -82,7 +83,8 @@ def describe(piece, following, lines, shared, splits_classes):
         is_documented, last = True, following.end_lineno
 
     own_reads = own_reads_in(node, shared)
-    sets, imports, references = uses_in(nodes, own_reads, splits_classes)
+    sets, imports = globals_set_in(nodes), globals_imported_in(nodes)
+    references = references_in(nodes, own_reads, splits_classes)
     span, works_out, changes = Span(first, last), worked_out_by(node), changes_in(nodes, own_reads)
     classes = list(classes_in(piece)) if splits_classes else []
     return Statement(kind, span, names, works_out, sets, imports, references, changes, classes, is_documented, as_loop)
@@ -161,51 +163,3 @@ def owner_of(node):
     while isinstance(node, (ast.Attribute, ast.Subscript, ast.Call)):
         outer, node = node, node.func if isinstance(node, ast.Call) else node.value
     return node.id if isinstance(node, ast.Name) and isinstance(outer, (ast.Attribute, ast.Subscript)) else None
-
-
-# What a statement refers to
-
-
-def uses_in(nodes, own_reads, splits_classes):
-    """Returns the globals that a statement assigns, those that its functions import, and its references."""
-    sets, imports, references = [], [], {}
-    updated = set()  # `x += 1` reads x too.
-    handed_on = []  # These imports may be used from another scope, as by `self.owed()`.
-    called = {without_index(callee) for node, _ in nodes for callee in called_by(node)} if splits_classes else ()
-
-    def note(reference):
-        same_name = references.setdefault((reference.name, *reference.attributes), [])
-        if reference not in same_name:
-            same_name.append(reference)
-
-    for whole, scope in nodes:
-        node, attributes = split_dotted(whole)
-        if splits_classes and (reference := member_at(node, attributes, scope, whole in called, own_reads)):
-            note(reference)
-        if not isinstance(node, ast.Name):
-            if isinstance(node, SCOPES) and (scope is None or node.name in scope.global_names):
-                sets.append(node.name)
-            if isinstance(node, IMPORTS) and scope:
-                for name, source in imports_in([node]):
-                    if name in scope.global_names:
-                        sets.append(name)
-                        imports.append((name, source))
-                    elif scope.is_class or name in scope.nonlocal_names:
-                        handed_on.append(Reference(name, [], Origin.imported(source), False))
-            if isinstance(node, ast.AugAssign):
-                updated.add(node.target)
-            continue
-
-        is_store = isinstance(node.ctx, ast.Store)
-        if is_store and (scope is None or node.id in scope.global_names):
-            sets.append(node.id)
-
-        # A function that assigns a global relies on it. A top-level assignment just defines it.
-        is_use = not is_store or node in updated or (scope and node.id in scope.global_names)
-        if is_use:
-            for origin in origins_of(node, scope, own_reads):
-                note(Reference(node.id, attributes, origin, whole in called))
-
-    found = [reference for same_name in references.values() for reference in same_name]
-    unused = [import_ for import_ in handed_on if not any(use.origin == import_.origin for use in found)]
-    return list(dict.fromkeys(sets)), imports, found + unused
