@@ -5,11 +5,11 @@ import symtable
 import warnings
 from collections import Counter, namedtuple
 
-from stet import Kind, Loop, Source, Span, Statement, Unparsable
+from stet import Kind, Source, Statement, Unparsable
 
 from reader.bindings import names_defined_by, names_in_target
 from reader.changes import changes_in
-from reader.comments import first_code_line, has_prose, is_comment_line, text_after
+from reader.comments import extent_as_variable, extent_of
 from reader.imports import imports_in, only_imports
 from reader.members import classes_in
 from reader.nodes import nodes_in
@@ -17,8 +17,8 @@ from reader.scopes import tables_by_place
 from reader.stars import exports_of, main_block_lines, main_only_names, star_imports_in, sure_bindings_in
 from reader.surely_bound import own_reads_in
 from reader.syntax import (
-    FUNCTIONS, SCOPES, is_call, is_filler, is_main_guard, is_string, leaves, nested_statements, outer_parts,
-    targets_of, unpacked,
+    FUNCTIONS, SCOPES, is_call, is_filler, is_main_guard, leaves, nested_statements, outer_parts, targets_of,
+    unpacked,
 )
 from reader.uses import globals_imported_in, globals_set_in, references_in
 
@@ -68,26 +68,23 @@ def statements_of(tree, lines, nodes, splits_classes):
 
 
 def describe(piece, following, lines, shared, splits_classes):
-    node, kind, names, previous_end, nodes, _ = piece
-    start = first_code_line(node, lines)
-    first, last = start, node.end_lineno
-    while first - 1 > previous_end and is_comment_line(lines, first - 1, node.col_offset if kind == Kind.method else 0):
-        first -= 1
-
-    has_docstring = any(isinstance(leaf, SCOPES) and ast.get_docstring(leaf) for leaf in leaves(node))
-    is_documented = has_docstring or has_prose(lines[first - 1 : start - 1])
-    as_loop = Loop(Span(first, last), is_documented) if kind == Kind.variable and is_working_block(node) else None
-    if kind == Kind.variable and has_prose([text_after(node, lines)]):
-        is_documented = True
-    if kind == Kind.variable and is_string(following) and following.lineno == last + 1:
-        is_documented, last = True, following.end_lineno
-
+    node, kind, nodes = piece.node, piece.kind, piece.nodes
+    plain = extent_of(node, lines, piece.previous_end, node.col_offset if kind == Kind.method else 0)
+    extent = extent_as_variable(plain, node, following, lines) if kind == Kind.variable else plain
     own_reads = own_reads_in(node, shared)
-    sets, imports = globals_set_in(nodes), globals_imported_in(nodes)
-    references = references_in(nodes, own_reads, splits_classes)
-    span, works_out, changes = Span(first, last), worked_out_by(node), changes_in(nodes, own_reads)
-    classes = list(classes_in(piece)) if splits_classes else []
-    return Statement(kind, span, names, works_out, sets, imports, references, changes, classes, is_documented, as_loop)
+    return Statement(
+        kind=kind,
+        span=extent.span,
+        defines=piece.names,
+        works_out=worked_out_by(node),
+        sets=globals_set_in(nodes),
+        imports=globals_imported_in(nodes),
+        references=references_in(nodes, own_reads, splits_classes),
+        changes=changes_in(nodes, own_reads),
+        classes=list(classes_in(piece)) if splits_classes else [],
+        is_documented=extent.is_documented,
+        as_loop=plain if kind == Kind.variable and is_working_block(node) else None,
+    )
 
 
 # Splitting classes

@@ -67,11 +67,12 @@ pub data Statement {
   changes: List<Change>,
   classes: List<Class>,
   is_documented: Bool,
-  as_loop: Loop?,  // for a block that counts as a loop, unless something refers to its variable
+  as_loop: Extent?,  // for a block that counts as a loop, unless something refers to its variable
 }
 
-// Unlike a variable, a loop isn't documented by a comment after it or a string below it.
-pub data Loop { span: Span, is_documented: Bool }
+// A statement's lines, and whether they explain it. Those depend on its kind, since only a variable
+// is documented by a comment after it or a string below it.
+pub data Extent { span: Span, is_documented: Bool }
 
 pub data StarImport {
   source: Import,

@@ -1,5 +1,10 @@
 """Finds the lines and comments that belong to a statement, and judges whether they document it."""
+import ast
 import re
+
+from stet import Extent, Span
+
+from .syntax import SCOPES, is_string, leaves
 
 # A comment explains something if it begins with a word. Banners, reminders and orders to tools don't.
 PROSE = re.compile(r"#+[:\s]*[\"'`(]?\w")
@@ -7,6 +12,23 @@ BANNER_ENDS = ("###", "---", "===", "***")
 REMINDER = re.compile(r"#+\s*(todo|fixme|xxx)\b", re.I)
 FOR_TOOLS = re.compile(r"#+\s*(noqa\b|nosec\b|noinspection|(type|pylint|pyright|mypy|fmt|ruff|pragma|flake8):)", re.I)
 FILE_HEADER = re.compile(r"#!|#.*coding[:=]")
+
+
+def extent_of(node, lines, previous_end, indent):
+    """Returns a statement's Extent, with the comments directly above it that are indented no further than `indent`."""
+    first = start = first_code_line(node, lines)
+    while first - 1 > previous_end and is_comment_line(lines, first - 1, indent):
+        first -= 1
+
+    has_docstring = any(isinstance(leaf, SCOPES) and ast.get_docstring(leaf) for leaf in leaves(node))
+    return Extent(Span(first, node.end_lineno), has_docstring or has_prose(lines[first - 1 : start - 1]))
+
+
+def extent_as_variable(plain, node, following, lines):
+    """A variable may also be documented by a string below it, or a comment after it."""
+    if is_string(following) and following.lineno == node.end_lineno + 1:
+        return Extent(Span(plain.span.first, following.end_lineno), True)
+    return Extent(plain.span, plain.is_documented or has_prose([text_after(node, lines)]))
 
 
 def first_code_line(node, lines):
