@@ -22,7 +22,6 @@ pub data Definition {
   references: List<Reference>,
   changes: List<Change>,
   classes: List<Class>,
-  has_working_block: Bool,  // a variable's block, which counts as a loop if the variable is unused
 }
 
 // No two definitions in a project have the same address.
@@ -52,25 +51,6 @@ pub fn definitions_in(file: Str, source: Source) -> List<Definition> {
   gathered.map((set, statements) => {
     definition_of(file, statements, excerpts_of(source.lines, spans[set]), defined)
   })
-}
-
-// Makes loops of the working blocks that define any of these names.
-pub fn with_loops(source: Source, unused: Set<Text>) -> Source {
-  statements = source.statements.map(statement => {
-    if statement.as_loop is some(block) and statement.defines.any(name => unused.has(name)) {
-      Statement {
-        ..statement,
-        kind: :script,
-        defines: [],
-        span: block.span,
-        is_documented: block.is_documented,
-      }
-    } else {
-      statement
-    }
-  })
-
-  Source { ..source, statements }
 }
 
 // A statement's lines, without those of any methods that were split from it.
@@ -120,8 +100,6 @@ fn definition_of(
     references: statements.flat_map(statement => statement.references),
     changes: statements.flat_map(statement => statement.changes),
     classes: statements.flat_map(statement => statement.classes),
-    has_working_block: kind is :variable
-      and statements.any(statement => statement.as_loop is not none),
   }
 }
 

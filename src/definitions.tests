@@ -86,7 +86,7 @@ test "a statement that does more than fill in one name is top-level code" {
 }
 
 // Each is a block with a `while` loop, whose body is STEP.
-const guarded_loops: List<Text> = [
+const blocks_with_while: List<Text> = [
   "try:\n  while a: STEP\nexcept KeyboardInterrupt: pass",
   "try: pass\nexcept* OSError:\n  while a: STEP",
   "with a:\n  while a: STEP",
@@ -101,7 +101,7 @@ test "a block that holds a while loop is divided as that loop would be" {
     ("T += 1", "T"),
     ("v = 1; T[v] = 2", "T"),
   )
-  block = each(guarded_loops + ["while a: STEP"]).replace("STEP", step)
+  block = each(blocks_with_while + ["while a: STEP"]).replace("STEP", step)
   expect definitions("T = 0\n{block}").flat_map(found => found.names()).join(" ") == expected
 }
 

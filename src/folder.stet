@@ -1,8 +1,8 @@
 // Reads a project's Python files from its folder.
 import glob
 import io
-import ./project { File, Project }
-import ./python { Python, Unparsable }
+import ./project { Project }
+import ./python { File, Python, Unparsable }
 
 // A file or folder that should have been part of the map.
 pub data Skipped { name: Text, reason: Text }

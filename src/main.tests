@@ -524,7 +524,7 @@ test "a main loop comes after the functions that it calls" with scenarios {
         score += 1
         show()
     """
-  guarded = """
+  in_block = """
     try:
         while True:
             score += 1
@@ -532,7 +532,7 @@ test "a main loop comes after the functions that it calls" with scenarios {
     except KeyboardInterrupt:
         print("Bye")
     """
-  game = "score = 0\ndef show(): print(score)\n" + each(plain, guarded)
+  game = "score = 0\ndef show(): print(score)\n" + each(plain, in_block)
   expected = """
     ### 1. `score`
     - Needed by: `game.py:__main__`

@@ -1,15 +1,13 @@
 // The map of a project: its definitions, and what each relies on.
 import ./changers { changers_of }
 import ./classes { Classes, Owner, pieces_among }
-import ./definitions { Definition, definitions_in, with_loops }
+import ./definitions { Definition, definitions_in }
 import ./initializers { followers_of }
 import ./layout { Layout }
+import ./loops { with_unused_blocks_as_loops }
 import ./namespace { Namespace }
-import ./python { Change, Import, Reference, Source, StarImport }
+import ./python { Change, File, Import, Reference, StarImport }
 import ./views { Views }
-
-// The source is none if the file couldn't be read.
-pub data File { name: Text, source: Source? }
 
 // What one definition relies on. Each reference ends up in one of these, unless it's to a builtin
 // or to the definition itself.
@@ -29,31 +27,11 @@ pub data Project {
 
 pub fn Project.needs(self) -> List<List<Int>> { @links.map(links => links.needs) }
 
-// Which blocks count as loops is decided on a draft in which they're all variables.
+// Some blocks can only be told to be loops from a map, which then has to be made again.
 pub fn Project.new(folder_name: Str, files: [File]) -> Project {
   draft = map_of(folder_name, files)
-  unused = draft.unused_working_variables()
-  if unused.is_empty() { return draft }
-  map_of(folder_name, files.map(file => {
-    if file.source is some(source) and unused.get(file.name) is some(names) {
-      File { name: file.name, source: some(with_loops(source, names)) }
-    } else {
-      file
-    }
-  }))
-}
-
-// By file, the names of each variable that has a working block, and that nothing else refers to.
-fn Project.unused_working_variables(self) -> Map<Text, Set<Text>> {
-  used = Set.of(@links.flat_map(links => links.needs))
-  var unused = Map<Text, Set<Text>>()
-  for index, definition in @definitions {
-    if definition.has_working_block and not used.has(index) {
-      unused.get_or_insert(definition.file, Set()).extend(definition.names())
-    }
-  }
-
-  unused
+  settled = with_unused_blocks_as_loops(files, draft.definitions, draft.needs()) else return draft
+  map_of(folder_name, settled)
 }
 
 fn map_of(folder_name: Str, files: [File]) -> Project {

@@ -11,22 +11,20 @@ from reader.bindings import names_defined_by, names_in_target
 from reader.changes import changes_in
 from reader.comments import extent_as_variable, extent_of
 from reader.imports import imports_in, only_imports
+from reader.loops import is_always_loop, is_loop_if_unused
 from reader.members import classes_in
 from reader.nodes import nodes_in
 from reader.scopes import tables_by_place
 from reader.stars import exports_of, main_block_lines, main_only_names, star_imports_in, sure_bindings_in
 from reader.surely_bound import own_reads_in
 from reader.syntax import (
-    FUNCTIONS, SCOPES, is_call, is_filler, is_main_guard, leaves, nested_statements, outer_parts, targets_of,
+    FUNCTIONS, SCOPES, is_call, is_filler, is_main_block, leaves, nested_statements, outer_parts, targets_of,
     unpacked,
 )
 from reader.uses import globals_imported_in, globals_set_in, references_in
 
 # The parser warns of things like odd escapes, which aren't a tour's business.
 warnings.simplefilter("ignore")
-
-LOOPS = (ast.For, ast.AsyncFor, ast.While)
-GUARDS = (ast.Try, ast.TryStar, ast.With, ast.AsyncWith, ast.If)
 
 # A top-level statement, or a piece of a split class. `previous_end` is the last line of the code above it.
 Piece = namedtuple("Piece", "node kind names previous_end nodes is_split", defaults=[False])
@@ -83,7 +81,7 @@ def describe(piece, following, lines, shared, splits_classes):
         changes=changes_in(nodes, own_reads),
         classes=list(classes_in(piece)) if splits_classes else [],
         is_documented=extent.is_documented,
-        as_loop=plain if kind == Kind.variable and is_working_block(node) else None,
+        as_loop=plain if kind == Kind.variable and is_loop_if_unused(node) else None,
     )
 
 
@@ -114,21 +112,9 @@ def pieces_of(whole):
 # What a statement defines
 
 
-def is_guarded_loop(node):
-    """A main loop is often inside a block, as in `try: while True: ... except KeyboardInterrupt`."""
-    inside = {type(part) for part in nested_statements([node])} if isinstance(node, GUARDS) else set()
-    return ast.While in inside and inside.isdisjoint(SCOPES)
-
-
-def is_working_block(node):
-    """A script often does its work inside a block, as in `with connect() as db:`."""
-    inside = nested_statements([node]) if isinstance(node, GUARDS) else ()
-    return any(isinstance(part, LOOPS) or is_call(part) for part in inside)
-
-
 def definition_in(node):
     """Returns the statement's kind and the names that it defines, with functions and classes first."""
-    if isinstance(node, LOOPS) or is_guarded_loop(node) or is_main_guard(node):
+    if is_always_loop(node) or is_main_block(node):
         return Kind.script, []
 
     ordered = sorted(leaves(node), key=lambda leaf: not isinstance(leaf, SCOPES))
@@ -142,7 +128,7 @@ def worked_out_by(node):
     """Returns the names that a statement assigns or fills in, or none of them if it does anything else."""
     steps = [leaf for leaf in leaves(node) if not is_filler(leaf) and not isinstance(leaf, (ast.Break, ast.Continue))]
     names = [name for step in steps for name in names_filled_by(step) or [None]]
-    return [] if None in names or is_main_guard(node) else list(dict.fromkeys(names))
+    return [] if None in names or is_main_block(node) else list(dict.fromkeys(names))
 
 
 def names_filled_by(leaf):

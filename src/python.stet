@@ -67,7 +67,7 @@ pub data Statement {
   changes: List<Change>,
   classes: List<Class>,
   is_documented: Bool,
-  as_loop: Extent?,  // for a block that counts as a loop, unless something refers to its variable
+  as_loop: Extent?,  // for a block that loops.stet may yet make a loop
 }
 
 // A statement's lines, and whether they explain it. Those depend on its kind, since only a variable
@@ -93,6 +93,9 @@ pub data Source {
   main_only: List<Text>,  // the globals that are bound only under `if __name__ == "__main__"`
   exports: Exports?,
 } where statements.all(statement => statement.span.last <= lines.size)
+
+// The source is none if the file couldn't be read.
+pub data File { name: Text, source: Source? }
 
 pub data Unparsable { reason: Text }
 

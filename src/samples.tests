@@ -1,6 +1,6 @@
 // Helpers that several modules' tests share.
-import ./project { File, Project }
-import ./python { Python }
+import ./project { Project }
+import ./python { File, Python }
 
 // Each file is a name and its text.
 pub fn project_of(files: [(Str, Str)], splits_classes: Bool = false) -> Project {

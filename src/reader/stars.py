@@ -9,7 +9,7 @@ from .changes import acting_nodes
 from .imports import import_of
 from .members import is_member
 from .scopes import binds_global
-from .syntax import IMPORTS, is_main_guard, is_text, leaves, nested_statements
+from .syntax import IMPORTS, is_main_block, is_text, leaves, nested_statements
 
 
 def star_imports_in(tree, main_lines):
@@ -27,7 +27,7 @@ def sure_bindings_in(tree):
 
 def main_block_lines(tree):
     """Returns the lines under any `if __name__ == "__main__"`, which don't include its `else`."""
-    bodies = [node.body for node in nested_statements(tree.body) if is_main_guard(node)]
+    bodies = [node.body for node in nested_statements(tree.body) if is_main_block(node)]
     return {line for body in bodies for line in range(body[0].lineno, body[-1].end_lineno + 1)}
 
 

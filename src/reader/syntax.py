@@ -55,7 +55,7 @@ def is_filler(node):
     return isinstance(node, (*IMPORTS, ast.Pass)) or is_string(node)
 
 
-def is_main_guard(node):
+def is_main_block(node):
     return (
         isinstance(node, ast.If)
         and isinstance(node.test, ast.Compare)
