@@ -3,7 +3,7 @@ import ./definitions { Definition }
 import ./python { Class, Reference }
 
 // A defined name that a reference leads to, and the attributes that follow it there.
-pub data Owner { index: Int, name: Text, attributes: List<Text> }
+pub data Referent { index: Int, name: Text, attributes: List<Text> }
 
 // A definition may hold several classes, so they have numbers of their own.
 pub type ClassId { number: Size }
@@ -25,14 +25,14 @@ pub type Classes {
   outlines: List<Outline> = [],
   by_line: Map<(Text, Size), ClassId> = Map(),       // with the file
   by_name: Map<(Int, Text), List<ClassId>> = Map(),  // the global ones, with their definition
-  homes: Map<Int, Int> = Map(),                      // for each method, its class's definition
+  split_from: Map<Int, Int> = Map(),                 // for each method, its class's definition
   pub readonly method_names: Set<Text> = Set(),      // of all the split classes
 }
 
-// `owners_of` traces a reference that's made in a file.
+// `referents_of` traces a reference that's made in a file.
 pub fn Classes.new(
   definitions: [Definition],
-  owners_of: fn(Str, Reference) -> List<Owner>,
+  referents_of: fn(Str, Reference) -> List<Referent>,
 ) -> Classes {
   var by_address = Map<Text, Int>()
   for index, definition in definitions {
@@ -49,8 +49,8 @@ pub fn Classes.new(
       // After `from base import Game`, `class Game(Game)` extends only the other one.
       id = classes.at(definition.file, class.line)
       classes.outlines[id.number].bases = class.bases.map(base => {
-        owners_of(definition.file, base)
-          .flat_map(owner => classes.named_by(owner))
+        referents_of(definition.file, base)
+          .flat_map(referent => classes.named_by(referent))
           .filter(other => other != id and classes.outlines[other.number].is_split)
       })
     }
@@ -59,13 +59,13 @@ pub fn Classes.new(
   classes
 }
 
-fn Classes.add(edit self, class: Class, file: Str, home: Int, by_address: Map<Text, Int>) {
+fn Classes.add(edit self, class: Class, file: Str, index: Int, by_address: Map<Text, Int>) {
   var methods = Map<Text, Method>()
   for name in class.methods {
     if class.is_split {
       piece = by_address["{file}:{class.name}.{name}"]
       methods[name] = :piece(piece)
-      @homes[piece] = home
+      @split_from[piece] = index
       @method_names.add(name)
     } else {
       methods[name] = :in_whole_class
@@ -75,22 +75,22 @@ fn Classes.add(edit self, class: Class, file: Str, home: Int, by_address: Map<Te
   id = ClassId { number: @outlines.size }
   @outlines.push(Outline { is_split: class.is_split, methods })
   @by_line[(Text(file), class.line)] = id
-  if class.is_global { @by_name.get_or_insert((home, class.name), []).push(id) }
+  if class.is_global { @by_name.get_or_insert((index, class.name), []).push(id) }
 }
 
 fn Classes.at(self, file: Str, line: Size) -> ClassId { @by_line[(Text(file), line)] }
 
-pub fn Classes.named_by(self, owner: Owner) -> List<ClassId> {
-  @by_name.get((owner.index, owner.name)) else []
+pub fn Classes.named_by(self, referent: Referent) -> List<ClassId> {
+  @by_name.get((referent.index, referent.name)) else []
 }
 
 // Returns a method's class, or else the definition itself.
-pub fn Classes.home_of(self, index: Int) -> Int { @homes.get(index) else index }
+pub fn Classes.class_or_self(self, index: Int) -> Int { @split_from.get(index) else index }
 
 // For each of `count` definitions, the methods that were split from it, by line.
 pub fn Classes.methods(self, count: Size) -> List<List<Int>> {
   var methods = List.filled(count, List<Int>())
-  for method, home in @homes { methods[home].push(method) }
+  for method, class in @split_from { methods[class].push(method) }
   methods
 }
 
@@ -111,15 +111,15 @@ pub fn Classes.methods_named(
   self,
   file: Str,
   reference: Reference,
-  owners: [Owner],
+  referents: [Referent],
 ) -> List<Method> {
   var searched = Set<ClassId>()
   match reference.origin {
     :in_class(line) => @look_up([@at(file, line)], reference.name)
     :in_bases(line) => @search_bases(@at(file, line), reference.name, edit searched)
-    else => owners.flat_map(owner => match owner.attributes {
-      [name, ..] => @look_up(@named_by(owner), name)
-      [] if reference.is_called => @look_up(@named_by(owner), "__init__")
+    else => referents.flat_map(referent => match referent.attributes {
+      [name, ..] => @look_up(@named_by(referent), name)
+      [] if reference.is_called => @look_up(@named_by(referent), "__init__")
       [] => []
     })
   }

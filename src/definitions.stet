@@ -36,7 +36,7 @@ pub fn definitions_in(file: Str, source: Source) -> List<Definition> {
   defined = Set.of(source.statements.flat_map(statement => statement.defines))
   var sets = graph.UnionFind.new(), first_with_name = Map<Text, Size>()
   for at, statement in source.statements {
-    for name in owners_of(statement, defined) {
+    for name in names_joined_by(statement, defined) {
       _ = sets.union(at, first_with_name.get_or_insert(name, at))
     }
   }
@@ -63,7 +63,7 @@ fn own_spans(source: Source, at: Size) -> List<Span> {
 }
 
 // The names whose definition this statement is part of.
-fn owners_of(statement: Statement, defined: Set<Text>) -> List<Text> {
+fn names_joined_by(statement: Statement, defined: Set<Text>) -> List<Text> {
   if not statement.defines.is_empty() { return statement.defines }
 
   // It may fill in one name, with the help of variables of its own.
@@ -88,7 +88,7 @@ fn definition_of(
 ) -> Definition {
   by_precedence = statements.sorted_by(statement => precedence(statement.kind))
   kind = by_precedence[0].kind
-  names = Set.of(by_precedence.flat_map(statement => owners_of(statement, defined))).keys()
+  names = Set.of(by_precedence.flat_map(statement => names_joined_by(statement, defined))).keys()
   Definition {
     file,
     name: names[0],

@@ -44,17 +44,17 @@ fn find_starts(project: Project, start: Str, splits_classes: Bool) -> List<Int> 
     fail FeatureError.ambiguous(start, named.map(index => definitions[index].address()))
   }
 
-  (owner, _) = start.cut_last('.')
+  (class_name, _) = start.cut_last('.')
   classes = indexes_where(
     definitions,
-    definition => definition.kind is :class and is_named(definition, owner),
+    definition => definition.kind is :class and is_named(definition, class_name),
   )
   if not classes.any(class => project.methods[class].is_empty()) {
     fail FeatureError.unknown(start)
   }
 
-  if splits_classes { fail FeatureError.unsplit(start, owner) }
-  fail FeatureError.method(start, owner)
+  if splits_classes { fail FeatureError.unsplit(start, class_name) }
+  fail FeatureError.method(start, class_name)
 }
 
 // The start is NAME or FILE:NAME.

@@ -1,6 +1,6 @@
 // The map of a project: its definitions, and what each relies on.
 import ./changers { changers_of }
-import ./classes { Classes, Owner, pieces_among }
+import ./classes { Classes, Referent, pieces_among }
 import ./definitions { Definition, definitions_in }
 import ./initializers { followers_of }
 import ./layout { Layout }
@@ -50,7 +50,7 @@ fn map_of(folder_name: Str, files: [File]) -> Project {
   }
 
   linker = Linker(layout, namespaces)
-  classes = Classes(definitions, (file, base) => linker.trace_of(file, base).owners)
+  classes = Classes(definitions, (file, base) => linker.trace_of(file, base).referents)
   var links = linker.link_all(definitions, classes)
   add_initializers(edit links, classes)
   changed = definitions.map(definition => {
@@ -100,8 +100,8 @@ fn Linker.new(take layout: Layout, take namespaces: Map<Text, Namespace>) -> Lin
 type Trace {
   is_assignment: Bool = false,  // the last attribute is being replaced, and not read
   needs: List<Int> = [],
-  owners: List<Owner> = [],
-  unowned: List<Text> = [],  // the attributes of a value that has no definition
+  referents: List<Referent> = [],
+  loose_attributes: List<Text> = [],  // the attributes of a value that has no definition
   outside: List<Text> = [],
   untraced: List<Text> = [],
   circles: List<Text> = [],  // names whose lookups led back to them
@@ -122,9 +122,9 @@ fn Trace.dead_ends(self) -> [Text] {
 // The attributes that aren't known to belong to a module, a class or another package.
 fn Trace.other_attributes(self, classes: Classes) -> List<Text> {
   if not @outside.is_empty() { return [] }
-  @unowned + @owners.flat_map(owner => {
-    is_of_class = not owner.attributes.is_empty() and not classes.named_by(owner).is_empty()
-    copy owner.attributes[if is_of_class { 1 } else { 0 }..]
+  @loose_attributes + @referents.flat_map(referent => {
+    is_of_class = not referent.attributes.is_empty() and not classes.named_by(referent).is_empty()
+    copy referent.attributes[if is_of_class { 1 } else { 0 }..]
   })
 }
 
@@ -159,14 +159,14 @@ fn Linker.links_of(
   for reference in definition.references {
     trace = @trace_of(definition.file, reference)
     needs.extend(trace.needs)
-    needs.extend(pieces_among(classes.methods_named(definition.file, reference, trace.owners)))
+    needs.extend(pieces_among(classes.methods_named(definition.file, reference, trace.referents)))
     outside.extend(trace.outside)
     untraced.extend(trace.dead_ends())
-    for owner in trace.owners { views.note_owner(index, owner) }
+    for referent in trace.referents { views.note_referent(index, referent) }
     for name in trace.other_attributes(classes) { views.note_attribute(index, name) }
   }
 
-  needs.add(classes.home_of(index))
+  needs.add(classes.class_or_self(index))
   Links {
     needs: needs.keys().filter(need => need != index),
     outside: outside.keys().sorted(),
@@ -185,25 +185,29 @@ fn Linker.changed_by(self, file: Str, change: Change) -> List<Int> {
       defined.filter_map((name, index) => {
         var searched = Set<Text>()
         @search_star_import(exporter, name, edit searched)
-        if @homes_among(searched.keys(), name, own: none).is_empty() { none } else { some(index) }
+        if @suppliers_among(searched.keys(), name, own: none).is_empty() {
+          none
+        } else {
+          some(index)
+        }
       })
     }
     :attribute(target) | :item(target) | :method(target) => {
       var trace = Trace { is_assignment: change is :attribute(_) }
       @follow_reference(edit trace, file, target)
-      trace.owners
-        .filter(owner => change is not :method(_) or owner.attributes.is_empty())
-        .map(owner => owner.index)
+      trace.referents
+        .filter(referent => change is not :method(_) or referent.attributes.is_empty())
+        .map(referent => referent.index)
     }
   }
 }
 
 fn Linker.trace_of(self, file: Str, reference: Reference) -> Trace {
   if reference.origin is :in_unknown {
-    return Trace { unowned: [reference.name] + reference.attributes }
+    return Trace { loose_attributes: [reference.name] + reference.attributes }
   }
 
-  if reference.origin.is_member() { return Trace { unowned: reference.attributes } }
+  if reference.origin.is_member() { return Trace { loose_attributes: reference.attributes } }
   var trace = Trace {}
   @follow_reference(edit trace, file, reference)
   trace
@@ -214,25 +218,25 @@ fn Linker.follow_reference(self, edit trace: Trace, file: Str, reference: Refere
     return @follow_import(edit trace, file, source, reference.attributes)
   }
 
-  homes = @homes_from_inside(file, reference.name)
+  suppliers = @suppliers_from_inside(file, reference.name)
   has_default = reference.origin is not :global
-  lookup = @follow_name(edit trace, homes, reference.name, reference.attributes, has_default)
+  lookup = @follow_name(edit trace, suppliers, reference.name, reference.attributes, has_default)
   if lookup is :missing and not has_default { trace.untraced.push(reference.name) }
   if lookup is :missing and reference.origin is not :global_or_builtin {
-    trace.unowned.extend(reference.attributes)
+    trace.loose_attributes.extend(reference.attributes)
   }
 }
 
 type Lookup = found | missing | circular
 
 // Where a name may get its value: the files that bind it, and the submodules that it may mean.
-type Homes { files: List<Text>, submodules: List<Text> }
+type Suppliers { files: List<Text>, submodules: List<Text> }
 
-fn Homes.is_empty(self) -> Bool { @files.is_empty() and @submodules.is_empty() }
+fn Suppliers.is_empty(self) -> Bool { @files.is_empty() and @submodules.is_empty() }
 
 // `own` is the file whose global is wanted. The others were reached by star imports.
-fn Linker.homes_among(self, files: [Text], name: Str, own: Text?) -> Homes {
-  Homes {
+fn Linker.suppliers_among(self, files: [Text], name: Str, own: Text?) -> Suppliers {
+  Suppliers {
     files: files.filter(file => {
       if own == file {
         @namespaces[file].binds(name)
@@ -244,25 +248,26 @@ fn Linker.homes_among(self, files: [Text], name: Str, own: Text?) -> Homes {
   }
 }
 
-// `has_default` is true if the name has a value even when no home gives it one, as a builtin does.
+// `has_default` is true if the name has a value even when no supplier gives it one, as a builtin
+// does.
 fn Linker.follow_name(
   self,
   edit trace: Trace,
-  homes: Homes,
+  suppliers: Suppliers,
   name: Str,
   attributes: [Text],
   has_default: Bool = false,
 ) -> Lookup {
-  lookup = @follow_global(edit trace, homes.files, name, attributes)
+  lookup = @follow_global(edit trace, suppliers.files, name, attributes)
   has_other_value = has_default or lookup is :found
-  for module in homes.submodules {
+  for module in suppliers.submodules {
     // Importing a submodule replaces any global of its name, so the path may mean either.
     if not has_other_value or (attributes.first() is some(next) and @has_member(module, next)) {
       @follow_in_module(edit trace, module, attributes)
     }
   }
 
-  if homes.submodules.is_empty() { lookup } else { :found }
+  if suppliers.submodules.is_empty() { lookup } else { :found }
 }
 
 fn Linker.follow_global(
@@ -274,11 +279,11 @@ fn Linker.follow_global(
 ) -> Lookup {
   var lookup = Lookup.missing
   dotted = ([Text(name)] + attributes).join(".")
-  for home in files {
-    key = (home, dotted)
+  for file in files {
+    key = (file, dotted)
     if not trace.is_finished.has(key) {
       trace.is_finished[key] = false
-      @follow_bindings(edit trace, home, name, attributes)
+      @follow_bindings(edit trace, file, name, attributes)
       trace.is_finished[key] = true
     }
 
@@ -295,16 +300,16 @@ fn Linker.follow_bindings(self, edit trace: Trace, file: Str, name: Str, attribu
   namespace = @namespaces[file]
   trace.needs.extend(namespace.definitions_of(name))
   if namespace.defined.get(name) is some(index) {
-    trace.owners.push(Owner { index, name, attributes })
+    trace.referents.push(Referent { index, name, attributes })
   } else if namespace.imports_of(name).is_empty() {
-    trace.unowned.extend(attributes)
+    trace.loose_attributes.extend(attributes)
   }
 
   for source in namespace.imports_of(name) { @follow_import(edit trace, file, source, attributes) }
 }
 
 // The file's own code can't see a star import's name if something else always replaces it first.
-fn Linker.homes_from_inside(self, file: Str, name: Str) -> Homes {
+fn Linker.suppliers_from_inside(self, file: Str, name: Str) -> Suppliers {
   namespace = @namespaces[file]
   var searched = Set<Text>()
   for (star, exporter) in @exporters[file] {
@@ -313,11 +318,11 @@ fn Linker.homes_from_inside(self, file: Str, name: Str) -> Homes {
     if @namespaces[exporter].always_exports(name) and namespace.hides_earlier(name, star) { break }
   }
 
-  @homes_among([Text(file)] + searched.keys(), name, own: file)
+  @suppliers_among([Text(file)] + searched.keys(), name, own: file)
 }
 
 // An importer may see any of them, since in a circle of imports the file has only partly run.
-fn Linker.homes_from_outside(self, module: Str, name: Str) -> Homes {
+fn Linker.suppliers_from_outside(self, module: Str, name: Str) -> Suppliers {
   var searched = Set<Text>()
   own = @layout.file_of(module)
   if own is some(file) and @exporters.get(file) is some(exporters) {
@@ -325,11 +330,11 @@ fn Linker.homes_from_outside(self, module: Str, name: Str) -> Homes {
     for (_, exporter) in exporters { @search_star_import(exporter, name, edit searched) }
   }
 
-  var homes = @homes_among(searched.keys(), name, own)
+  var suppliers = @suppliers_among(searched.keys(), name, own)
 
   // The package may have no __init__.py, or one that couldn't be read.
-  if @layout.submodule(module, name) is some(inner) { homes.submodules.push_unique(inner) }
-  homes
+  if @layout.submodule(module, name) is some(inner) { suppliers.submodules.push_unique(inner) }
+  suppliers
 }
 
 // Adds the files from which a star import of this one may get the name.
@@ -372,22 +377,22 @@ fn Linker.follow_in_module(self, edit trace: Trace, module: Str, path: [Text]) {
   // `store.db = None` rebinds store's own global, and leaves alone whatever store imported as db.
   if trace.is_assignment and path.size == 1 {
     if @namespaces.get(place)?.defined.get(name) is some(index) {
-      trace.owners.push(Owner { index, name, attributes: [] })
+      trace.referents.push(Referent { index, name, attributes: [] })
     }
 
     return
   }
 
-  match @follow_name(edit trace, @homes_from_outside(module, name), name, path[1..]) {
+  match @follow_name(edit trace, @suppliers_from_outside(module, name), name, path[1..]) {
     :found => {}
     :circular => trace.circles.push("{place}:{name}")
     :missing => {
       trace.untraced.push("{place}:{name}")
-      trace.unowned.extend(path[1..])
+      trace.loose_attributes.extend(path[1..])
     }
   }
 }
 
 fn Linker.has_member(self, module: Str, name: Str) -> Bool {
-  not @homes_from_outside(module, name).is_empty()
+  not @suppliers_from_outside(module, name).is_empty()
 }

@@ -1,5 +1,5 @@
 // Guesses at the method that an attribute means, when nothing says what class its object is.
-import ./classes { ClassId, Classes, Method, Owner }
+import ./classes { ClassId, Classes, Method, Referent }
 import ./definitions { Definition }
 
 // What a definition names. A class's pieces share one.
@@ -8,19 +8,19 @@ type View { classes: Set<ClassId> = Set(), variables: Set<Int> = Set() }
 pub type Views {
   definitions: [Definition],
   classes: read Classes,
-  by_home: Map<Int, View>,
+  by_definition: Map<Int, View>,    // a method's is under its class
   attributes: Map<Int, Set<Text>>,  // for each definition, those to guess at
 }
 
 pub fn Views.new(definitions: [Definition], classes: Classes) -> Views {
-  Views { definitions, classes, by_home: Map(), attributes: Map() }
+  Views { definitions, classes, by_definition: Map(), attributes: Map() }
 }
 
-pub fn Views.note_owner(edit self, user: Int, owner: Owner) {
+pub fn Views.note_referent(edit self, user: Int, referent: Referent) {
   if @classes.method_names.is_empty() { return }
-  edit view = @by_home.get_or_insert(@classes.home_of(user), View {})
-  view.classes.extend(@classes.named_by(owner))
-  if @definitions[owner.index].kind is :variable { view.variables.add(owner.index) }
+  edit view = @by_definition.get_or_insert(@classes.class_or_self(user), View {})
+  view.classes.extend(@classes.named_by(referent))
+  if @definitions[referent.index].kind is :variable { view.variables.add(referent.index) }
 }
 
 // An attribute that no split class has as a method is neither followed nor reported.
@@ -37,10 +37,10 @@ pub fn Views.guesses(self, user: Int) -> List<(Text, List<Method>)> {
 }
 
 fn Views.in_view(self, user: Int) -> List<ClassId> {
-  view = @by_home.get(@classes.home_of(user)) else return []
+  view = @by_definition.get(@classes.class_or_self(user)) else return []
   var found = copy view.classes
   for variable in view.variables {
-    if @by_home.get(variable) is some(named) { found.add_all(named.classes) }
+    if @by_definition.get(variable) is some(named) { found.add_all(named.classes) }
   }
 
   found.keys()
