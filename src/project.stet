@@ -96,11 +96,14 @@ fn Linker.new(take layout: Layout, take namespaces: Map<Text, Namespace>) -> Lin
   Linker { layout, namespaces, exporters }
 }
 
+// An import is kept as it's written, since which module it means may depend on what's asked of it.
+type Module = submodule(Text) | imported(file: Text, source: Import)
+
 // What has been found for one reference so far.
 type Trace {
-  is_assignment: Bool = false,  // the last attribute is being replaced, and not read
   needs: List<Int> = [],
   referents: List<Referent> = [],
+  modules: List<Module> = [],         // those that the whole reference may mean
   loose_attributes: List<Text> = [],  // the attributes of a value that has no definition
   outside: List<Text> = [],
   untraced: List<Text> = [],
@@ -176,30 +179,56 @@ fn Linker.links_of(
 
 // The definitions that a change in this file is made to.
 fn Linker.changed_by(self, file: Str, change: Change) -> List<Int> {
-  defined = @namespaces[file].defined
   match change {
-    :binding(name) => if defined.get(name) is some(index) { [index] } else { [] }
-    :star_import(source) => {
-      exporter = @layout.file_of(@layout.locate(file, source) else return []) else return []
-      if not @namespaces.has(exporter) { return [] }
-      defined.filter_map((name, index) => {
-        var searched = Set<Text>()
-        @search_star_import(exporter, name, edit searched)
-        if @suppliers_among(searched.keys(), name, own: none).is_empty() {
-          none
-        } else {
-          some(index)
-        }
-      })
-    }
-    :attribute(target) | :item(target) | :method(target) => {
-      var trace = Trace { is_assignment: change is :attribute(_) }
-      @follow_reference(edit trace, file, target)
-      trace.referents
-        .filter(referent => change is not :method(_) or referent.attributes.is_empty())
-        .map(referent => referent.index)
+    :binding(name) => if @definition_in(file, name) is some(index) { [index] } else { [] }
+    :star_import(source) => @defined_and_given_by(file, source)
+    :attribute(target) => @changed_by_assigning(file, target)
+    :item(target) => @trace_of(file, target).referents.map(referent => referent.index)
+    :method(target) => @trace_of(file, target).referents
+      .filter(referent => referent.attributes.is_empty())
+      .map(referent => referent.index)
+  }
+}
+
+// Only what holds the last attribute is traced, since `store.db = None` rebinds store's own global,
+// and leaves alone whatever store imported as db.
+fn Linker.changed_by_assigning(self, file: Str, target: Reference) -> List<Int> {
+  var holder = copy target
+  name = holder.attributes.pop() else panic("the change has no attribute")
+  trace = @trace_of(file, holder)
+  trace.referents.map(referent => referent.index)
+    + trace.modules.filter_map(module => @definition_in(try @file_for(module, name), name))
+}
+
+// The file's own definition of a name, whatever else it imports under that name.
+fn Linker.definition_in(self, file: Str, name: Str) -> Int? {
+  @namespaces.get(file)?.defined.get(name)
+}
+
+// The file in which a module would have a global of this name.
+fn Linker.file_for(self, module: Module, name: Str) -> Text? {
+  match module {
+    :submodule(path) => @layout.file_of(path)
+    :imported(file, source) => {
+      located = try @layout.locate(file, source)
+      folder = @layout.locate_with(file, source, name) else located
+      @layout.file_of(
+        if folder == located or @has_member(located, name) { located } else { folder }
+      )
     }
   }
+}
+
+// The file's definitions of the names that one of its star imports may give too.
+fn Linker.defined_and_given_by(self, file: Str, star: Import) -> List<Int> {
+  exporter = @layout.file_of(@layout.locate(file, star) else return []) else return []
+  if not @namespaces.has(exporter) { return [] }
+  @namespaces[file].defined.filter_map((name, index) => {
+    var searched = Set<Text>()
+    @search_star_import(exporter, name, edit searched)
+    suppliers = @suppliers_among(searched.keys(), name, own: none)
+    if suppliers.is_empty() { none } else { some(index) }
+  })
 }
 
 fn Linker.trace_of(self, file: Str, reference: Reference) -> Trace {
@@ -261,6 +290,8 @@ fn Linker.follow_name(
   lookup = @follow_global(edit trace, suppliers.files, name, attributes)
   has_other_value = has_default or lookup is :found
   for module in suppliers.submodules {
+    if attributes.is_empty() { trace.modules.push(:submodule(module)) }
+
     // Importing a submodule replaces any global of its name, so the path may mean either.
     if not has_other_value or (attributes.first() is some(next) and @has_member(module, next)) {
       @follow_in_module(edit trace, module, attributes)
@@ -353,6 +384,7 @@ fn Linker.follow_import(self, edit trace: Trace, file: Str, source: Import, attr
     return
   }
 
+  if path.is_empty() { trace.modules.push(:imported(file, source)) }
   if path.first() is some(name)
       and @layout.locate_with(file, source, name) is some(folder)
       and folder != module {
@@ -371,15 +403,6 @@ fn Linker.follow_in_module(self, edit trace: Trace, module: Str, path: [Text]) {
   place = @layout.file_of(module) else if module.is_empty() { "." } else { module }
   name = path.first() else {
     trace.untraced.push(place)
-    return
-  }
-
-  // `store.db = None` rebinds store's own global, and leaves alone whatever store imported as db.
-  if trace.is_assignment and path.size == 1 {
-    if @namespaces.get(place)?.defined.get(name) is some(index) {
-      trace.referents.push(Referent { index, name, attributes: [] })
-    }
-
     return
   }
 
