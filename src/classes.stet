@@ -1,9 +1,7 @@
 // A project's classes, and which of their methods a name leads to.
 import ./definitions { Definition }
 import ./python { Class, Reference }
-
-// A defined name that a reference leads to, and the attributes that follow it there.
-pub data Referent { index: Int, name: Text, attributes: List<Text> }
+import ./tracer { Referent }
 
 // A definition may hold several classes, so they have numbers of their own.
 pub type ClassId { number: Size }

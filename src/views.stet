@@ -1,6 +1,7 @@
 // Guesses at the method that an attribute means, when nothing says what class its object is.
-import ./classes { ClassId, Classes, Method, Referent }
+import ./classes { ClassId, Classes, Method }
 import ./definitions { Definition }
+import ./tracer { Referent }
 
 // What a definition names. A class's pieces share one.
 type View { classes: Set<ClassId> = Set(), variables: Set<Int> = Set() }
