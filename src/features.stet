@@ -7,33 +7,33 @@ pub data Feature { label: Text, starts: List<Int> }
 pub type FeatureError =
   | unknown(Text)
   | ambiguous(Text, List<Text>)
-  | method(Text, Text)
-  | unsplit(Text, Text)  // the method's class stays whole even with --methods
+  | in_whole_class(start: Text, class: Text)  // it's a member of a class that isn't split
 
-pub fn FeatureError.message(self) -> Text {
+pub fn FeatureError.message(self, splits_classes: Bool) -> Text {
   match self {
     :unknown(start) => "found no definitions for {start}. `handover starts` lists some"
     :ambiguous(start, addresses) => "{start} could be any of {addresses.join(", ")}"
-    :method(start, class) =>
-      "{start} is part of a class, which is read whole. Choose {class}, or add --methods"
-    :unsplit(start, class) => "{start} is part of a class, which is read whole. Choose {class}"
+    :in_whole_class(start, class) => {
+      advice = if splits_classes { "" } else { ", or add --methods" }
+      "{start} is part of a class, which is read whole. Choose {class}{advice}"
+    }
   }
 }
 
 // Each argument is START or LABEL=START, and those with the same label make one feature.
-pub fn choose(project: Project, arguments: [Text], splits_classes: Bool) -> List<Feature> {
+pub fn choose(project: Project, arguments: [Text]) -> List<Feature> {
   var starts_by_label = Map<Text, Set<Int>>()
   for argument in arguments {
     (label, rest) = argument.cut('=')
     start = rest else argument
     starts_by_label.get_or_insert(if label.is_empty() { start } else { label }, Set())
-      .extend(find_starts(project, start, splits_classes))
+      .extend(find_starts(project, start))
   }
 
   starts_by_label.map((label, starts) => Feature { label, starts: starts.keys() })
 }
 
-fn find_starts(project: Project, start: Str, splits_classes: Bool) -> List<Int> {
+fn find_starts(project: Project, start: Str) -> List<Int> {
   definitions = project.definitions
   in_file = indexes_where(definitions, definition => definition.file == start)
   if not in_file.is_empty() { return in_file }
@@ -53,8 +53,7 @@ fn find_starts(project: Project, start: Str, splits_classes: Bool) -> List<Int> 
     fail FeatureError.unknown(start)
   }
 
-  if splits_classes { fail FeatureError.unsplit(start, class_name) }
-  fail FeatureError.method(start, class_name)
+  fail FeatureError.in_whole_class(start, class_name)
 }
 
 // The start is NAME or FILE:NAME.

@@ -12,7 +12,7 @@ fn chosen(arguments: Str, splits_classes: Bool = false) -> List<Text> {
     splits_classes,
   )
 
-  choose(project, arguments.words().map(word => Text(word)), splits_classes).map(feature => {
+  choose(project, arguments.words().map(word => Text(word))).map(feature => {
     starts = feature.starts.map(index => project.definitions[index].address())
     "{feature.label}: {starts.join(" ")}"
   })
@@ -34,7 +34,7 @@ test "arguments with one label make one feature" {
 
 test "a start that isn't exactly one thing is refused" {
   expect chosen("main") fails :ambiguous("main", ["a.py:main", "web/b.py:main"])
-  expect chosen("Member.pay") fails :method("Member.pay", "Member")
+  expect chosen("Member.pay") fails :in_whole_class("Member.pay", "Member")
   expect chosen("a.py:Member") fails :unknown("a.py:Member")
   expect chosen("dues=") fails :unknown("")
 }
@@ -53,5 +53,5 @@ test "a method that isn't exactly one piece is refused" {
     "c.py:Boat.book", "d.py:Boat.book",
   ])
   expect chosen(each("pay", "Member.gone", "Eight.book"), splits_classes: true) fails :unknown(_)
-  expect chosen("Trace.dump", splits_classes: true) fails :unsplit("Trace.dump", "Trace")
+  expect chosen("Trace.dump", splits_classes: true) fails :in_whole_class("Trace.dump", "Trace")
 }

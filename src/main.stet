@@ -55,9 +55,9 @@ fn load(project: cli.File, options: Options) -> Loaded {
   loaded
 }
 
-fn tour_of(loaded: Loaded, arguments: [Text], options: TourOptions, splits_classes: Bool) -> Text {
+fn tour_of(loaded: Loaded, arguments: [Text], options: TourOptions) -> Text {
   project = loaded.project
-  chosen = features.choose(project, arguments, splits_classes)
+  chosen = features.choose(project, arguments)
   limits = tour.Limits { stops: options.stops, session_lines: options.lines }
   line_counts = project.definitions.map(definition => definition.line_count())
   planned = tour.plan(project.needs(), line_counts, chosen, limits)
@@ -71,7 +71,7 @@ fn run(options: Options) -> u8 {
 
   output = match options.command {
     :starts(_) => starts.report(loaded.project)
-    :tour(_, arguments, tour_options) => tour_of(loaded, arguments, tour_options, options.methods)
+    :tour(_, arguments, tour_options) => tour_of(loaded, arguments, tour_options)
   }
 
   io.write_stdout(output)
@@ -87,7 +87,7 @@ fn main() -> u8 {
   run(options) catch e {
     match e {
       Problem(problem) => warn(problem.message)
-      FeatureError(error) => warn(error.message())
+      FeatureError(error) => warn(error.message(options.methods))
       io.Error(error) => warn(error.unquoted())
     }
 
