@@ -1,5 +1,6 @@
-// handover starts PROJECT [--methods]
-// handover tour PROJECT FEATURE... [--stops N] [--lines N] [--methods] [--show-starts]
+// handover starts PROJECT [--exclude PATTERN]... [--methods]
+// handover tour PROJECT FEATURE... [--exclude PATTERN]... [--methods]
+//     [--stops N] [--lines N] [--show-starts]
 //
 // Exits with 0 if all went well, 1 if the output lacks files that couldn't be read, and 2 if
 // there's no usable output.

@@ -121,12 +121,13 @@ pub fn Tour.number_of(self, definition: Int) -> Size? {
   @numbers.get(definition)
 }
 
-// Rule 5: returns those of a stop's needs that the tour leaves out.
-pub fn Tour.omitted(self, needs: [Int]) -> List<Int> {
-  claim every need in needs { stops_in(@sessions).has(need) or result.has(need) }
-  claim result == needs.filter(need => not stops_in(@sessions).has(need))
+// Returns those of the definitions that aren't stops. They may be what a stop or a shown start
+// refers to (rule 5), a class's methods (rule 11), or a feature's starts.
+pub fn Tour.omitted(self, definitions: [Int]) -> List<Int> {
+  claim every index in definitions { stops_in(@sessions).has(index) or result.has(index) }
+  claim result == definitions.filter(index => not stops_in(@sessions).has(index))
 
-  needs.filter(need => not @numbers.has(need))
+  definitions.filter(index => not @numbers.has(index))
 }
 
 // A start that isn't a stop, and the index of the first feature that starts there.
