@@ -1,6 +1,33 @@
 // These tests run the real main, and the real Python, on a simulated machine.
 import server/scenarios { CommandResult, run_command, write_file }
 
+// Runs the scene on a machine that has these files in club/. Each is a name and its text.
+fn with_project(files: [(Str, Str)], scene: fn()) {
+  scenarios.run(main, autostart: false, () => {
+    for (name, text) in files { write_file("club/{name}", text) }
+    scene()
+  })
+}
+
+fn refusal(message: Str) -> CommandResult {
+  CommandResult { exit_code: 2, stderr: "handover: {message}\n" }
+}
+
+// The entries' headings and facts, and any remarks.
+fn outline(markdown: Str) -> Text {
+  markdown.lines()
+    .filter(line => ["### ", "- ", "> "].any(mark => line.starts_with(mark)))
+    .join("\n")
+}
+
+// Tours club/, and returns the outline of the sessions.
+fn stops_of(arguments: Str) -> Text {
+  result = run_command("tour club {arguments}")
+  expect result.exit_code == 0 and result.stderr.is_empty()
+  sections = result.stdout.split_text("\n## ")
+  outline(sections.filter(section => section.starts_with("Session")).join("\n"))
+}
+
 const dues = """
   FEE = 20
 
@@ -25,14 +52,7 @@ const app = """
 
 const listed_starts = "reach  start\n    4  app.py:__main__\n    3  dues.py:remind\n"
 
-fn with_club(scene: fn()) {
-  scenarios.run(
-    main,
-    autostart: false,
-    files: [("club/dues.py", dues), ("club/app.py", app)],
-    scene,
-  )
-}
+fn with_club(scene: fn()) { with_project([("dues.py", dues), ("app.py", app)], scene) }
 
 test "starts lists what nothing relies on, by how much it reaches" with scenarios {
   with_club(() => {
@@ -68,10 +88,6 @@ test "a file that doesn't parse is reported, and the rest are used" with scenari
       stderr: "handover: skipped old.py: line 1: invalid syntax\n",
     }
   })
-}
-
-fn refusal(message: Str) -> CommandResult {
-  CommandResult { exit_code: 2, stderr: "handover: {message}\n" }
 }
 
 test "a folder that's missing or has no Python is refused" with scenarios {
@@ -194,10 +210,8 @@ test "the questions suit each stop, and a documented tour has none" with scenari
   })
 }
 
-// The questions about a file with this text.
-fn questions_about(text: Str) -> List<Text> {
-  write_file("club/dues.py", text)
-  output = run_command("tour club dues.py").stdout
+fn questions_about(feature: Str) -> List<Text> {
+  output = run_command("tour club {feature}").stdout
   output.lines().filter(line => line.starts_with("- **Stop")).map(line => Text(line))
 }
 
@@ -224,8 +238,8 @@ test "a banner, a TODO or a comment for a tool doesn't spare the authors a quest
     def refund(): pass
     """
   rest = "for, and what does it take for granted when it's called?"
-  scenarios.run(main, autostart: false, () => {
-    expect questions_about(text) == [
+  with_project([("dues.py", text)], () => {
+    expect questions_about("dues.py") == [
       "- **Stop 1** (`dues.py`, lines 1-4): What is `fee` {rest}",
       "- **Stop 2** (`dues.py`, lines 7-8): What is `pay` {rest}",
       "- **Stop 3** (`dues.py`, lines 11-13): What is `discount` {rest}",
@@ -261,8 +275,8 @@ test "one line that explains still documents a definition" with scenarios {
     def refund(): pass
     """
   rest = "for, and what does it take for granted when it's called?"
-  scenarios.run(main, autostart: false, () => {
-    expect questions_about(text)
+  with_project([("dues.py", text)], () => {
+    expect questions_about("dues.py")
       == ["- **Stop 4** (`dues.py`, lines 20-23): What is `refund` {rest}"]
   })
 }
@@ -300,18 +314,6 @@ test "a feature that could be two things, or is a method, says what to choose" w
   })
 }
 
-// Tours the files, which are in club/. Returns the stops' headings and facts, and any remarks.
-fn stops_of(arguments: Str, files: [(Str, Str)]) -> Text {
-  for (name, text) in files { write_file("club/{name}", text) }
-  result = run_command("tour club {arguments}")
-  expect result.exit_code == 0 and result.stderr.is_empty()
-  result.stdout.split_text("\n## ")
-    .filter(section => section.starts_with("Session"))
-    .flat_map(section => section.lines())
-    .filter(line => ["### ", "- ", "> "].any(mark => line.starts_with(mark)))
-    .join("\n")
-}
-
 test "a file with its folder's name doesn't hide its neighbors" with scenarios {
   files = [
     ("club.py", "def main(): pass"),
@@ -330,9 +332,7 @@ test "a file with its folder's name doesn't hide its neighbors" with scenarios {
     - Needed by: `report`
     - Builds on: `owed` (stop 1)
     """
-  scenarios.run(main, autostart: false, () => {
-    expect stops_of("remind report", files) == expected
-  })
+  with_project(files, () => { expect stops_of("remind report") == expected })
 }
 
 const store = """
@@ -397,7 +397,7 @@ test "a stop names what changes it, which adds nothing else to the tour" with sc
 
     There are none, since every stop is documented.
     """
-  scenarios.run(main, autostart: false, files: [("club/store.py", store)], () => {
+  with_project([("store.py", store)], () => {
     expect run_command("tour club members") == CommandResult { stdout: expected + "\n" }
     expect run_command("starts club").stdout
       == "reach  start\n    2  store.py:connect\n    2  store.py:members\n"
@@ -435,9 +435,9 @@ test "changers are in order of file and line, and rebinding an import isn't one"
     - Needed by: `members`
     - Builds on: `db` (stop 1)
     """
-  scenarios.run(main, autostart: false, () => {
+  with_project(files, () => {
     write_file("club/store.py", store + "\n\n\nif __name__ == '__main__':\n  db = open('trial.db')")
-    expect stops_of("members connect -x tests/", files) == expected
+    expect stops_of("members connect -x tests/") == expected
   })
 }
 
@@ -464,8 +464,8 @@ test "a class is changed by others, and not by its own methods or a parameter" w
     - Needed by: `is_loud`
     - Builds on: `Config` (stop 1)
     """
-  scenarios.run(main, autostart: false, () => {
-    expect stops_of("is_loud", [("config.py", config), ("dev.py", dev)]) == expected
+  with_project([("config.py", config), ("dev.py", dev)], () => {
+    expect stops_of("is_loud") == expected
   })
 }
 
@@ -513,8 +513,8 @@ test "a table is changed by functions, classes and top-level code" with scenario
     - Needed by: `serve`
     - Builds on: `ROUTES` (stop 1)
     """
-  scenarios.run(main, autostart: false, () => {
-    expect stops_of("serve", [("web.py", web), ("admin.py", admin)]) == expected
+  with_project([("web.py", web), ("admin.py", admin)], () => {
+    expect stops_of("serve") == expected
   })
 }
 
@@ -546,9 +546,7 @@ test "a main loop comes after the functions that it calls" with scenarios {
     - Needed by: `game.py:__main__`
     - Builds on: `score` (stop 1), `show` (stop 2)
     """
-  scenarios.run(main, autostart: false, () => {
-    expect stops_of("game.py:__main__", [("game.py", game)]) == expected
-  })
+  with_project([("game.py", game)], () => { expect stops_of("game.py:__main__") == expected })
 }
 
 test "a loop that only works out a name defines it, and one that does more changes it"
@@ -579,8 +577,8 @@ test "a loop that only works out a name defines it, and one that does more chang
     - Needed by: `report`
     - Builds on: `PAID` (stop 1), `OWED` (stop 2)
     """
-  scenarios.run(main, autostart: false, () => {
-    expect stops_of("report", [("sums.py", sums)]) == expected
+  with_project([("sums.py", sums)], () => {
+    expect stops_of("report") == expected
     expect run_command("tour club PAID").stdout.contains("Variable in `sums.py`, lines 1-4.")
   })
 }
@@ -619,9 +617,8 @@ test "a script's tour has the work that it does inside a block" with scenarios {
     - Needed by: `remind.py:__main__`
     - Builds on: `connect` (stop 1), `owing` (stop 2)
     """
-  scenarios.run(main, autostart: false, () => {
-    files = [("members.py", database), ("remind.py", reminding)]
-    expect stops_of("remind.py:__main__", files) == expected
+  with_project([("members.py", database), ("remind.py", reminding)], () => {
+    expect stops_of("remind.py:__main__") == expected
     expect run_command("tour club remind.py:__main__").stdout
       .contains("Top-level code in `remind.py`, lines 3-8.")
   })
@@ -644,11 +641,13 @@ test "starts lists a block that does work as a script, and one that only assigns
     with connect() as db:
         VERSION = db.readline()
     """
-  scenarios.run(main, autostart: false, () => {
-    write_file("club/members.py", database)
-    write_file("club/remind.py", reminding)
-    write_file("club/report.py", printing)
-    write_file("club/version.py", assigning)
+  files = [
+    ("members.py", database),
+    ("remind.py", reminding),
+    ("report.py", printing),
+    ("version.py", assigning),
+  ]
+  with_project(files, () => {
     expect run_command("starts club").stdout.lines() == [
       "reach  start",
       "    3  remind.py:__main__",
@@ -707,8 +706,8 @@ test "a block joins the table that it fills in, unless its own variable is used"
     - Needed by: `fee`
     - Builds on: `SIGN` (stop 1), `FEES` (stop 3)
     """
-  scenarios.run(main, autostart: false, () => {
-    expect stops_of("fee", [("tables.py", tables), ("dues.py", fees)]) == expected
+  with_project([("tables.py", tables), ("dues.py", fees)], () => {
+    expect stops_of("fee") == expected
     text = run_command("tour club fee").stdout
     expect text.contains("Variable in `tables.py`, lines 6-11.")
     expect text.contains("Variable in `tables.py`, lines 20-23.")
@@ -748,8 +747,8 @@ test "a line that fills in a variable is part of it, even with a comprehension i
     - Needed by: `report`
     - Builds on: `df` (stop 2)
     """
-  scenarios.run(main, autostart: false, () => {
-    expect stops_of("report", [("dues.py", sheet + each("", "\nc = 1"))]) == expected
+  with_project([("dues.py", sheet + each("", "\nc = 1"))], () => {
+    expect stops_of("report") == expected
     expect run_command("tour club report").stdout.contains("Variable in `dues.py`, lines 9-11.")
   })
 }
@@ -789,8 +788,8 @@ test "a star import doesn't drag in another file's trial code" with scenarios {
     - Needed by: `draw`
     - Builds on: `show` (stop 1), `board` (stop 2)
     """
-  scenarios.run(main, autostart: false, () => {
-    expect stops_of("draw -l 4", [("game.py", game), ("utils.py", utils)]) == expected
+  with_project([("game.py", game), ("utils.py", utils)], () => {
+    expect stops_of("draw -l 4") == expected
   })
 }
 
@@ -818,8 +817,8 @@ test "a class's own variables aren't taken for globals" with scenarios {
     ### 2. `Config`
     - Needed by: `Config`
     """
-  scenarios.run(main, autostart: false, () => {
-    expect stops_of(each("Config row", "Config row -m"), [("config.py", config)]) == expected
+  with_project([("config.py", config)], () => {
+    expect stops_of(each("Config row", "Config row -m")) == expected
   })
 }
 
@@ -842,8 +841,8 @@ test "a class names its methods that aren't stops, and a method is a stop like a
     - Needed by: `Boat.launch`
     - Builds on: `Boat` (stop 1)
     """
-  scenarios.run(main, autostart: false, () => {
-    expect stops_of("Boat.launch Boat.book -m -s 2", [("boats.py", boats)]) == expected
+  with_project([("boats.py", boats)], () => {
+    expect stops_of("Boat.launch Boat.book -m -s 2") == expected
     text = run_command("tour club Boat.book --methods").stdout
     expect text.contains("Method in `boats.py`, line 5.")
     expect text.contains("What is `Boat.book` for, and what does it take for granted")
@@ -967,7 +966,7 @@ test "a tour that starts at a method meets its class and fields first" with scen
 
     - **Stop 5** (`bot.py`, lines 18-19): What is `Dues.remind` for, and what does it take for granted when it's called?
     """
-  scenarios.run(main, autostart: false, files: [("club/bot.py", bot)], () => {
+  with_project([("bot.py", bot)], () => {
     expect run_command("tour club Dues.remind --methods -l 10")
       == CommandResult { stdout: expected + "\n" }
   })
@@ -1038,11 +1037,8 @@ test "a field leads to a method of the class that another method names" with sce
     - Builds on: `Board.draw` (stop 2), `Game` (stop 3), `Game.__init__` (stop 5)
     - From other packages: `pygame.display.update`
     """
-  scenarios.run(main, autostart: false, () => {
-    expect stops_of("play=game.py:Game.show preview=Board.draw -m", [
-      ("board.py", board),
-      ("game.py", game),
-    ]) == expected
+  with_project([("board.py", board), ("game.py", game)], () => {
+    expect stops_of("play=game.py:Game.show preview=Board.draw -m") == expected
   })
 }
 
@@ -1080,9 +1076,7 @@ test "a property is one stop, and may change its class" with scenarios {
     - Needed by: `Boat`
     - Builds on: `Boat` (stop 1), `Boat.fee` (stop 2)
     """
-  scenarios.run(main, autostart: false, () => {
-    expect stops_of("Boat -m", [("boats.py", boats)]) == expected
-  })
+  with_project([("boats.py", boats)], () => { expect stops_of("Boat -m") == expected })
 }
 
 test "a stop names a method that's untraced, or is needed but left out" with scenarios {
@@ -1121,8 +1115,8 @@ test "a stop names a method that's untraced, or is needed but left out" with sce
     - Builds on: `Member` (stop 2)
     - Relies on, but left out: `members.py:Member.__init__` (line 4)
     """
-  scenarios.run(main, autostart: false, () => {
-    expect stops_of("remind join -m -s 3", [("members.py", members)]) == expected
+  with_project([("members.py", members)], () => {
+    expect stops_of("remind join -m -s 3") == expected
   })
 }
 
@@ -1176,14 +1170,9 @@ test "starts lists methods, and follows them through bases and variables" with s
         4  commands.py:about
         1  commands.py:Trace
     """
-  scenarios.run(
-    main,
-    autostart: false,
-    files: [("club/base.py", base), ("club/commands.py", commands)],
-    () => {
-      expect run_command("starts club --methods") == CommandResult { stdout: expected + "\n" }
-    },
-  )
+  with_project([("base.py", base), ("commands.py", commands)], () => {
+    expect run_command("starts club --methods") == CommandResult { stdout: expected + "\n" }
+  })
 }
 
 const roll = """
@@ -1219,12 +1208,7 @@ const reminders = """
   """
 
 fn with_bookings(scene: fn()) {
-  scenarios.run(
-    main,
-    autostart: false,
-    files: [("club/members.py", roll), ("club/boats.py", bookings), ("club/dues.py", reminders)],
-    scene,
-  )
+  with_project([("members.py", roll), ("boats.py", bookings), ("dues.py", reminders)], scene)
 }
 
 test "the starts that aren't stops are shown between the sessions and the questions"
@@ -1398,7 +1382,7 @@ test "a feature's starts are shown in the order that it names them" with scenari
     RATES["child"] = 2
     ```
     """
-  scenarios.run(main, autostart: false, files: [("club/admin.py", admin)], () => {
+  with_project([("admin.py", admin)], () => {
     expect shown_starts("admin=wipe admin=RATES admin=price -s 1") == expected
   })
 }
@@ -1460,7 +1444,7 @@ test "a class and its methods are shown as starts, and are still left out" with 
         print(CLUB)
     ```
     """
-  scenarios.run(main, autostart: false, files: [("club/boats.py", boats)], () => {
+  with_project([("boats.py", boats)], () => {
     expect shown_starts("Boat greet -m -s 1") == expected
   })
 }
@@ -1496,10 +1480,6 @@ test "a start that's shown may be over the budget, and builds on any session" wi
     write_file("club/nightly.py", nightly)
     expect shown_starts("nightly=nightly.py find -s 2 -l 3") == expected
   })
-}
-
-fn outline(entries: Str) -> Text {
-  entries.lines().filter(line => line.starts_with("### ") or line.starts_with("- ")).join("\n")
 }
 
 test "a start that two features share is shown once, under the first" with scenarios {
@@ -1547,7 +1527,7 @@ test "only real stops use a start that's shown, and it never looks ahead" with s
     - Also defines: `HIGH`
     - Needed by: `menu`
     """
-  scenarios.run(main, autostart: false, files: [("club/menu.py", menu)], () => {
+  with_project([("menu.py", menu)], () => {
     expect outline(shown_starts("menu=menu.py -s 1")) == expected
   })
 }
@@ -1630,7 +1610,7 @@ test "a cycle has a session of its own, with its remarks and its question" with 
 
     - **Stop 2** (`menu.py`, lines 7-8): What is `ask` for, and what does it take for granted when it's called? What could go wrong in `menu` if it changed? Why is it part of a cycle?
     """
-  scenarios.run(main, autostart: false, files: [("club/menu.py", menu)], () => {
+  with_project([("menu.py", menu)], () => {
     expect run_command("tour club menu -l 3") == CommandResult { stdout: expected + "\n" }
   })
 }
@@ -1681,9 +1661,7 @@ test "a tour ends with the files that couldn't be read" with scenarios {
 
     - `old.py`: `line 2: invalid syntax`
     """
-  scenarios.run(main, autostart: false, () => {
-    write_file("club/dues.py", reminder)
-    write_file("club/old.py", "\ndef owed(:\n")
+  with_project([("dues.py", reminder), ("old.py", "\ndef owed(:\n")], () => {
     expect run_command("tour club remind") == CommandResult {
       exit_code: 1,
       stdout: expected + "\n",
@@ -1746,7 +1724,7 @@ test "a line of underscores is documentation, and a comment that begins with a s
 
     - **Stop 2** (`dues.py`, line 6): Where does the value of `RATE` come from, and when should it change?
     """
-  scenarios.run(main, autostart: false, files: [("club/dues.py", text)], () => {
+  with_project([("dues.py", text)], () => {
     expect run_command("tour club dues.py") == CommandResult { stdout: expected + "\n" }
   })
 }
@@ -1764,32 +1742,29 @@ test "a script is one start, though one of its blocks reads another's variable" 
         count = len(rows)
         send(count)
     """
-  scenarios.run(main, autostart: false, files: [("club/nightly.py", nightly)], () => {
+  with_project([("nightly.py", nightly)], () => {
     expect run_command("starts club")
       == CommandResult { stdout: "reach  start\n    4  nightly.py:__main__\n" }
   })
 }
 
 test "starts lists a function that its package's __all__ doesn't pass on" with scenarios {
-  scenarios.run(main, autostart: false, () => {
-    write_file("club/app.py", "from lib import *\n\ndef main():\n    return owed(), spare()\n")
-    write_file("club/lib/__init__.py", "__all__ = [\"owed\"]\nfrom .dues import owed, spare\n")
-    write_file(
-      "club/lib/dues.py",
-      "from . import rates\n\ndef owed(): return rates.FEE\n\ndef spare(): pass\n",
-    )
-    write_file("club/lib/rates.py", "FEE = 5\n")
-    write_file("club/env/pyvenv.cfg", "")
-    write_file("club/env/tool.py", "def tool(): pass\n")
+  files = [
+    ("app.py", "from lib import *\n\ndef main():\n    return owed(), spare()\n"),
+    ("lib/__init__.py", "__all__ = [\"owed\"]\nfrom .dues import owed, spare\n"),
+    ("lib/dues.py", "from . import rates\n\ndef owed(): return rates.FEE\n\ndef spare(): pass\n"),
+    ("lib/rates.py", "FEE = 5\n"),
+    ("env/pyvenv.cfg", ""),
+    ("env/tool.py", "def tool(): pass\n"),
+  ]
+  with_project(files, () => {
     expect run_command("starts club")
       == CommandResult { stdout: "reach  start\n    3  app.py:main\n    1  lib/dues.py:spare\n" }
   })
 }
 
 test "a name that two files define is refused" with scenarios {
-  scenarios.run(main, autostart: false, () => {
-    write_file("club/bot.py", "def main(): pass\n")
-    write_file("club/web.py", "def main(): pass\n")
+  with_project([("bot.py", "def main(): pass\n"), ("web.py", "def main(): pass\n")], () => {
     expect run_command("tour club main") == refusal("main could be any of bot.py:main, web.py:main")
   })
 }
@@ -1802,7 +1777,7 @@ test "a method of a class that stays whole is refused, even with --methods" with
         class Trace:
             def dump(self): pass
     """
-  scenarios.run(main, autostart: false, files: [("club/debug.py", debug)], () => {
+  with_project([("debug.py", debug)], () => {
     expect run_command("tour club Trace.dump -m")
       == refusal("Trace.dump is part of a class, which is read whole. Choose Trace")
   })
