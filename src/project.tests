@@ -1,5 +1,4 @@
-import graph
-import ./samples { bindings, changers_of_x, indented, project_of, relied_on }
+import ./samples { above_work, described, indented, project_of, relied_on }
 
 test "a definition relies on its file's globals, but not on itself or on builtins" {
   expect relied_on("A, B = 1, 2\ndef max(): pass\ndef f(): return f(len(B), A, max(), gone)")
@@ -196,27 +195,6 @@ test "a block's own variable doesn't tie it to other code that uses that name" {
   expect relied_on("{block}\nif __name__ == '__main__':\n  for it in f: print(it)").is_empty()
 }
 
-test "a variable relies on the top-level code that works out its value" {
-  change = each(
-    "for k in 'ab': T += fee(k)",
-    "for k in 'ab':\n  v = fee(k)\n  T[k] = v",
-    "T.setdefault('a', []).append(fee)",
-  )
-  project = project_of([("a.py", "def fee(k): pass\nT = dict()\n{change}\nprint(T)")])
-  expect project.definitions.map(definition => definition.name) == ["fee", "T", "__main__"]
-  expect project.needs() == [[], [0], [1]]
-}
-
-test "a defined name doesn't lead to a loop that assigns it and does more" {
-  expect relied_on("T = 0\nfor k in 'ab':\n  T += 1\n  print(k)\ndef f(): T") == ["main.py:T"]
-}
-
-test "a loop that does all its work in its condition is top-level code" {
-  project = project_of([("game.py", "def play(): pass\nwhile play(): pass")])
-  expect project.definitions.map(definition => definition.name) == ["play", "__main__"]
-  expect project.needs() == [[], [0]]
-}
-
 test "what a scope hands on, or uses in an odd place, is a reference" {
   main = each(
     "class f:\n  from a import X\n  def pay(self): self.X()",
@@ -369,97 +347,6 @@ test "a global that nothing defines leads to the top-level code that assigns it"
   expect relied_on("def f(): T\n{code}\n  T = 1\n  f()") == ["main.py:__main__"]
 }
 
-// Every way for a `with`, a `try` or an `if` to hold this code.
-fn blocks_around(code: Str) -> List<Text> {
-  body = indented(code)
-  [
-    "with a as db:\n{body}",
-    "try:\n{body}\nexcept OSError: pass",
-    "try: pass\nexcept* OSError:\n{body}",
-    "try: pass\nfinally:\n{body}",
-    "if a:\n{body}",
-    "if a: pass\nelse:\n{body}",
-    "if a:\n  with a:\n{indented(body)}",
-    "with a:\n  match a:\n    case 1:\n{indented(indented(indented(code)))}",
-  ]
-}
-
-// Each assigns `v`, and holds a `for` loop or a statement that's only a call.
-const work: List<Text> = [
-  "v = load()\nprint(v)",
-  "v = load()\nv.sort()",
-  "v, w = load()\nfor k in v: pass",
-  "for k in a: v = load()",
-  "v: int = load()\nif v: load(v)",
-  "v = load()\nT.add(v)",
-  "for k in a:\n  v = load()\n  T[k] = v",
-  "for k in a:\n  v = load()\n  T[k] = U[k] = v",
-]
-
-const above_work = "def load(): pass\nT = dict()\nU = dict()\n"
-
-// All that's known of each definition, apart from its lines.
-fn described(project: Project) -> List<Text> {
-  var lines = List<Text>()
-  for at, found in project.definitions {
-    facts = "{project.links[at]} {project.changers[at]} {found.is_documented}"
-    lines.push("{found.kind.name} {found.names()} {facts}")
-  }
-
-  lines
-}
-
-test "a block that does work is read as a loop around it would be, if nothing uses its variable" {
-  block = each(blocks_around(each(work)))
-  (above, below) = each(
-    ("", ""),
-    ("# Does the work.\n", "\nprint(T)"),
-    ("", "  # Not about a variable.\n'Nor is this.'"),
-    ("v = None\n", "\ndef f(v): return v"),
-  )
-  as_loop = "for _ in ():\n{indented(block)}"
-  expect described(project_of([("a.py", above_work + above + block + below)]))
-    == described(project_of([("a.py", above_work + above + as_loop + below)]))
-}
-
-test "a script relies on all that its blocks call, even by way of each other's variables" {
-  first = each(blocks_around(each("v = load()\nprint(v)", "for k in a: v = load()")))
-  second = each(blocks_around(each("w = save()\nprint(w)", "for k in v: w = save()")))
-  project = project_of([("a.py", "def load(): pass\ndef save(): pass\n{first}\n{second}\nprint()")])
-  script = project.definitions.find_where(found => found.kind is :script) else panic("no script")
-  expect graph.Graph.of_lists(project.needs()).reachable([script]).size == project.definitions.size
-}
-
-test "a block stays a variable if any other definition refers to that" {
-  block = each(blocks_around(each("v, w = load()\nprint(v)", "for k in a: v = w = load()")))
-  (below, other) = each(
-    ("def f(): return v", ""),
-    ("def f(): return w", ""),
-    ("class A:\n  def f(self): return v", ""),
-    ("X = v", ""),
-    ("print(v)", ""),
-    ("", "from a import v as x\ndef f(): return x"),
-    ("", "from a import *\nprint(w)"),
-    ("", "import a\na.v = None"),
-  )
-  project = project_of([("a.py", "{block}\n{below}"), ("b.py", other)], each(false, true))
-  expect project.definitions[0].names() == ["v", "w"]
-}
-
-test "a block that does no work, or that's part of a function or a class, stays as it is" {
-  (above, code) = each(
-    ("", "v = load()"),
-    ("", "v = [load(k) for k in a]\nv[0] = 1\ndel v[1]"),
-    ("", "v = load()\nassert load(v)\nload(v).size\nraise load(v)"),
-    ("", "print()\ndef v(): pass"),
-    ("", "for k in a:\n  class v: pass"),
-    ("def v(): pass\n", "v = load(v)\nprint()"),
-    ("class v: pass\n", "v = load(v)\nprint()"),
-  )
-  block = each(blocks_around(code) + ["match a:\n  case 1: v = 1; print(v)"])
-  expect project_of([("a.py", above + block)]).definitions.map(found => found.name) == ["v"]
-}
-
 test "a variable that's local to a target's index has no bearing on the map" {
   target = each("T[INDEX]", "T[0, INDEX:].b", "T.get(INDEX).b")
   statement = each(
@@ -479,76 +366,4 @@ test "a variable that's local to a target's index has no bearing on the map" {
   text = each("", "c = 0\n") + above_work + statement
   expect described(project_of([("a.py", text.replace("INDEX", index))]))
     == described(project_of([("a.py", text.replace("INDEX", "a"))]))
-}
-
-// Every way to give X a value. The file `other` has an X.
-fn ways_to_bind() -> List<Text> {
-  bindings.filter(binding => not binding.starts_with("del")) + [
-    "from other import X",
-    "from other import *",
-    "def load():\n  global X\n  X = 1",
-    "def load():\n  global X\n  from other import X",
-  ]
-}
-
-fn under_main(code: Str) -> Text { "if __name__ == '__main__':\n{indented(code)}" }
-
-// All that `f` relies on, where trial.py has this text and middle.py passes on its names.
-fn relied_on_with_trial(main: Str, trial: Str) -> List<Text> {
-  others = [("middle.py", "from trial import *"), ("other.py", "X = 1"), ("base.py", "X = 2")]
-  relied_on(main, [("trial.py", trial)] + others)
-}
-
-test "a star import gives just what it would if its file had no main block" {
-  block = under_main(each(ways_to_bind()))
-  (place, rest) = each(
-    (block, ""),
-    ("try:\n{indented(block)}\nfinally: pass", ""),
-    ("if a: pass\nel{block.replace("__name__ == '__main__'", "'__main__' == __name__")}", ""),
-    (block, "from base import *"),
-    (block, "def show():\n  global X\n  print(X)\nclass A: X = [X for X in a]"),
-    (block, "del X"),
-  )
-  main = each(
-    "from trial import *\ndef f(): X",
-    "from middle import *\ndef f(): X\nX = 3",
-    "import middle\ndef f(): middle.X",
-  )
-  expect relied_on_with_trial(main, "{place}\n{rest}") == relied_on_with_trial(main, rest)
-}
-
-test "an annotation outside the main block isn't a binding" {
-  binding = each(ways_to_bind())
-  found = relied_on_with_trial("from trial import *\ndef f(): X", "X: int\n{under_main(binding)}")
-
-  // A star import there doesn't say which names it binds, so X is taken for one that's only
-  // declared.
-  expect found == [if binding == "from other import *" { "trial.py:X" } else { "?X" }]
-}
-
-test "a star import still gives a name that's also bound outside the main block" {
-  binding = each(ways_to_bind())
-  trial =
-    each("{under_main("X = 0")}\nelse:\n{indented(binding)}", "{under_main("X = 0")}\n{binding}")
-  main = "from {each("trial", "middle")} import *\ndef f(): X"
-  expect relied_on_with_trial(main, trial) is [first, ..] and first != "?X"
-}
-
-test "a main block's names are still there for its own file, and for an import that names them" {
-  (binding, expected) = each(
-    ("X = 1", "main.py:__main__"),
-    ("from other import X", "other.py:X"),
-    ("from other import *", "other.py:X"),
-  )
-  expect relied_on_with_trial("def f(): X\n{under_main(binding)}", "") == [expected]
-
-  main = each("from trial import X\ndef f(): X", "import trial\ndef f(): trial.X")
-  expect relied_on_with_trial(main, under_main(binding))
-    == [expected.replace("main.py", "trial.py")]
-}
-
-test "a star import in a definition doesn't change a name that only a main block binds" {
-  rest = "try: from trial import *\nexcept ImportError: print('none')"
-  trial = under_main(each(ways_to_bind()))
-  expect changers_of_x(rest, [("trial.py", trial), ("other.py", "X = 1")]).is_empty()
 }

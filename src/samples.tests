@@ -46,3 +46,17 @@ pub const bindings: List<Text> = [
   "match a:\n  case [*X]: pass",
   "match a:\n  case \{**X}: pass",
 ]
+
+// All that's known of each definition, apart from its lines.
+pub fn described(project: Project) -> List<Text> {
+  var lines = List<Text>()
+  for at, found in project.definitions {
+    facts = "{project.links[at]} {project.changers[at]} {found.is_documented}"
+    lines.push("{found.kind.name} {found.names()} {facts}")
+  }
+
+  lines
+}
+
+// A function and two tables, for the code below them to call and fill in.
+pub const above_work = "def load(): pass\nT = dict()\nU = dict()\n"
