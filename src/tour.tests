@@ -6,6 +6,27 @@ type Index = Int where 0 <= it < size
 type Length = Int where 1 <= it <= 6
 type Small = Int where 1 <= it <= 12
 
+fn needs_from(references: [(Index, Index)]) -> List<List<Int>> {
+  var needs = List.filled(size, List<Int>())
+  for (user, need) in references { needs[user].push(need) }
+  needs
+}
+
+fn features_from(starts: [List<Index>]) -> List<Feature> {
+  starts.map(each => Feature { label: "", starts: each.map(start => Int(start)) })
+}
+
+fn planned(
+  references: [(Index, Index)],
+  starts: [List<Index>],
+  wanted: Small,
+  lengths: [Length; 7] = [1; 7],
+  budget: Small = 1,
+) -> Tour {
+  limits = Limits { stops: wanted, session_lines: budget }
+  plan(needs_from(references), lengths.map(length => Size(length)), features_from(starts), limits)
+}
+
 // Whether one definition is, or leads to, another. This is Warshall's algorithm.
 fn closure(references: [(Index, Index)]) -> List<List<Bool>> {
   var leads = List.filled_by(size, a => List.filled_by(size, b => a == b))
@@ -28,12 +49,9 @@ test "a plan keeps every rule" (
   wanted: Small,
   budget: Small,
 ) {
-  var needs = List.filled(size, List<Int>())
-  for (user, need) in references { needs[user].push(need) }
-  features = starts.map(each => Feature { label: "", starts: each.map(start => Int(start)) })
-  limits = Limits { stops: wanted, session_lines: budget }
-  tour = plan(needs, lengths.map(length => Size(length)), features, limits)
+  tour = planned(references, starts, wanted, lengths, budget)
 
+  needs = needs_from(references)
   leads = closure(references)
   scores = List.filled_by(size, d => starts.count(each => each.any(start => leads[start][d])))
   sessions = tour.sessions.map(session => session.groups.flat_map(group => group))
@@ -75,11 +93,7 @@ test "groups rank by features, then nearness, then users, then position" (
   starts: List<List<Index>>,
   wanted: Small,
 ) {
-  var needs = List.filled(size, List<Int>())
-  for (user, need) in references { needs[user].push(need) }
-  features = starts.map(each => Feature { label: "", starts: each.map(start => Int(start)) })
-  limits = Limits { stops: wanted, session_lines: 1 }
-  selection = plan(needs, List.filled(size, Size(1)), features, limits).selection
+  selection = planned(references, starts, wanted).selection
 
   leads = closure(references)
   fewest = distances(references, starts.flat_map(each => each))
@@ -119,12 +133,9 @@ test "the omitted starts are in the features' order, each where it's first named
   starts: List<List<Index>>,
   wanted: Small,
 ) {
-  var needs = List.filled(size, List<Int>())
-  for (user, need) in references { needs[user].push(need) }
-  features = starts.map(each => Feature { label: "", starts: each.map(start => Int(start)) })
-  limits = Limits { stops: wanted, session_lines: 1 }
-  tour = plan(needs, List.filled(size, Size(1)), features, limits)
+  tour = planned(references, starts, wanted)
 
+  features = features_from(starts)
   listed = tour.omitted_starts(features)
   named = Set.of(features.flat_map(feature => feature.starts)).keys()
   expect listed.map(start => start.definition) == named.filter(start => not tour.stops().has(start))
