@@ -3,10 +3,8 @@
 
 The model never reads Python. Each line is written along with what it names and what it looks up.
 """
-import os
 import random
 import re
-import subprocess
 import sys
 from collections import Counter
 from dataclasses import dataclass, field
@@ -153,56 +151,48 @@ reached_from.cache_clear()
 # Checking its tours
 
 
-def listed(prose, label, stops):
-    found = re.findall(r"`([^`]+)` \((stop|line) (\d+)\)", tours.fact(prose, label))
-    return [stops[int(number) - 1] if word == "stop" else pieces[name] for name, word, number in found]
+def pieces_of(entries):
+    return [pieces[entry.address] for entry in entries]
 
 
 def check(starts, wanted):
     options = ["--methods", "--stops", str(wanted), "--lines", str(BUDGET)]
-    command = [os.environ["PROGRAM"], "tour", "classes", *map(repr, starts), *options]
-    text = subprocess.run(command, check=True, stdout=subprocess.PIPE, text=True).stdout
-    sections = [tours.entries_in(section) for section in text.split("\n## ") if section.startswith("Session")]
-    sessions = [[pieces[repr(tours.stop_of(*entry))] for entry in entries] for entries in sections]
-    stops = [stop for session in sessions for stop in session]
+    tour = tours.Tour(["classes", *map(repr, starts), *options]).with_starts_shown()
+    stops = pieces_of(tour.stops)
     position = {stop: at for at, stop in enumerate(stops)}
-    assert len(position) == len(stops), "a definition appears twice"
 
     reaches = [reached_from(start).union(*map(reached_from, start.methods.values())) for start in starts]
     scores = Counter(piece for reach in reaches for piece in reach)
     assert len(stops) >= min(wanted, len(scores))
     assert min(scores[stop] for stop in stops) >= max((scores[p] for p in scores.keys() - position.keys()), default=1)
 
-    for session, entries in zip(sessions, sections):
-        if sum(len(excerpt) for _, excerpt in entries) > BUDGET:
-            assert all(set(session) <= reached_from(stop) for stop in session), "a long session could be divided"
-        for stop, (prose, excerpt) in zip(session, entries):
-            shown = tours.stop_of(prose, excerpt)
-            assert shown.kind == stop.kind and [line for line in excerpt if line] == stop.lines, stop
-            assert shown.untraced == sorted(stop.untraced), stop
-            labels = ["Builds on", "Looks ahead to", "Relies on, but left out"]
-            assert Counter(need for label in labels for need in listed(prose, label, stops)) == Counter(stop.needs), stop
-            left_out = [method for method in stop.methods.values() if method not in position]
-            assert listed(prose, "Methods left out", stops) == left_out, stop
-            counts["left out"] += len(left_out)
+    for session in tour.sessions:
+        members = set(pieces_of(session.stops))
+        if sum(len(stop.excerpt) for stop in session.stops) > BUDGET:
+            assert all(members <= reached_from(stop) for stop in members), "a long session could be divided"
+        for stop in members:
             for later in (need for need in reached_from(stop) if position.get(need, -1) > position[stop]):
-                assert later in session and stop in reached_from(later), f"{stop} precedes {later}"
-    assert "```python\n\n" not in text and "\n\n```\n" not in text, "an excerpt has a blank end"
+                assert later in members and stop in reached_from(later), f"{stop} precedes {later}"
+
+    tours.check_references(tour, {address: set(map(repr, piece.needs)) for address, piece in pieces.items()})
+    for piece, entry in zip(pieces_of(tour.entries), tour.entries):
+        assert entry.kind == piece.kind and [line for line in entry.excerpt if line] == piece.lines, piece
+        assert all(excerpt[0] and excerpt[-1] for excerpt in entry.excerpts), "an excerpt has a blank end"
+        assert entry.untraced == sorted(piece.untraced), piece
+        left_out = [repr(method) for method in piece.methods.values() if method not in position]
+        assert entry.listed["Methods left out"] == left_out, piece
+        if piece in position:
+            counts["left out"] += len(left_out)
 
     first_feature = {}
     for start in starts:
         for piece in [start, *start.methods.values()]:
             first_feature.setdefault(piece, start)
     omitted = [piece for piece in first_feature if piece not in position]
-    for piece, (prose, excerpt) in zip(omitted, tours.shown_starts(command, text), strict=True):
-        assert prose[0] == f"### `{first_feature[piece]}` starts at `{piece.name}`"
-        assert [line for line in excerpt if line] == piece.lines, piece
-        assert listed(prose, "Builds on", stops) == [stop for stop in stops if stop in piece.needs], piece
-        assert Counter(listed(prose, "Relies on, but left out", stops)) == Counter(piece.needs - position.keys()), piece
-        assert listed(prose, "Used by", stops) == [stop for stop in stops if piece in stop.needs], piece
-        left_out = [method for method in piece.methods.values() if method not in position]
-        assert listed(prose, "Methods left out", stops) == left_out, piece
-        counts["shown starts"] += 1
+    assert pieces_of(tour.shown_starts) == omitted
+    for piece, entry in zip(omitted, tour.shown_starts):
+        assert entry.heading == f"`{first_feature[piece]}` starts at `{piece.name}`"
+    counts["shown starts"] += len(omitted)
 
 
 features = rng.sample(list(pieces.values()), 40)

@@ -1,10 +1,9 @@
 #!/usr/bin/env python3
 """Writes a project whose references are known, and checks the rules on the Markdown of its tours."""
-import os
 import random
 import re
-import subprocess
 import sys
+from collections import Counter
 from pathlib import Path
 
 sys.dont_write_bytecode = True
@@ -46,93 +45,82 @@ def reached_from(*starts):
     return found
 
 
-def numbers(pattern, text):
-    return [int(number) for number in re.findall(pattern, text, re.M)]
+def address_of(d):
+    return f"club/m{d // PER_FILE}.py:f{d}"
 
 
-def listed(label, entry):
-    return numbers(r"`f(\d+)`", "".join(re.findall(rf"^- {label}: .*", entry, re.M)))
+indexes = {address_of(d): d for d in range(COUNT)}
 
 
-def check(starts, wanted):
-    options = ["--stops", str(wanted), "--lines", str(BUDGET)]
-    command = [os.environ["PROGRAM"], "tour", "project", *(f"f{d}" for d in starts), *options]
-    text, unpatched = (
-        subprocess.run(command + more, check=True, stdout=subprocess.PIPE, text=True).stdout
-        for more in ([], ["--exclude", "patches.py"])
-    )
-    assert re.sub(r"^- Changed by: .*\n", "", text, flags=re.M) == unpatched, "changers affect the rest of the tour"
-    sections = text.split("\n## ")
+def indexes_of(entries):
+    return [indexes[entry.address] for entry in entries]
 
-    stops = numbers(r"^### \d+\. `f(\d+)`", text)
-    position = {stop: at for at, stop in enumerate(stops)}
-    assert len(position) == len(stops), "a definition appears twice"
 
-    reaches = [reached_from(start) for start in starts]
-    scores = {d: sum(d in reach for reach in reaches) for d in set().union(*reaches)}
-    left_out = scores.keys() - position.keys()
+def tour_of(arguments, wanted):
+    return tours.Tour(["project", *arguments, "--stops", str(wanted), "--lines", str(BUDGET)])
+
+
+def check(tour, starts_by_label, wanted):
+    reaches = {label: reached_from(*starts) for label, starts in starts_by_label.items()}
+    assert set(tour.starts) == {address_of(start) for starts in starts_by_label.values() for start in starts}
+    check_choice(tour, reaches.values(), wanted)
+    check_sessions(tour)
+    tours.check_references(tour, {address_of(d): set(map(address_of, needs[d])) for d in range(COUNT)})
+    for d, entry in zip(indexes_of(tour.entries), tour.entries):
+        assert entry.excerpts == [source_of(d)], entry
+        assert entry.needed_by == [label for label, reach in reaches.items() if d in reach], entry
+        assert entry.listed["Methods left out"] == [], entry
+        assert entry.listed["Changed by"] == [f"patches.py:p{patch}" for patch in patches[d]], entry
+    assert indexes_of(tour.asked_about) == [d for d in indexes_of(tour.stops) if d not in documented]
+
+
+def check_choice(tour, reaches, wanted):
+    stops = set(indexes_of(tour.stops))
+    scores = Counter(d for reach in reaches for d in reach)
+    left_out = scores.keys() - stops
     assert len(stops) >= min(wanted, len(scores))
-    assert min(scores[d] for d in stops) >= max((scores[d] for d in left_out), default=0)
-    assert set(numbers(r"^- `\S+:f(\d+)` \(line", text)) == left_out
-    assert [stops[n - 1] for n in numbers(r"^- \*\*Stop (\d+)", text)] == [d for d in stops if d not in documented]
+    assert min(scores[d] for d in stops) >= max((scores[d] for d in left_out), default=1)
+    assert set(tour.left_out) == set(map(address_of, left_out))
+    assert tour.feature_sizes == [(f"{len(reach):,}", f"{len(reach & stops):,}") for reach in reaches]
 
-    users = {stop: [] for stop in stops}
-    for stop in stops:
-        for need in needs[stop] & position.keys():
-            users[need].append(stop)
-    assert numbers(r"^### (\d+)", text) == list(range(1, len(stops) + 1))
-    assert all(stops[int(number) - 1] == int(d) for d, number in re.findall(r"`f(\d+)` \(stop (\d+)\)", text))
-    assert re.findall(r"needs ([\d,]+) definitions?, and the tour has ([\d,]+)", text) == [
-        (f"{len(reach):,}", f"{len(reach & position.keys()):,}") for reach in reaches
-    ]
 
-    for session in (section for section in sections if section.startswith("Session")):
-        members = numbers(r"^### \d+\. `f(\d+)`", session)
+def check_sessions(tour):
+    position = {stop: at for at, stop in enumerate(indexes_of(tour.stops))}
+    for session in tour.sessions:
+        members = indexes_of(session.stops)
         length = sum(len(source_of(d)) for d in members)
-        assert f"({length:,} line" in session.split("\n")[0]
-        assert ("over the budget" in session) == (length > BUDGET)
+        assert f"({length:,} line" in session.heading
+        assert session.is_over_budget == (length > BUDGET)
         if length > BUDGET:
             assert all(set(members) <= reached_from(d) for d in members), "a long session could be divided"
-        for stop, entry in zip(members, session.split("\n### ")[1:], strict=True):
-            assert "```python\n" + "\n".join(source_of(stop)) + "\n```" in entry
-            assert set(numbers(r":f(\d+)` \(line", entry)) == needs[stop] - position.keys()
-            included = sorted(needs[stop] & position.keys(), key=position.get)
-            assert listed("Builds on", entry) == [d for d in included if position[d] < position[stop]]
-            assert listed("Looks ahead to", entry) == [d for d in included if position[d] > position[stop]]
-            assert listed("Used by", entry) == users[stop]
-            assert numbers(r"`patches.py:p(\d+)` \(line", entry) == patches[stop]
-            assert listed("Needed by", entry) == [start for start, reach in zip(starts, reaches) if stop in reach]
-            for need in needs[stop]:
-                if position.get(need, -1) > position[stop]:
-                    assert need in members and stop in reached_from(need), "a stop precedes what it needs"
+        for stop in members:
+            for later in (need for need in needs[stop] if position.get(need, -1) > position[stop]):
+                assert later in members and stop in reached_from(later), "a stop precedes what it needs"
 
 
-def check_shown_starts(files_by_label, wanted):
-    """Each feature starts at everything in its files, which are given by their numbers."""
+def check_functions(starts, wanted):
+    """Each feature is one function. The tour is made with and without the changers."""
+    tour = tour_of([f"f{d}" for d in starts], wanted)
+    check(tour, {f"f{d}": [d] for d in starts}, wanted)
+    unpatched = tours.Tour([*tour.arguments, "--exclude", "patches.py"])
+    without_changers = re.sub(r"^- Changed by: .*\n", "", tour.text, flags=re.M)
+    assert without_changers == unpatched.text, "changers affect the rest of the tour"
+
+
+def check_files(files_by_label, wanted):
+    """Each feature is some files, which are given by their numbers. The tour shows their starts."""
     arguments = [f"{label}=club/m{file}.py" for label, files in files_by_label.items() for file in files]
-    command = [os.environ["PROGRAM"], "tour", "project", *arguments, "--stops", str(wanted)]
-    text = subprocess.run(command, check=True, stdout=subprocess.PIPE, text=True).stdout
-    stops = numbers(r"^### \d+\. `f(\d+)`", text)
-
-    first_label, reaches = {}, {}
+    tour = tour_of(arguments, wanted).with_starts_shown()
+    starts_by_label, first_label = {}, {}
     for label, files in files_by_label.items():
-        starts = [file * PER_FILE + at for file in files for at in range(PER_FILE)]
-        reaches[label] = reached_from(*starts)
-        for start in starts:
+        starts_by_label[label] = [file * PER_FILE + at for file in files for at in range(PER_FILE)]
+        for start in starts_by_label[label]:
             first_label.setdefault(start, label)
 
-    omitted = [start for start in first_label if start not in stops]
+    check(tour, starts_by_label, wanted)
+    omitted = [start for start in first_label if address_of(start) not in tour.by_address]
     assert omitted, "it compared too little"
-    for start, (prose, excerpt) in zip(omitted, tours.shown_starts(command, text), strict=True):
-        entry = "\n".join(prose)
-        assert prose[0] == f"### `{first_label[start]}` starts at `f{start}`"
-        assert excerpt == source_of(start)
-        assert tours.quoted(tours.fact(prose, "Needed by")) == [label for label in reaches if start in reaches[label]]
-        assert listed("Builds on", entry) == [stop for stop in stops if stop in needs[start]]
-        assert "Looks ahead to" not in entry
-        assert set(numbers(r":f(\d+)` \(line", entry)) == needs[start].difference(stops)
-        assert listed("Used by", entry) == [stop for stop in stops if start in needs[stop]]
-        assert numbers(r"`patches.py:p(\d+)` \(line", entry) == patches[start]
+    assert [entry.heading for entry in tour.shown_starts] == [f"`{first_label[d]}` starts at `f{d}`" for d in omitted]
 
 
 Path("project/club").mkdir(parents=True)
@@ -152,10 +140,10 @@ for patch in range(COUNT):
         lines.append(f"    club.m{d // PER_FILE}.f{d}" + rng.choice([" = None", ".calls += 1", "[0].clear()"]))
 Path("project/patches.py").write_text("\n".join(lines))
 
-check(features, wanted=200)
-check(features, wanted=COUNT)
-check(features[:2], wanted=30)
+check_functions(features, wanted=200)
+check_functions(features, wanted=COUNT)
+check_functions(features[:2], wanted=30)
 
 # These features overlap, and the last starts at every definition.
 files = range(COUNT // PER_FILE)
-check_shown_starts({"some": rng.sample(files, 20), "more": rng.sample(files, 60), "all": files}, wanted=200)
+check_files({"some": rng.sample(files, 20), "more": rng.sample(files, 60), "all": files}, wanted=200)
