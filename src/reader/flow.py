@@ -4,7 +4,7 @@ from functools import cached_property
 from itertools import chain
 
 from .bindings import bound_or_deleted_at, unbound_by
-from .syntax import COMPREHENSIONS, outer_parts, quoted_types
+from .syntax import COMPREHENSIONS, annotation_of, outer_parts, quoted_types
 
 
 class ClassFlow:
@@ -174,5 +174,5 @@ def parts_as_run(node):
     if isinstance(node, COMPREHENSIONS):
         return [node.generators[0].iter]
     decorators = getattr(node, "decorator_list", [])
-    annotation = getattr(node, "annotation", None) or getattr(node, "returns", None)
-    return [*decorators, *(part for part in outer_parts(node) if part not in decorators), *quoted_types(annotation)]
+    others = [part for part in outer_parts(node) if part not in decorators]
+    return [*decorators, *others, *quoted_types(annotation_of(node))]

@@ -5,7 +5,7 @@ from dataclasses import replace
 from .bindings import names_in_target
 from .scopes import Scope, scope_of
 from .surely_bound import class_steps
-from .syntax import COMPREHENSIONS, FUNCTIONS, outer_parts, quoted_types, split_dotted
+from .syntax import COMPREHENSIONS, FUNCTIONS, annotation_of, outer_parts, quoted_types, split_dotted
 
 CHILDLESS = (ast.Name, ast.Constant, ast.expr_context, ast.operator, ast.cmpop)
 
@@ -41,7 +41,7 @@ def parts_of(node, scope, tables):
     else:
         yield from ((child, scope) for child in outer_parts(node))
 
-    for annotation in (getattr(node, "annotation", None), getattr(node, "returns", None)):
+    if annotation := annotation_of(node):
         yield from ((quoted, scope) for quoted in quoted_types(annotation))
 
     if isinstance(node, ast.Lambda):

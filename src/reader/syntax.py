@@ -105,6 +105,10 @@ def unpacked(target):
     return [part for part in parts if isinstance(part, (ast.Name, ast.Attribute, ast.Subscript))]
 
 
+def annotation_of(node):
+    return getattr(node, "annotation", None) or getattr(node, "returns", None)
+
+
 def quoted_types(annotation):
     """Yields the expressions that an annotation has in quotes, as in `list["Member"]`."""
     pending = [annotation] if annotation else []
