@@ -3,6 +3,7 @@
 
 The model never reads Python. Each line is written along with what it names and what it looks up.
 """
+import os
 import random
 import re
 import sys
@@ -15,6 +16,7 @@ sys.dont_write_bytecode = True
 import tours
 
 CLASSES, PER_FILE, BUDGET = 1_500, 10, 40
+FEATURES = int(os.environ.get("FEATURES", 30))  # for the tour of everything. slow/many_features.sh asks for more.
 METHOD_NAMES = ["__init__", "draw", "save", "load", "tick", "show", "pay", "book"]
 rng, counts = random.Random(1), Counter()
 
@@ -155,13 +157,22 @@ def pieces_of(entries):
     return [pieces[entry.address] for entry in entries]
 
 
-def check(starts, wanted):
+def one_feature_each(starts):
+    return {repr(start): [start] for start in starts}
+
+
+def with_methods(starts):
+    return [piece for start in starts for piece in (start, *start.methods.values())]
+
+
+def check(starts_by_label, wanted):
+    arguments = [f"{label}={start}" for label, starts in starts_by_label.items() for start in starts]
     options = ["--methods", "--stops", str(wanted), "--lines", str(BUDGET)]
-    tour = tours.Tour(["classes", *map(repr, starts), *options]).with_starts_shown()
+    tour = tours.Tour(["classes", *arguments, *options]).with_starts_shown()
     stops = pieces_of(tour.stops)
     position = {stop: at for at, stop in enumerate(stops)}
 
-    reaches = [reached_from(start).union(*map(reached_from, start.methods.values())) for start in starts]
+    reaches = [set().union(*map(reached_from, with_methods(starts))) for starts in starts_by_label.values()]
     scores = Counter(piece for reach in reaches for piece in reach)
     assert len(stops) >= min(wanted, len(scores))
     assert min(scores[stop] for stop in stops) >= max((scores[p] for p in scores.keys() - position.keys()), default=1)
@@ -185,9 +196,9 @@ def check(starts, wanted):
             counts["left out"] += len(left_out)
 
     first_feature = {}
-    for start in starts:
-        for piece in [start, *start.methods.values()]:
-            first_feature.setdefault(piece, start)
+    for label, starts in starts_by_label.items():
+        for piece in with_methods(starts):
+            first_feature.setdefault(piece, label)
     omitted = [piece for piece in first_feature if piece not in position]
     assert pieces_of(tour.shown_starts) == omitted
     for piece, entry in zip(omitted, tour.shown_starts):
@@ -196,9 +207,9 @@ def check(starts, wanted):
 
 
 features = rng.sample(list(pieces.values()), 40)
-check(features, wanted=200)
-check(features[:2], wanted=30)
-check(methods[:50] + classes[:100], wanted=30)  # Some methods start two features.
-check(classes + variables, wanted=len(pieces))
+check(one_feature_each(features), wanted=200)
+check(one_feature_each(features[:2]), wanted=30)
+check(one_feature_each(methods[:50] + classes[:100]), wanted=30)  # Some methods start two features.
+check({f"part{at}": (classes + variables)[at::FEATURES] for at in range(FEATURES)}, wanted=len(pieces))
 print(len(pieces), "definitions:", dict(counts))
 assert len(counts) == 6 and min(counts.values()) > 100, "it compared too little"
