@@ -27,7 +27,8 @@ fn changed_by_assigning(tracer: Tracer, file: Str, target: Reference) -> List<In
   var holder = copy target
   name = holder.attributes.pop() else panic("the change has no attribute")
   trace = tracer.trace_of(file, holder)
-  trace.referents.map(referent => referent.index) + trace.modules.filter_map(
-    module => tracer.definition_in(try tracer.file_for(module, name), name)
-  )
+  rebound = trace.modules
+    .filter_map(module => tracer.file_for(module, name))
+    .filter_map(module_file => tracer.definition_in(module_file, name))
+  trace.referents.map(referent => referent.index) + rebound
 }

@@ -20,7 +20,7 @@ pub data Project {
 
 pub fn Project.needs(self) -> List<List<Int>> { @links.map(links => links.needs) }
 
-// Some blocks can only be told to be loops from a map, which then has to be made again.
+// It takes a map to tell that some blocks are loops, and then the map has to be made again.
 pub fn Project.new(folder_name: Str, files: [File]) -> Project {
   draft = map_of(folder_name, files)
   settled = with_unused_blocks_as_loops(files, draft.definitions, draft.needs()) else return draft

@@ -69,7 +69,8 @@ pub fn Tracer.definition_in(self, file: Str, name: Str) -> Int? {
   @namespaces.get(file)?.defined.get(name)
 }
 
-// The file in which a module would have a global of this name.
+// The file in which a module would have a global of this name. As in follow_import, club.py gives
+// way to a package that has a submodule of that name, unless it has the name itself.
 pub fn Tracer.file_for(self, module: Module, name: Str) -> Text? {
   match module {
     :submodule(path) => @layout.file_of(path)

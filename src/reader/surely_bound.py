@@ -1,7 +1,8 @@
 """Whether code has surely bound a name by the time that it uses it, so that it relies on no other code for it.
 
 Two kinds of code need this. A class's body reads the global until it has bound a name itself (class_steps). And
-a top-level block's variables are globals, which other code may assign too (own_reads_in). They differ on purpose:
+a top-level block's variables are globals, which other code may assign too (own_reads_in). Their answers differ,
+as the test reads_global in python.tests shows:
 
 - What a class binds is its own, so it's sure wherever every path has bound it. What a block binds is the file's,
   so the block only claims it until the end of the body that binds it. After `with a as x: pass`, or an `if` and
