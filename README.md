@@ -149,22 +149,15 @@ One definition *relies on* another if references lead from it to the other, dire
 
 The compiler checks that the Stet code changes no file and starts no other program. At run time it may only read paths that its command line names. The Python code that parses your files isn't proved, but runs in a sandbox, with no network. It's handed each file's contents, and can read only its own files and the system's, such as /usr. Setting `STET_SANDBOX=platform` can lift that limit on files.
 
-**The rest is only tested,** in these ways:
-
-| What | How |
-|-|-|
-| Reading Python and following imports | Examples, and two comparisons with Python itself. test/bytecode.py checks a tour of the standard library against its bytecode and against real imports. test/running_python.py runs 300 generated projects, and checks that their tours miss no reference that Python followed, and add none where each name has one meaning. Code that assigns a defined name has to be under "Changed by" instead. Those projects have main blocks that a star import mustn't lead to, and each name that a stop defines has to be a global in its file's bytecode |
-| Which blocks count as loops | Examples that cross each kind of block with each kind of work, and with each way to use its variable |
-| Which names a class has surely bound | Examples, and test/class_bodies.py, which runs the paths through 1,500 generated classes. No read of a global may be missed. None may be added either, unless a name is unbound again, a `break` meets a `finally`, or a path was too long to run |
-| Finding what changes a stop | Examples that cross each kind of change with each form of import. test/running_python.py checks that no change is missed, and that none is added where each name has one meaning. test/bytecode.py checks that whatever assigns or deletes a defined global in its own file is listed |
-| That "Changed by" alters nothing else | test/large_project.py compares tours with and without 10,000 changers. The planner is never given the lists |
-| Splitting classes | Examples. test/bytecode.py repeats its checks with `--methods`, and requires each class's pieces to have its lines once each, and all of its references and changers |
-| What leads to a method | Examples, and test/large_classes.py, which compares 9,700 generated definitions with a plain model, and checks the order, the budget and the omissions on their printed tours |
-| Excerpts and their lengths | Examples, every excerpt of the standard library, and the sessions of test/large_project.py |
-| Ties in the ranking | A plain model, on generated maps |
-| Writing the Markdown, including each stop's omissions, changers and questions | Examples, and test/large_project.py, which checks the rules on the printed tours of 10,000 definitions |
-| The section that `--show-starts` adds, and that it alters nothing else | Examples, and a plain model of its order on generated maps. test/large_project.py and test/large_classes.py check its entries, up to 9,800 in a tour, and compare their tours with and without it |
-| Finding files and features, guessing at sys.path, deciding what's documented, and `starts` | Examples |
+## What's only tested
+Everything else is tested with examples. For finding files and features, guessing at sys.path, deciding what's documented and listing `starts`, that's the only check. The rest have more:
+- **References** are compared with Python itself. test/bytecode.py checks a tour of the standard library against its bytecode and against real imports. test/running_python.py runs 300 generated projects, and checks that their tours miss no reference that Python followed, and add none where each name has one meaning. A star import mustn't lead to their main blocks, and each name that a stop defines has to be a real global.
+- **Changes** are checked by both of those scripts too, and by examples that cross each kind of change with each form of import.
+- **Which names a class has surely bound** is checked by test/class_bodies.py, which runs the paths through 1,500 generated classes. No read of a global may be missed. None may be added either, unless a name is unbound again, a `break` meets a `finally`, or a path was too long to run.
+- **Which blocks count as loops** is checked by crossing each kind of block with each kind of work, and with each way to use its variable.
+- **Splitting classes** is checked by test/bytecode.py, which requires each class's pieces to have its lines once each, and all of its references and changers. For what leads to a method, test/large_classes.py compares 9,700 generated definitions with a plain model.
+- **Ties in the ranking,** and the order of shown starts, are compared with plain models on generated maps.
+- **The Markdown** is read back by test/large_project.py and test/large_classes.py. Between them they check the order, budget, facts, questions and shown starts in tours of up to 10,000 definitions, and that neither "Changed by" nor `--show-starts` alters the rest of a tour. Every excerpt of the standard library is compared with its file.
 
 The tests use the `python3` that's first on the PATH, and have passed with 3.11, 3.12 and 3.13. Only 3.12 or later tests type parameters, and the way that those versions treat comprehensions.
 
