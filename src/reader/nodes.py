@@ -1,6 +1,5 @@
 """Lists a statement's nodes, each with the scope in which Python evaluates it."""
 import ast
-from dataclasses import replace
 
 from .bindings import names_in_target
 from .scopes import Scope, scope_of
@@ -50,7 +49,7 @@ def parts_of(node, scope, tables):
         yield node.body, Scope(scope, parameters | set(walrus_targets(node.body)), node=node)
     elif isinstance(node, ast.ClassDef):
         inner = scope_of(node, scope, tables)
-        yield from ((child, replace(inner, step=step)) for child, step in class_steps(node.body, inner.local_names))
+        yield from ((child, inner.at(step)) for child, step in class_steps(node.body, inner.local_names))
     elif isinstance(node, FUNCTIONS):
         inner = scope_of(node, scope, tables)
         yield from ((child, inner) for child in node.body)

@@ -2,33 +2,34 @@
 import ast
 import builtins
 import sys
-from dataclasses import dataclass, field
 
 from stet import Origin, Reference
 
 from .bindings import names_in_target
 from .imports import imports_in
-from .surely_bound import ClassStep
 from .syntax import methods_of, outer_parts, split_dotted, unpacked
 
 BUILTINS = {*dir(builtins), "exit", "quit", "help", "__file__", "__path__", "__builtins__", "__class__", "WindowsError"}
 
 
-@dataclass
 class Scope:
     """A function, a class, a lambda or a comprehension. The module's own scope is None."""
 
-    parent: "Scope | None"
-    local_names: set
-    global_names: set = field(default_factory=set)
-    nonlocal_names: set = field(default_factory=set)
-    imports: list = field(default_factory=list)
-    is_class: bool = False
-    sees_class: bool = False  # A method's type parameters and annotations do.
-    private_prefix: str = ""  # Inside `class A`, the symbol table spells __x as _A__x.
-    node: ast.AST | None = None  # The function, class or lambda.
-    methods: frozenset = frozenset()  # The names of the functions directly in a class's body.
-    step: ClassStep | None = None  # Each statement of a class's body has a copy of its scope, with its own step.
+    def __init__(
+        self, parent, local_names, global_names=(), nonlocal_names=(), imports=(), is_class=False, sees_class=False,
+        private_prefix="", node=None, methods=frozenset(), step=None,
+    ):
+        self.parent, self.imports, self.is_class = parent, imports, is_class
+        self.local_names, self.global_names, self.nonlocal_names = local_names, global_names, nonlocal_names
+        self.sees_class = sees_class  # A method's type parameters and annotations do.
+        self.private_prefix = private_prefix  # Inside `class A`, the symbol table spells __x as _A__x.
+        self.node = node  # The function, class or lambda.
+        self.methods = methods  # The names of the functions directly in a class's body.
+        self.step = step  # A class's ClassStep.
+
+    def at(self, step):
+        """Returns a class's scope as one statement of its body sees it."""
+        return Scope(**{**vars(self), "step": step})
 
 
 def tables_by_place(top):
@@ -50,11 +51,17 @@ def scope_of(node, parent, tables):
     if sys.version_info >= (3, 12):  # Its symbol tables count a comprehension's variables as the scope's own.
         given = {as_written(symbol, prefix) for symbol in symbols if symbol.is_parameter() or symbol.is_imported()}
         local_names -= comprehension_variables(node.body) - given
-    global_names = {as_written(symbol, prefix) for symbol in symbols if symbol.is_declared_global()}
-    nonlocal_names = {as_written(symbol, prefix) for symbol in symbols if symbol.is_nonlocal()}
-    names = local_names, global_names, nonlocal_names
-    methods = frozenset(methods_of(node) if is_class else ())
-    return Scope(parent, *names, imports_in(node.body), is_class, private_prefix=prefix, node=node, methods=methods)
+    return Scope(
+        parent,
+        local_names,
+        global_names={as_written(symbol, prefix) for symbol in symbols if symbol.is_declared_global()},
+        nonlocal_names={as_written(symbol, prefix) for symbol in symbols if symbol.is_nonlocal()},
+        imports=imports_in(node.body),
+        is_class=is_class,
+        private_prefix=prefix,
+        node=node,
+        methods=frozenset(methods_of(node) if is_class else ()),
+    )
 
 
 def comprehension_variables(body):

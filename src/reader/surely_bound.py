@@ -14,7 +14,6 @@ as the test reads_global in python.tests shows:
 """
 import ast
 from collections import Counter
-from dataclasses import dataclass
 
 from .bindings import always_bound_by, names_defined_by, names_in_target, unbound_by
 from .flow import ClassFlow
@@ -81,7 +80,6 @@ def bound_by_header(block):
 # A class's body
 
 
-@dataclass
 class ClassStep:
     """What a class has bound at one statement of its body.
 
@@ -89,9 +87,10 @@ class ClassStep:
     constants quick. So a name that it has only in a quoted annotation is always taken for the class's own.
     """
 
-    undefined: set  # The body defines these directly, but no earlier statement has always bound them.
-    unsettled: set  # No earlier statement always binds these, or one may have unbound them since.
-    flow: ClassFlow
+    def __init__(self, undefined, unsettled, flow):
+        self.undefined = undefined  # The body defines these directly, but no earlier statement has always bound them.
+        self.unsettled = unsettled  # No earlier statement always binds these, or one may have unbound them since.
+        self.flow = flow
 
     def may_be_unbound(self, node):
         """Whether this Name is one of the class's own, and yet may find no value there.
